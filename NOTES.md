@@ -1,0 +1,25 @@
+# Notes
+
+## Open questions
+SPEC.md is a short brief. These are the readings that the program follows, for the owner to confirm.
+
+- **Who can be misled, if the estimates already allow for the herd?** Trainees also see raw milk
+  records, and a young bull's price follows his dam's. So the reveal names the trainees who chose an
+  animal whose records looked good only because of feeding. It judges choices, and can't know why
+  they were made.
+- **What does "closer than the kinship limit" mean?** The coefficient of kinship of sire and dam is
+  over the limit. A mating exactly at the limit is allowed. Father and daughter are 0.25.
+- **How long is a turn, and how many are "several"?** A turn is a year, and records take three.
+- **Who is an instructor?** Whoever creates a game, for that game. Anyone may sign up.
+- **Who wins?** The stud with the most cash plus bulls, which are valued by their true merit.
+
+## Rules that must always hold
+1. Published estimates use only records that have already arrived.
+2. Each daughter counts once.
+3. Adding the same amount to every record in one herd never changes the bulls' ranking.
+4. A mating closer than the instructor's kinship limit is refused.
+5. Nobody sees a true value until the ten years are over and the instructor reveals them.
+6. No bull is sold twice, no stud spends money that it doesn't have, and a refused move costs
+   nothing.
+7. Only a game's own people can see it. Only its instructor runs it, and a trainee acts only for
+   their own stud.
