@@ -23,3 +23,8 @@ SPEC.md is a short brief. These are the readings that the program follows, for t
    nothing.
 7. Only a game's own people can see it. Only its instructor runs it, and a trainee acts only for
    their own stud.
+
+## Other rules
+- An instructor has at most 50 games, and a game at most 30 studs. The instructor can't also play.
+- A trainee isn't asked before being enrolled, and can't be taken out of a game.
+- Deleting an account deletes the games that it ran. Its studs stay in other games, and stand idle.

@@ -1,20 +1,103 @@
-// The routes that set a game up.
+// The routes that set a game up and show where it stands.
 import json { Json }
 import server/http { Created, Reply, Request, Response, SignedIn }
 import server/private_rows { Private }
 import server/verbs { Verbs }
-import ./game { Game, KinshipLimit, Name }
-import ./state { database }
+import ./access
+import ./game { Game, KinshipLimit, Name, StudId }
+import ./refusal { Refusal }
+import ./state { database, Seat }
 
-pub fn add_routes(edit router: http.Router<Text>) { router.write("POST /games", create) }
+pub fn add_routes(edit router: http.Router<Text>) {
+  router.write("POST /games", create)
+  router.read("GET /games", list)
+  router.read("GET /games/:id", show)
+  router.write("DELETE /games/:id", delete)
+  router.write("POST /games/:id/studs", enroll)
+}
+
+data StudView is Json { id: StudId, name: Text, cash: Int }
+
+data GameView {
+  id: Text,
+  title: Text,
+  kinship_limit: KinshipLimit,
+  your_stud: StudId?,  // The instructor has none.
+  studs: List<StudView>,
+}
+
+GameView is Json { writes_null = true }
+
+fn stud_view(game: Game, id: StudId) -> StudView {
+  StudView { id, name: game.studs[id].name, cash: game.studs[id].cash }
+}
+
+fn game_view(id: Str, game: Game, seat: Seat) -> GameView {
+  GameView {
+    id,
+    title: game.title,
+    kinship_limit: game.kinship_limit,
+    your_stud: if seat is :trainee(stud) { stud } else { none },
+    studs: List.filled_by(game.studs.size, stud => stud_view(game, stud)),
+  }
+}
 
 data NewGame is Json { title: Name, kinship_limit: KinshipLimit }
-data GameView is Json { id: Text, title: Text, kinship_limit: KinshipLimit }
 
 fn create(caller: SignedIn<Text>, request: Request, new: NewGame) -> Response {
   database.write(request, caller, (state, tx) => {
     id = tx.new_id()
-    state.games.insert((tx.user_id, id), Private(id, Game(new.title, new.kinship_limit)))
-    Created(GameView { id, title: new.title, kinship_limit: new.kinship_limit }).respond()
+    game = Game(new.title, new.kinship_limit)
+    state.seats.insert((tx.user_id, id), :instructor)
+    state.games.insert(id, Private(id, game))
+    Created(game_view(id, game, :instructor)).respond()
+  })
+}
+
+type PageSize = Int where 1 <= it <= 200
+data Wanted is http.Query { from: Text = "", limit: PageSize = 50 }
+data GameList { games: List<GameView>, next: Text? }
+GameList is Json { writes_null = true }
+
+fn list(caller: SignedIn<Text>, request: Request, wanted: Wanted) -> GameList {
+  database.read(request, state => {
+    seats = state.seats.all().under(caller.id).reversed()
+    page = seats.page(wanted.from, wanted.limit, ((_, id), seat) => {
+      game_view(id, access.viewer_for(state, caller, id).game(state), seat)
+    })
+
+    GameList { games: page.items, next: page.next }
+  })
+}
+
+fn show(caller: SignedIn<Text>, request: Request, id: Str) -> GameView {
+  database.read(request, state => {
+    viewer = access.viewer_for(state, caller, id)
+    game_view(id, viewer.game(state), viewer.seat)
+  })
+}
+
+fn delete(caller: SignedIn<Text>, request: Request, id: Str) -> Response {
+  database.write(request, caller, (state, _) => {
+    _ = access.instructor_for(state, caller, id)
+    state.remove_game(id)
+    http.empty(204)
+  })
+}
+
+// `trainee` is the name that they signed up with, and `name` is their stud's.
+data NewStud is Json { trainee: Text, name: Name }
+
+fn enroll(caller: SignedIn<Text>, request: Request, id: Str, new: NewStud) -> Response {
+  database.write(request, caller, (state, tx) => {
+    instructor = access.instructor_for(state, caller, id)
+    trainee = tx.members.by_name(new.trainee) else fail Refusal.no_such_member.to_error()
+    if state.seats.has((trainee.id, id)) { fail Refusal.already_enrolled.to_error() }
+
+    var game = instructor.game(state)
+    stud = game.add_stud(new.name) catch refusal { fail refusal.to_error() }
+    state.seats.insert((trainee.id, id), :trainee(stud))
+    instructor.save_game(edit state, game)
+    Created(stud_view(game, stud)).respond()
   })
 }

@@ -1,5 +1,6 @@
 // One game's studs and their moves. All of it may be shown to everyone in the game.
 import server/store
+import ./refusal { Refusal }
 
 pub type Name = Text
   where 1 <= it.char_count() <= 80 and not it.is_blank(), "must be 1 to 80 characters"
@@ -7,8 +8,27 @@ pub type Name = Text
 // The highest coefficient of kinship that a sire and a dam may have.
 pub type KinshipLimit = Decimal(6) where 0 <= it <= 1
 
-pub type Game { pub readonly title: Name, pub readonly kinship_limit: KinshipLimit }
+// A position in `Game.studs`.
+pub type StudId = Size
+
+const max_studs = 30
+pub const starting_cash = 50_000
+
+pub data Stud { name: Name, cash: Int = starting_cash }
+
+pub type Game {
+  pub readonly title: Name,
+  pub readonly kinship_limit: KinshipLimit,
+  pub readonly studs: List<Stud> = [],
+}
+
 pub Game is store.Row
 pub Game is Equal
 
 pub fn Game.new(title: Name, kinship_limit: KinshipLimit) -> Game { Game { title, kinship_limit } }
+
+pub fn Game.add_stud(edit self, name: Name) -> StudId {
+  if @studs.size >= max_studs { fail Refusal.game_is_full }
+  @studs.push(Stud { name })
+  @studs.size - 1
+}

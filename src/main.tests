@@ -1,7 +1,8 @@
 // These tests run the real server on a simulated network, disk and clock.
+import json
 import server/access_test { Customer }
 import server/request_search
-import server/scenarios { TestClient, anonymous, as_user, day, wait }
+import server/scenarios { Reply, TestClient, anonymous, as_user, day, wait }
 
 fn with_server(scenario: fn()) { scenarios.run(main, scenario) }
 
@@ -24,14 +25,61 @@ test "a game needs a title, and a kinship limit from 0 to 1" with scenarios {
   })
 }
 
+// A game's path, its instructor and its two trainees, whose studs are 0 and 1.
+data Class { path: Text, instructor: TestClient, first: TestClient, second: TestClient }
+
+fn new_class(name: Str) -> Class {
+  (instructor, first, second) = (sign_up(name), sign_up("{name}1"), sign_up("{name}2"))
+  id = instructor.post("/games", "\{\"title\":\"{name}\",\"kinship_limit\":0.0625}").text_at("id")
+  class = Class { path: "/games/{id}", instructor, first, second }
+  for trainee in ["{name}1", "{name}2"] { expect class.enroll(trainee).status() == 201 }
+  class
+}
+
+fn Class.enroll(self, trainee: Str) -> Reply {
+  body = json.object().put("trainee", trainee).put("name", "Stud of {trainee}").finish()
+  @instructor.post("{@path}/studs", body)
+}
+
+fn is_refused(reply: Reply, code: Str) -> Bool {
+  reply.status() == 409 and reply.text_at("error") == code
+}
+
+test "the instructor enrolls trainees, who then see the game" with scenarios {
+  with_server(() => {
+    (class, cy) = (new_class("ann"), sign_up("cy"))
+    expect class.second.get(class.path).int_at("your_stud") == 1
+    expect class.second.get("/games").int_at("games.0.studs.1.cash") == 50_000
+    expect cy.get(class.path).status() == 404 and cy.get("/games").int_at("games.size") == 0
+
+    expect is_refused(class.enroll("nobody"), "no_such_member")
+    expect is_refused(class.enroll(each("ann", "ann1")), "already_enrolled")
+    expect class.first.post("{class.path}/studs", `{"trainee":"cy","name":"Cy's"}`).status() == 403
+  })
+}
+
+test "only the instructor deletes a game" with scenarios {
+  with_server(() => {
+    class = new_class("ann")
+    expect class.first.delete(class.path).status() == 403
+    expect class.instructor.delete(class.path).status() == 204
+    expect class.first.get("/games").int_at("games.size") == 0
+  })
+}
+
 fn set_up_customer(name: Str) -> Customer {
-  (owner, spare) = (sign_up(name), log_in(name))
-  Customer { people: [owner], leavers: [(spare, spare.new_request("POST", "/logout", ""))] }
+  (class, spare) = (new_class(name), log_in(name))
+  Customer {
+    people: [class.instructor, class.first, class.second],
+    leavers: [(spare, spare.new_request("POST", "/logout", ""))],
+  }
 }
 
 test "each route keeps classes apart" with scenarios {
   set_time_limit(5m)
-  access_test.run(with_server, set_up_customer)
+
+  // Members' names are public, and one person may be in several instructors' games.
+  access_test.run(with_server, set_up_customer, [:shared_input("POST /games/:id/studs", "trainee")])
 }
 
 test "no sequence of requests breaks a rule" (seed: request_search.Seed) with scenarios {

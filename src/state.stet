@@ -2,29 +2,83 @@
 import server/private_rows { Private }
 import server/saved_state { Tx }
 import server/store
-import ./game { Game }
+import ./game { Game, StudId }
 
+// A member's place in a game.
+pub type Seat = instructor | trainee(StudId)
+
+pub data SeatIndexes { game: store.Index<Text>, instructor: store.Index<Text> }
+
+pub SeatIndexes is store.Indexes<(Text, Text), Seat> {
+  fn add_keys(edit self, key: (Text, Text), seat: Seat) {
+    (member_id, game_id) = key
+    @game.add(game_id)
+    if seat is :instructor { @instructor.add(member_id) }
+  }
+}
+
+// A seat's key is its member and its game. Any other row's key and owner are both its game's id.
 pub type State {
-  pub games: store.Table<(Text, Text), Private<Game>> = store.Table(),  // by instructor and id
+  pub seats: store.Table<(Text, Text), Seat, store.InMemory, SeatIndexes> = store.Table(),
+  pub games: store.Table<Text, Private<Game>> = store.Table(),
 }
 
 pub State is store.Tables
 
 pub const database = saved_state.Database<State>.new()
 
-// Deletes a removed member's games. The library calls it as that member.
+const max_games_per_instructor = 50
+
+pub fn State.remove_game(edit self, game_id: Str) {
+  State { seats: _, games: _ } = self  // A new table won't compile until it's listed here.
+  for key in @seats.all_with_key(it => it.game, game_id).keys() { @seats.remove(key) }
+  @games.remove(game_id)
+}
+
+// Deletes the games that a removed member ran. Their studs stay in other people's games, since the
+// estimates rest on those daughters too. The library calls this as that member.
 pub fn State.remove_member(edit self, edit tx: Tx, _member_id: Str) {
-  State { games: _ } = self  // A new table won't compile until it's listed here.
-  _ = @games.remove_range(:under(tx.user_id))
+  for (_, game_id) in @seats.all_with_key(it => it.instructor, tx.user_id).keys() {
+    @remove_game(game_id)
+  }
+
+  _ = @seats.remove_range(:under(tx.user_id))
 }
 
 pub State is saved_state.Stored {
   keeps_members = true
 
   fn rules(before: State, after: State, edit tx: Tx) {
-    State { games } = after  // A new table won't compile until it's listed here.
+    State { seats, games } = after  // A new table won't compile until it's listed here.
+    user = tx.user_id
 
-    only_own_games = games.all_changes(before.games, ((owner, _), _, _) => owner == tx.user_id)
-    tx.guard_rule("only its instructor can change a game", only_own_games)
+    seated_by_instructor = seats.all_changes(before.seats, ((member_id, game_id), _, seat) => {
+      is_run_by(user, game_id, before, after) or (member_id == user and seat is none)
+    })
+
+    tx.guard_rule("only its instructor decides who joins a game", seated_by_instructor)
+
+    changed_by_own_people = games.all_changes(before.games, (game_id, _, game) => {
+      is_run_by(user, game_id, before, after)
+        or (before.seats.has((user, game_id)) and game is not none)
+    })
+
+    tx.guard_rule("only its own people change a game", changed_by_own_people)
+
+    tx.guard_rule(
+      "an instructor has a limited number of games",
+      seats.count_by(it => it.instructor, user) <= max_games_per_instructor,
+      message: "You have too many games. Delete one first.",
+    )
+  }
+}
+
+// Whether the member was this game's instructor before a change, or creates the game in it.
+fn is_run_by(member_id: Str, game_id: Str, before: State, after: State) -> Bool {
+  key = (Text(member_id), Text(game_id))
+  if before.games.has(game_id) {
+    before.seats.get(key) is some(:instructor)
+  } else {
+    after.seats.get(key) is some(:instructor)
   }
 }

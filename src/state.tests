@@ -1,16 +1,52 @@
 // These tests break each rule in `State.rules` on purpose, since the routes never do.
 
-// Returns whether the rules let `user_id` make this edit to a State in which Ann has one game.
+// Ann runs the game "g", and Bo is its trainee.
+fn with_one_game() -> State {
+  var state = State {}
+  add_game(edit state, "ann", "g")
+  state.seats.put(("bo", "g"), :trainee(0))
+  state
+}
+
+fn add_game(edit state: State, instructor: Str, id: Str) {
+  state.seats.put((instructor, id), :instructor)
+  state.games.put(id, Private(id, Game("Spring class", 0.0625)))
+}
+
 fn is_allowed(user_id: Str, make_edit: fn(edit State)) -> Bool {
-  var before = State {}
-  before.games.put(("ann", "g"), Private("g", Game("Spring class", 0.0625)))
+  before = with_one_game()
   var after = copy before, tx = saved_state.fake_tx(user_id, Moment.epoch())
   make_edit(edit after)
   saved_state.run_rules(before, after, edit tx)
   tx.broken_rule is none
 }
 
-test "only its instructor can change a game" {
-  expect is_allowed("ann", state => state.games.remove(("ann", "g")))
-  expect not is_allowed("bo", state => state.games.remove(("ann", "g")))
+test "only its instructor decides who joins a game" {
+  expect is_allowed("ann", state => state.seats.put(("cy", "g"), :trainee(1)))
+  expect is_allowed("bo", state => state.seats.remove(("bo", "g")))
+  expect not is_allowed("bo", state => state.seats.put(("bo", "g"), :instructor))
+  expect not is_allowed("cy", state => state.seats.put(("cy", "g"), :instructor))
+  expect not is_allowed("cy", state => state.seats.remove(("bo", "g")))
+}
+
+test "only its own people change a game, and only its instructor deletes it" {
+  changed = Private("g", Game("Autumn class", 0.25))
+  expect is_allowed("bo", state => state.games.put("g", changed))
+  expect not is_allowed("cy", state => state.games.put("g", changed))
+  expect is_allowed("ann", state => state.remove_game("g"))
+  expect not is_allowed("bo", state => state.games.remove("g"))
+}
+
+test "an instructor has at most 50 games" {
+  expect is_allowed("cy", state => for i in 0..50 { add_game(edit state, "cy", "{i}") })
+  expect not is_allowed("cy", state => for i in 0..51 { add_game(edit state, "cy", "{i}") })
+}
+
+test "a removed member's games and seats are deleted, and nobody else's are" {
+  var state = with_one_game(), tx = saved_state.fake_tx("bo", Moment.epoch())
+  add_game(edit state, "bo", "h")
+  state.seats.put(("ann", "h"), :trainee(0))
+  state.remove_member(edit tx, "bo")
+  expect state.games.all().keys() == ["g"]
+  expect state.seats.all().keys() == [("ann", "g")]
 }

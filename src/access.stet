@@ -1,0 +1,43 @@
+// Who may do what. Handlers look inside rows only through these functions, and don't test the
+// caller themselves.
+import error
+import server/http { SignedIn }
+import server/private_rows { Private, Reader }
+import server/store
+import ./game { Game }
+import ./state { Seat, State }
+
+// Someone who has a seat in a game.
+pub check Viewer { reader: Reader, pub readonly seat: Seat }
+
+// Anyone else gets 404, as if the game didn't exist.
+pub fn viewer_for(state: State, caller: SignedIn<Text>, game_id: Str) -> Viewer {
+  claim if succeeds {
+    state.seats.get((caller.id, result.reader.owner)) == result.seat
+  }
+
+  seat = error.found(state.seats.get((caller.id, game_id)))
+  Viewer { reader: private_rows.read_as(game_id), seat }
+}
+
+pub fn instructor_for(state: State, caller: SignedIn<Text>, game_id: Str) -> Viewer {
+  claim if succeeds { result.seat is :instructor }
+
+  viewer = viewer_for(state, caller, game_id)
+  if viewer.seat is not :instructor {
+    fail error.forbidden("only the instructor may do that", code: "instructor_only")
+  }
+
+  viewer
+}
+
+pub fn Viewer.game(self, state: State) -> Game { @row_in(state.games) }
+
+pub fn Viewer.save_game(self, edit state: State, take game: Game) {
+  state.games.put(@reader.owner, Private(@reader.owner, game))
+}
+
+fn Viewer.row_in<T: Copy + Owned>(self, rows: store.Table<Text, Private<T>>) -> T {
+  stored = rows.get(@reader.owner) else panic("a seat's game has all of its rows")
+  stored.read(@reader) else panic("a row belongs to its game")
+}

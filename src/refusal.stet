@@ -1,0 +1,10 @@
+// Every reason that the game has for refusing a request. A client gets the case's name as a code.
+import error
+
+pub table Refusal  | message: Literal {
+  no_such_member   | "nobody has signed up with that name"
+  already_enrolled | "they are already in this game"
+  game_is_full     | "this game has no room for another stud"
+}
+
+pub fn Refusal.to_error(self) -> error.Error { error.conflict("{@message}", code: "{self}") }
