@@ -4,7 +4,8 @@ import server/http { Created, Reply, Request, Response, SignedIn }
 import server/private_rows { Private }
 import server/verbs { Verbs }
 import ./access
-import ./game { Game, KinshipLimit, Name, StudId }
+import ./game { Game, Name, StudId }
+import ./kinship { Coefficient }
 import ./refusal { Refusal }
 import ./state { database, Seat }
 
@@ -21,7 +22,7 @@ data StudView is Json { id: StudId, name: Text, cash: Int }
 data GameView {
   id: Text,
   title: Text,
-  kinship_limit: KinshipLimit,
+  kinship_limit: Coefficient,
   your_stud: StudId?,  // The instructor has none.
   studs: List<StudView>,
 }
@@ -42,7 +43,7 @@ fn game_view(id: Str, game: Game, seat: Seat) -> GameView {
   }
 }
 
-data NewGame is Json { title: Name, kinship_limit: KinshipLimit }
+data NewGame is Json { title: Name, kinship_limit: Coefficient }
 
 fn create(caller: SignedIn<Text>, request: Request, new: NewGame) -> Response {
   database.write(request, caller, (state, tx) => {

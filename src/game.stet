@@ -1,12 +1,10 @@
 // One game's studs and their moves. All of it may be shown to everyone in the game.
 import server/store
+import ./kinship { Coefficient }
 import ./refusal { Refusal }
 
 pub type Name = Text
   where 1 <= it.char_count() <= 80 and not it.is_blank(), "must be 1 to 80 characters"
-
-// The highest coefficient of kinship that a sire and a dam may have.
-pub type KinshipLimit = Decimal(6) where 0 <= it <= 1
 
 // A position in `Game.studs`.
 pub type StudId = Size
@@ -18,14 +16,14 @@ pub data Stud { name: Name, cash: Int = starting_cash }
 
 pub type Game {
   pub readonly title: Name,
-  pub readonly kinship_limit: KinshipLimit,
+  pub readonly kinship_limit: Coefficient,
   pub readonly studs: List<Stud> = [],
 }
 
 pub Game is store.Row
 pub Game is Equal
 
-pub fn Game.new(title: Name, kinship_limit: KinshipLimit) -> Game { Game { title, kinship_limit } }
+pub fn Game.new(title: Name, kinship_limit: Coefficient) -> Game { Game { title, kinship_limit } }
 
 pub fn Game.add_stud(edit self, name: Name) -> StudId {
   if @studs.size >= max_studs { fail Refusal.game_is_full }
