@@ -22,6 +22,9 @@ pub Herd is Json
 pub type BullId = distinct Int where it >= 0
 pub type CowId = distinct Int where it >= 0
 
+// A year's milk in kg. The best real cows give about a third of the maximum.
+pub type Milk = Int where 0 <= it <= 100_000
+
 pub type Animal = bull(BullId) | cow(CowId)
 
 pub data Parents { sire: BullId, dam: CowId }
@@ -29,9 +32,9 @@ pub data Parents { sire: BullId, dam: CowId }
 // The founders have no known parents, and aren't related to each other.
 pub data Bull { parents: Parents?, born: Year }
 
-// A cow is entered when her one record arrives, in the year `recorded`. `milk` is in kg. Her dam is
-// an ordinary farm cow, who isn't related to any other animal.
-pub data Cow { sire: BullId, herd: Herd, milk: Int, recorded: Year }
+// A cow is entered when her one record arrives, in the year `recorded`. Her dam is an ordinary
+// farm cow, who isn't related to any other animal.
+pub data Cow { sire: BullId, herd: Herd, milk: Milk, recorded: Year }
 
 pub type Herdbook { pub readonly bulls: List<Bull> = [], pub readonly cows: List<Cow> = [] }
   // Parents are entered before their calves, so no animal is its own ancestor.
