@@ -1,11 +1,13 @@
 // Who may do what. Handlers look inside rows only through these functions, and don't test the
 // caller themselves.
 import error
-import server/http { SignedIn }
+import server/http { Request, SignedIn }
 import server/private_rows { Private, Reader }
 import server/store
 import ./game { Game }
-import ./state { Seat, State }
+import ./herdbook { Herdbook }
+import ./state { database, Seat, State }
+import ./world { World }
 
 // Someone who has a seat in a game.
 pub check Viewer { reader: Reader, pub readonly seat: Seat }
@@ -33,6 +35,12 @@ pub fn instructor_for(state: State, caller: SignedIn<Text>, game_id: Str) -> Vie
 
 pub fn Viewer.game(self, state: State) -> Game { @row_in(state.games) }
 
+pub fn Viewer.world(self, state: State) -> World { @row_in(state.worlds) }
+
+pub fn Viewer.save_world(self, edit state: State, take world: World) {
+  state.worlds.put(@reader.owner, Private(@reader.owner, world))
+}
+
 pub fn Viewer.save_game(self, edit state: State, take game: Game) {
   state.games.put(@reader.owner, Private(@reader.owner, game))
 }
@@ -40,4 +48,17 @@ pub fn Viewer.save_game(self, edit state: State, take game: Game) {
 fn Viewer.row_in<T: Copy + Owned>(self, rows: store.Table<Text, Private<T>>) -> T {
   stored = rows.get(@reader.owner) else panic("a seat's game has all of its rows")
   stored.read(@reader) else panic("a row belongs to its game")
+}
+
+// Gives `show` what everyone in a game may know.
+pub fn read_game<R: Copy + Owned>(
+  request: Request,
+  caller: SignedIn<Text>,
+  game_id: Str,
+  show: pure fn(Game, Herdbook) -> R fails error.Error,
+) -> R {
+  database.read(request, state => {
+    viewer = viewer_for(state, caller, game_id)
+    show(viewer.game(state), viewer.world(state).herdbook)
+  })
 }

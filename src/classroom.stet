@@ -1,13 +1,16 @@
-// The routes that set a game up and show where it stands.
+// The routes that set a game up, move it on and show where it stands.
 import json { Json }
+import random { Rng }
 import server/http { Created, Reply, Request, Response, SignedIn }
 import server/private_rows { Private }
 import server/verbs { Verbs }
 import ./access
-import ./game { Game, Name, StudId }
+import ./game { Game, Name, Phase, StudId }
+import ./herdbook { Year }
 import ./kinship { Coefficient }
 import ./refusal { Refusal }
 import ./state { database, Seat }
+import ./world { World }
 
 pub fn add_routes(edit router: http.Router<Text>) {
   router.write("POST /games", create)
@@ -15,6 +18,7 @@ pub fn add_routes(edit router: http.Router<Text>) {
   router.read("GET /games/:id", show)
   router.write("DELETE /games/:id", delete)
   router.write("POST /games/:id/studs", enroll)
+  router.write("POST /games/:id/advance", advance)
 }
 
 data StudView is Json { id: StudId, name: Text, cash: Int }
@@ -23,6 +27,8 @@ data GameView {
   id: Text,
   title: Text,
   kinship_limit: Coefficient,
+  phase: Phase,
+  year: Year,
   your_stud: StudId?,  // The instructor has none.
   studs: List<StudView>,
 }
@@ -38,6 +44,8 @@ fn game_view(id: Str, game: Game, seat: Seat) -> GameView {
     id,
     title: game.title,
     kinship_limit: game.kinship_limit,
+    phase: game.phase,
+    year: game.year,
     your_stud: if seat is :trainee(stud) { stud } else { none },
     studs: List.filled_by(game.studs.size, stud => stud_view(game, stud)),
   }
@@ -49,8 +57,10 @@ fn create(caller: SignedIn<Text>, request: Request, new: NewGame) -> Response {
   database.write(request, caller, (state, tx) => {
     id = tx.new_id()
     game = Game(new.title, new.kinship_limit)
+    var rng = fresh_rng()
     state.seats.insert((tx.user_id, id), :instructor)
     state.games.insert(id, Private(id, game))
+    state.worlds.insert(id, Private(id, World(edit rng)))
     Created(game_view(id, game, :instructor)).respond()
   })
 }
@@ -102,3 +112,19 @@ fn enroll(caller: SignedIn<Text>, request: Request, id: Str, new: NewStud) -> Re
     Created(stud_view(game, stud)).respond()
   })
 }
+
+data Advance is Json { from_year: Year }
+
+fn advance(caller: SignedIn<Text>, request: Request, id: Str, wanted: Advance) -> Response {
+  database.write(request, caller, (state, _) => {
+    instructor = access.instructor_for(state, caller, id)
+    var game = instructor.game(state), world = instructor.world(state), rng = fresh_rng()
+    game.advance(wanted.from_year, edit world, edit rng) catch refusal { fail refusal.to_error() }
+    instructor.save_game(edit state, game)
+    instructor.save_world(edit state, world)
+    http.json_of(200, game_view(id, game, instructor.seat))
+  })
+}
+
+// No seed is kept or chosen, so nobody can replay a game to learn its true values.
+fn fresh_rng() -> Rng { random.new(Random.bytes(8).load_le64(0)) }

@@ -1,7 +1,13 @@
 // One game's studs and their moves. All of it may be shown to everyone in the game.
+part years
+
+import json { Json }
+import random { Rng }
 import server/store
+import ./herdbook { BullId, Herd, last_year, Milk, Parents, Year }
 import ./kinship { Coefficient }
 import ./refusal { Refusal }
+import ./world { World }
 
 pub type Name = Text
   where 1 <= it.char_count() <= 80 and not it.is_blank(), "must be 1 to 80 characters"
@@ -14,10 +20,19 @@ pub const starting_cash = 50_000
 
 pub data Stud { name: Name, cash: Int = starting_cash }
 
+pub type Phase = enrolling | playing | finished
+pub Phase is Json
+
+// A young bull who is on sale for one year.
+pub data Lot { bull: BullId, year: Year, price: Int }
+
 pub type Game {
   pub readonly title: Name,
   pub readonly kinship_limit: Coefficient,
+  pub readonly phase: Phase = :enrolling,
+  pub readonly year: Year = 0,
   pub readonly studs: List<Stud> = [],
+  pub readonly lots: List<Lot> = [],
 }
 
 pub Game is store.Row
@@ -26,7 +41,12 @@ pub Game is Equal
 pub fn Game.new(title: Name, kinship_limit: Coefficient) -> Game { Game { title, kinship_limit } }
 
 pub fn Game.add_stud(edit self, name: Name) -> StudId {
+  if @phase is not :enrolling { fail Refusal.already_started }
   if @studs.size >= max_studs { fail Refusal.game_is_full }
   @studs.push(Stud { name })
   @studs.size - 1
+}
+
+pub fn Game.lots_on_sale(self) -> List<Lot> {
+  @lots.filter(lot => @phase is :playing and lot.year == @year)
 }

@@ -1,5 +1,6 @@
 // These tests run the real server on a simulated network, disk and clock.
 import json
+import tasks
 import server/access_test { Customer }
 import server/request_search
 import server/scenarios { Reply, TestClient, anonymous, as_user, day, wait }
@@ -67,8 +68,42 @@ test "only the instructor deletes a game" with scenarios {
   })
 }
 
+fn Class.advance_from(self, year: Int) -> Reply {
+  @instructor.post("{@path}/advance", json.object().put("from_year", year).finish())
+}
+
+fn Class.advance_to(self, year: Int) {
+  for from in @read("").int_at("year")..year { expect @advance_from(from).status() == 200 }
+}
+
+fn Class.read(self, page: Str) -> Reply { @second.get("{@path}{page}") }
+
+test "only the instructor starts a game, which opens the catalog" with scenarios {
+  with_server(() => {
+    class = new_class("ann")
+    expect class.read("/catalog").int_at("lots.size") == 0
+    expect class.first.post("{class.path}/advance", `{"from_year":0}`).status() == 403
+    expect class.advance_from(0).text_at("phase") == "playing"
+
+    catalog = class.read("/catalog")
+    expect catalog.int_at("year") == 1 and catalog.int_at("lots.size") == 10
+    expect catalog.int_at("lots.0.price") == max(catalog.int_at("lots.0.dam.milk") - 6000, 500)
+  })
+}
+
+test "two requests to end a year end only one" with scenarios {
+  with_server(() => {
+    class = new_class("ann")
+    class.advance_to(1)
+    replies = simulate(only: [], () => tasks.map_index(2, _ => class.advance_from(1)))
+    expect replies.count(reply => is_refused(reply, "wrong_year")) == 1
+    expect class.read("").int_at("year") == 2
+  })
+}
+
 fn set_up_customer(name: Str) -> Customer {
   (class, spare) = (new_class(name), log_in(name))
+  class.advance_to(1)
   Customer {
     people: [class.instructor, class.first, class.second],
     leavers: [(spare, spare.new_request("POST", "/logout", ""))],

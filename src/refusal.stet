@@ -5,6 +5,10 @@ pub table Refusal  | message: Literal {
   no_such_member   | "nobody has signed up with that name"
   already_enrolled | "they are already in this game"
   game_is_full     | "this game has no room for another stud"
+  already_started  | "the game has already started"
+  no_studs         | "enroll a trainee first"
+  wrong_year       | "that isn't the current year"
+  not_playing      | "the game hasn't started, or is over"
 }
 
 pub fn Refusal.to_error(self) -> error.Error { error.conflict("{@message}", code: "{self}") }

@@ -3,6 +3,7 @@ import server/private_rows { Private }
 import server/saved_state { Tx }
 import server/store
 import ./game { Game, StudId }
+import ./world { World }
 
 // A member's place in a game.
 pub type Seat = instructor | trainee(StudId)
@@ -21,6 +22,9 @@ pub SeatIndexes is store.Indexes<(Text, Text), Seat> {
 pub type State {
   pub seats: store.Table<(Text, Text), Seat, store.InMemory, SeatIndexes> = store.Table(),
   pub games: store.Table<Text, Private<Game>> = store.Table(),
+
+  // A world is large and changes once a year, so it's kept apart from the game's moves.
+  pub worlds: store.Table<Text, Private<World>> = store.Table(),
 }
 
 pub State is store.Tables
@@ -30,9 +34,11 @@ pub const database = saved_state.Database<State>.new()
 const max_games_per_instructor = 50
 
 pub fn State.remove_game(edit self, game_id: Str) {
-  State { seats: _, games: _ } = self  // A new table won't compile until it's listed here.
+  // A new table won't compile until it's listed here.
+  State { seats: _, games: _, worlds: _ } = self
   for key in @seats.all_with_key(it => it.game, game_id).keys() { @seats.remove(key) }
   @games.remove(game_id)
+  @worlds.remove(game_id)
 }
 
 // Deletes the games that a removed member ran. Their studs stay in other people's games, since the
@@ -49,7 +55,7 @@ pub State is saved_state.Stored {
   keeps_members = true
 
   fn rules(before: State, after: State, edit tx: Tx) {
-    State { seats, games } = after  // A new table won't compile until it's listed here.
+    State { seats, games, worlds } = after  // A new table won't compile until it's listed here.
     user = tx.user_id
 
     seated_by_instructor = seats.all_changes(before.seats, ((member_id, game_id), _, seat) => {
@@ -64,6 +70,10 @@ pub State is saved_state.Stored {
     })
 
     tx.guard_rule("only its own people change a game", changed_by_own_people)
+
+    bred_by_instructor =
+      worlds.all_changes(before.worlds, (game_id, _, _) => is_run_by(user, game_id, before, after))
+    tx.guard_rule("only its instructor changes a game's animals and records", bred_by_instructor)
 
     tx.guard_rule(
       "an instructor has a limited number of games",

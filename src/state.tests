@@ -1,4 +1,5 @@
 // These tests break each rule in `State.rules` on purpose, since the routes never do.
+import random
 
 // Ann runs the game "g", and Bo is its trainee.
 fn with_one_game() -> State {
@@ -11,6 +12,12 @@ fn with_one_game() -> State {
 fn add_game(edit state: State, instructor: Str, id: Str) {
   state.seats.put((instructor, id), :instructor)
   state.games.put(id, Private(id, Game("Spring class", 0.0625)))
+  add_world(edit state, id, 1)
+}
+
+fn add_world(edit state: State, id: Str, seed: Int) {
+  var rng = random.new(seed)
+  state.worlds.put(id, Private(id, World(edit rng)))
 }
 
 fn is_allowed(user_id: Str, make_edit: fn(edit State)) -> Bool {
@@ -37,6 +44,11 @@ test "only its own people change a game, and only its instructor deletes it" {
   expect not is_allowed("bo", state => state.games.remove("g"))
 }
 
+test "only its instructor changes a game's animals and records" {
+  expect is_allowed("ann", state => add_world(edit state, "g", 2))
+  expect not is_allowed("bo", state => add_world(edit state, "g", 2))
+}
+
 test "an instructor has at most 50 games" {
   expect is_allowed("cy", state => for i in 0..50 { add_game(edit state, "cy", "{i}") })
   expect not is_allowed("cy", state => for i in 0..51 { add_game(edit state, "cy", "{i}") })
@@ -47,6 +59,6 @@ test "a removed member's games and seats are deleted, and nobody else's are" {
   add_game(edit state, "bo", "h")
   state.seats.put(("ann", "h"), :trainee(0))
   state.remove_member(edit tx, "bo")
-  expect state.games.all().keys() == ["g"]
+  expect state.games.all().keys() == ["g"] and state.worlds.all().keys() == ["g"]
   expect state.seats.all().keys() == [("ann", "g")]
 }
