@@ -3,9 +3,14 @@ import json { Json }
 import server/http { Request, SignedIn }
 import server/verbs { Verbs }
 import ./access
-import ./herdbook { BullId, CowId, Herd, Herdbook, Milk, Year }
+import ./estimate
+import ./herdbook { BullId, Cow, CowId, Herd, Herdbook, Milk, Year }
 
-pub fn add_routes(edit router: http.Router<Text>) { router.read("GET /games/:id/catalog", catalog) }
+pub fn add_routes(edit router: http.Router<Text>) {
+  router.read("GET /games/:id/catalog", catalog)
+  router.read("GET /games/:id/records", records)
+  router.read("GET /games/:id/estimates", estimates)
+}
 
 data RecordView is Json { cow: CowId, sire: BullId, herd: Herd, milk: Milk, recorded: Year }
 
@@ -31,4 +36,86 @@ fn catalog(caller: SignedIn<Text>, request: Request, id: Str) -> Catalog {
 
     Catalog { year: game.year, lots }
   })
+}
+
+type PageSize = Int where 1 <= it <= 1000
+
+data RecordSearch is http.Query {
+  sire: BullId?,
+  herd: Herd?,
+  from: Size = 0,
+  limit: PageSize = 200,
+}
+
+// `next` is the `from` of the following page.
+data RecordPage { records: List<RecordView>, next: Size? }
+RecordPage is Json { writes_null = true }
+
+fn records(caller: SignedIn<Text>, request: Request, id: Str, search: RecordSearch) -> RecordPage {
+  access.read_game(request, caller, id, (_, book) => {
+    var found = List<RecordView>()
+    for at in search.from..book.cows.size {
+      if not search.matches(book.cows[at]) { continue }
+      if found.size == search.limit { return RecordPage { records: found, next: at } }
+      found.push(record_view(book, CowId(at)))
+    }
+
+    RecordPage { records: found, next: none }
+  })
+}
+
+fn RecordSearch.matches(self, cow: Cow) -> Bool {
+  (@sire is none or @sire == cow.sire) and (@herd is none or @herd == cow.herd)
+}
+
+// The raw averages are there for comparison. Nothing is ranked or sold by them.
+data BullEstimate is Json {
+  rank: Int,
+  bull: BullId,
+  merit: Int,
+  daughters: Int,
+  reliability: Int,
+  raw_average: Int,
+}
+
+data HerdEstimate is Json { herd: Herd, records: Int, level: Int, raw_average: Int }
+
+data Estimates is Json {
+  year: Year,
+  records: Int,
+  bulls: List<BullEstimate>,
+  herds: List<HerdEstimate>,
+}
+
+// These are worked out for each request, so they can't fall behind the herdbook.
+fn estimates(caller: SignedIn<Text>, request: Request, id: Str) -> Estimates {
+  access.read_game(request, caller, id, (game, book) => {
+    ranking = estimate.rank_bulls(book.cows)
+    daughters = book.cows.group_by(cow => cow.sire)
+    bulls = List.filled_by(ranking.size, at => {
+      ranked = ranking[at]
+      BullEstimate {
+        rank: at + 1,
+        bull: ranked.bull,
+        merit: ranked.merit,
+        daughters: ranked.daughters,
+        reliability: ranked.reliability(),
+        raw_average: raw_average(
+          daughters.get(ranked.bull) else panic("he's ranked by his daughters")
+        ),
+      }
+    })
+
+    herds = Herd.all.filter_map(herd => {
+      level = try estimate.herd_level(book.cows, ranking, herd)
+      cows = book.cows.filter(cow => cow.herd == herd)
+      HerdEstimate { herd, records: cows.size, level, raw_average: raw_average(cows) }
+    })
+
+    Estimates { year: game.year, records: book.cows.size, bulls, herds }
+  })
+}
+
+fn raw_average(cows: [Cow]) -> Int {
+  estimate.average(cows.map(cow => Int(cow.milk))) else panic("there's at least one cow")
 }

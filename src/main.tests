@@ -4,6 +4,8 @@ import tasks
 import server/access_test { Customer }
 import server/request_search
 import server/scenarios { Reply, TestClient, anonymous, as_user, day, wait }
+import ./estimate
+import ./herdbook { BullId, Cow, Herd, Milk, Year }
 
 fn with_server(scenario: fn()) { scenarios.run(main, scenario) }
 
@@ -98,6 +100,54 @@ test "two requests to end a year end only one" with scenarios {
     replies = simulate(only: [], () => tasks.map_index(2, _ => class.advance_from(1)))
     expect replies.count(reply => is_refused(reply, "wrong_year")) == 1
     expect class.read("").int_at("year") == 2
+  })
+}
+
+// Follows the pages of a search to their end.
+fn Class.records(self, search: Str = "") -> List<Cow> {
+  var cows = List<Cow>(), from = "0"
+  while from != "null" {
+    page = @read("/records?limit=70&from={from}&{search}")
+    cows += json.decode<List<Record>>(page.json_at("records")).map(record => {
+      Cow { sire: record.sire, herd: record.herd, milk: record.milk, recorded: record.recorded }
+    })
+
+    from = page.json_at("next")
+  }
+
+  cows
+}
+
+data Record is json.Json { sire: BullId, herd: Herd, milk: Milk, recorded: Year }
+
+test "records can be searched by sire and herd" with scenarios {
+  with_server(() => {
+    class = new_class("ann")
+    class.advance_to(1)
+    all = class.records()
+    expect all.size == 8 * 24 + 10  // the founders' daughters, and the catalog's dams
+    expect class.records("sire=1&herd=brookside")
+      == all.filter(cow => cow.sire == 1 and cow.herd is :brookside)
+    expect class.read("/records?from=99999").int_at("records.size") == 0
+    expect class.read("/records?herd=nowhere").status() == 400
+  })
+}
+
+test "the published estimates are those of the published records" with scenarios {
+  with_server(() => {
+    class = new_class("ann")
+    expect class.read("/estimates").json_at("bulls") == "[]"
+    class.advance_to(2)
+    (cows, published) = (class.records(), class.read("/estimates"))
+    expect published.int_at("bulls.size") == 8 and published.int_at("herds.size") == 8
+    for at, ranked in estimate.rank_bulls(cows) {
+      daughters = cows.filter(cow => cow.sire == ranked.bull)
+      expect published.int_at("bulls.{at}.bull") == Int(ranked.bull)
+      expect published.int_at("bulls.{at}.merit") == ranked.merit
+      expect published.int_at("bulls.{at}.daughters") == daughters.size
+      expect published.int_at("bulls.{at}.raw_average")
+        == estimate.average(daughters.map(cow => Int(cow.milk)))
+    }
   })
 }
 
