@@ -1,11 +1,12 @@
 // Who may do what. Handlers look inside rows only through these functions, and don't test the
 // caller themselves.
 import error
-import server/http { Request, SignedIn }
+import server/http { Request, Response, SignedIn }
 import server/private_rows { Private, Reader }
 import server/store
-import ./game { Game }
+import ./game { Game, StudId }
 import ./herdbook { Herdbook }
+import ./refusal { Refusal }
 import ./state { database, Seat, State }
 import ./world { World }
 
@@ -60,5 +61,27 @@ pub fn read_game<R: Copy + Owned>(
   database.read(request, state => {
     viewer = viewer_for(state, caller, game_id)
     show(viewer.game(state), viewer.world(state).herdbook)
+  })
+}
+
+// Has `move` act for the caller's own stud, and saves the game unless it's refused.
+pub fn make_move(
+  request: Request,
+  caller: SignedIn<Text>,
+  game_id: Str,
+  move: pure fn(edit Game, StudId, Herdbook) -> Response fails Refusal,
+) -> Response {
+  database.write(request, caller, (state, _) => {
+    viewer = viewer_for(state, caller, game_id)
+    :trainee(stud) =
+      viewer.seat else fail error.forbidden("the instructor has no stud", code: "trainees_only")
+
+    var game = viewer.game(state)
+    response = move(edit game, stud, viewer.world(state).herdbook) catch refusal {
+      fail refusal.to_error()
+    }
+
+    viewer.save_game(edit state, game)
+    response
   })
 }

@@ -4,10 +4,12 @@ import server/http { Request, SignedIn }
 import server/verbs { Verbs }
 import ./access
 import ./estimate
-import ./herdbook { BullId, Cow, CowId, Herd, Herdbook, Milk, Year }
+import ./game { StudId }
+import ./herdbook { Bull, BullId, Cow, CowId, Herd, Herdbook, Milk, Year }
 
 pub fn add_routes(edit router: http.Router<Text>) {
   router.read("GET /games/:id/catalog", catalog)
+  router.read("GET /games/:id/bulls", list_bulls)
   router.read("GET /games/:id/records", records)
   router.read("GET /games/:id/estimates", estimates)
 }
@@ -19,7 +21,9 @@ fn record_view(book: Herdbook, id: CowId) -> RecordView {
   RecordView { cow: id, sire: cow.sire, herd: cow.herd, milk: cow.milk, recorded: cow.recorded }
 }
 
-data LotView is Json { bull: BullId, price: Int, sire: BullId, dam: RecordView }
+data LotView { bull: BullId, price: Int, sire: BullId, dam: RecordView, sold_to: StudId? }
+LotView is Json { writes_null = true }
+
 data Catalog is Json { year: Year, lots: List<LotView> }
 
 fn catalog(caller: SignedIn<Text>, request: Request, id: Str) -> Catalog {
@@ -31,10 +35,34 @@ fn catalog(caller: SignedIn<Text>, request: Request, id: Str) -> Catalog {
         price: lot.price,
         sire: parents.sire,
         dam: record_view(book, parents.dam),
+        sold_to: game.owners.get(lot.bull),
       }
     })
 
     Catalog { year: game.year, lots }
+  })
+}
+
+data BullView { bull: BullId, born: Year, sire: BullId?, dam: CowId?, stud: StudId? }
+BullView is Json { writes_null = true }
+
+data BullSearch is http.Query { stud: StudId? }
+data BullList is Json { bulls: List<BullView> }
+
+fn list_bulls(caller: SignedIn<Text>, request: Request, id: Str, search: BullSearch) -> BullList {
+  access.read_game(request, caller, id, (game, book) => {
+    all = List.filled_by(book.bulls.size, at => {
+      Bull { parents, born } = book.bulls[at]
+      BullView {
+        bull: BullId(at),
+        born,
+        sire: parents?.sire,
+        dam: parents?.dam,
+        stud: game.owners.get(BullId(at)),
+      }
+    })
+
+    BullList { bulls: all.filter(bull => search.stud is none or bull.stud == search.stud) }
   })
 }
 

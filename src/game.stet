@@ -1,5 +1,5 @@
 // One game's studs and their moves. All of it may be shown to everyone in the game.
-part years
+part moves, years
 
 import json { Json }
 import random { Rng }
@@ -33,7 +33,14 @@ pub type Game {
   pub readonly year: Year = 0,
   pub readonly studs: List<Stud> = [],
   pub readonly lots: List<Lot> = [],
+  pub readonly owners: Map<BullId, StudId> = Map(),
 }
+  claim every stud in @studs { stud.cash >= 0 }
+
+  // No bull is sold twice.
+  claim every method {
+    every bull, stud in old @owners { @owners.get(bull) == stud }
+  }
 
 pub Game is store.Row
 pub Game is Equal

@@ -18,10 +18,10 @@ fn Table.advance(edit self, years: Size = 1) {
 }
 
 test "a game has room for 30 studs, until it starts" {
-  var full = enrolled(30), started = enrolled(1)
+  var full = enrolled(30), begun = enrolled(1)
   expect full.game.add_stud("One more") fails :game_is_full
-  started.advance()
-  expect started.game.add_stud("Late") fails :already_started
+  begun.advance()
+  expect begun.game.add_stud("Late") fails :already_started
 }
 
 test "a game needs a stud, and lasts ten years" {
@@ -49,3 +49,52 @@ test "each year has a new catalog, bred from unrelated parents" (seed: u8) {
 }
 
 expect asking_price(9000) == 3000 and asking_price(11_500) == 5500 and asking_price(0) == 500
+
+fn started(studs: Size, seed: Int = 1, kinship_limit: Coefficient = 0.0625) -> Table {
+  var play = enrolled(studs, seed, kinship_limit)
+  play.advance()
+  play
+}
+
+// Buys the first unsold bull.
+fn Table.buy(edit self, stud: StudId) -> BullId {
+  lot = @game.lots_on_sale().first_where(lot => not @game.owners.has(lot.bull))
+    else panic("sold out")
+  @game.buy(stud, lot.bull).bull
+}
+
+test "a bull is sold once, at his price, in his own year" {
+  var play = started(2)
+  [sold, unsold, ..] = play.game.lots_on_sale() else panic("there are ten lots")
+  expect play.game.buy(1, sold.bull) == sold
+  expect play.game.studs.map(stud => stud.cash) == [50_000, 50_000 - sold.price]
+  expect play.game.buy(each(0, 1), sold.bull) fails :already_sold
+  expect play.game.buy(0, BullId(0)) fails :not_on_sale
+  play.advance()
+  expect play.game.buy(0, unsold.bull) fails :not_on_sale
+}
+
+test "a stud buys up to three bulls a year" {
+  var play = started(2)
+  for _ in 0..3 { _ = play.buy(0) }
+  expect play.buy(0) fails :too_many_purchases
+  _ = play.buy(1)
+  play.advance()
+  _ = play.buy(0)
+}
+
+test "a stud can spend its last dollar, and no more" {
+  var play = started(1)
+  lot = play.game.lots_on_sale()[0]
+  play.game.studs[0].cash = lot.price - 1
+  expect play.game.buy(0, lot.bull) fails :not_enough_cash
+  play.game.studs[0].cash = lot.price
+  _ = play.game.buy(0, lot.bull)
+  expect play.game.studs[0].cash == 0
+}
+
+test "nothing is sold once the game is over" {
+  var play = started(1)
+  play.advance(10)
+  expect play.game.buy(0, play.game.lots[play.game.lots.size - 1].bull) fails :not_playing
+}

@@ -14,6 +14,7 @@ import ./access
 import ./accounts
 import ./bureau
 import ./classroom
+import ./trainees
 import ./state { database }
 
 // A game's rows can only be read for someone who has a seat in it.
@@ -23,6 +24,7 @@ fn add_routes(edit router: http.Router<Text>) {
   accounts.add_routes(edit router)
   classroom.add_routes(edit router)
   bureau.add_routes(edit router)
+  trainees.add_routes(edit router)
   router.health("/healthz", () => true)
 }
 

@@ -151,6 +151,30 @@ test "the published estimates are those of the published records" with scenarios
   })
 }
 
+fn Class.buy(self, buyer: TestClient, bull: Int) -> Reply {
+  buyer.post("{@path}/purchases", json.object().put("bull", bull).finish())
+}
+
+fn Class.cash(self, stud: Int) -> Int { @read("").int_at("studs.{stud}.cash") }
+
+test "when two trainees want the same bull, one gets him and only that one pays" with scenarios {
+  with_server(() => {
+    class = new_class("ann")
+    class.advance_to(1)
+    lot = class.read("/catalog")
+    (bull, price) = (lot.int_at("lots.0.bull"), lot.int_at("lots.0.price"))
+    expect class.buy(class.instructor, bull).status() == 403
+
+    trainees = [class.first, class.second]
+    replies = simulate(only: [], () => tasks.map_index(2, stud => class.buy(trainees[stud], bull)))
+    winner = class.read("/catalog").int_at("lots.0.sold_to")
+    expect replies[winner].status() == 201 and is_refused(replies[1 - winner], "already_sold")
+    expect class.cash(winner) == 50_000 - price and class.cash(1 - winner) == 50_000
+    expect class.read("/bulls?stud={winner}").int_at("bulls.0.bull") == bull
+    expect class.read("/bulls?stud={1 - winner}").int_at("bulls.size") == 0
+  })
+}
+
 fn set_up_customer(name: Str) -> Customer {
   (class, spare) = (new_class(name), log_in(name))
   class.advance_to(1)

@@ -1,14 +1,18 @@
 // Every reason that the game has for refusing a request. A client gets the case's name as a code.
 import error
 
-pub table Refusal  | message: Literal {
-  no_such_member   | "nobody has signed up with that name"
-  already_enrolled | "they are already in this game"
-  game_is_full     | "this game has no room for another stud"
-  already_started  | "the game has already started"
-  no_studs         | "enroll a trainee first"
-  wrong_year       | "that isn't the current year"
-  not_playing      | "the game hasn't started, or is over"
+pub table Refusal    | message: Literal {
+  no_such_member     | "nobody has signed up with that name"
+  already_enrolled   | "they are already in this game"
+  game_is_full       | "this game has no room for another stud"
+  already_started    | "the game has already started"
+  no_studs           | "enroll a trainee first"
+  wrong_year         | "that isn't the current year"
+  not_playing        | "the game hasn't started, or is over"
+  not_on_sale        | "that bull isn't in this year's catalog"
+  already_sold       | "that bull has been sold"
+  too_many_purchases | "your stud has bought all the bulls that it may this year"
+  not_enough_cash    | "your stud can't afford that"
 }
 
 pub fn Refusal.to_error(self) -> error.Error { error.conflict("{@message}", code: "{self}") }

@@ -9,7 +9,6 @@ const first_daughters_per_herd = 8
 
 // Each year's catalog has enough for every stud to buy its fill, and these few more.
 const spare_lots = 4
-const purchases_per_year = 3
 
 // Starts the game, or ends the current year. The caller names that year, so that a request that's
 // sent twice can't skip one.
