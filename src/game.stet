@@ -4,7 +4,7 @@ part moves, years
 import json { Json }
 import random { Rng }
 import server/store
-import ./herdbook { BullId, Herd, last_year, Milk, Parents, Year }
+import ./herdbook { BullId, Cow, Herd, last_year, Milk, Parents, Year }
 import ./kinship { Coefficient }
 import ./refusal { Refusal }
 import ./world { World }
@@ -26,6 +26,16 @@ pub Phase is Json
 // A young bull who is on sale for one year.
 pub data Lot { bull: BullId, year: Year, price: Int }
 
+// A bull's test in one herd, which was ordered in `year`.
+pub data Trial { stud: StudId, bull: BullId, herd: Herd, daughters: Daughters, year: Year }
+
+pub type Daughters = Int where 1 <= it <= max_daughters_per_year
+
+const max_daughters_per_year = 100  // for each stud
+
+// The daughters have to be born, grow up and be milked for a year.
+pub fn Trial.due_year(self) -> Int { @year + 3 }
+
 pub type Game {
   pub readonly title: Name,
   pub readonly kinship_limit: Coefficient,
@@ -34,6 +44,7 @@ pub type Game {
   pub readonly studs: List<Stud> = [],
   pub readonly lots: List<Lot> = [],
   pub readonly owners: Map<BullId, StudId> = Map(),
+  pub readonly trials: List<Trial> = [],
 }
   claim every stud in @studs { stud.cash >= 0 }
 

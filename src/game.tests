@@ -98,3 +98,53 @@ test "nothing is sold once the game is over" {
   play.advance(10)
   expect play.game.buy(0, play.game.lots[play.game.lots.size - 1].bull) fails :not_playing
 }
+
+fn Table.records_of(self, bull: BullId) -> List<(Herd, Int)> {
+  @world.herdbook.cows.filter(cow => cow.sire == bull).map(cow => (cow.herd, Int(cow.recorded)))
+}
+
+test "records arrive three years after their trial, and only then" {
+  var play = started(1)
+  bull = play.buy(0)
+  _ = play.game.order_trial(0, bull, :foxhollow, 2)
+  play.advance()
+  _ = play.game.order_trial(0, bull, :ashdown, 1)
+  play.advance()
+  expect play.game.year == 3 and play.records_of(bull).is_empty()
+  play.advance()
+  expect play.records_of(bull) == [(:foxhollow, 4), (:foxhollow, 4)]
+  play.advance(7)
+  expect play.records_of(bull) == [(:foxhollow, 4), (:foxhollow, 4), (:ashdown, 5)]
+}
+
+test "a stud tests only its own bulls, on up to 100 daughters a year" {
+  var play = started(2)
+  (mine, theirs) = (play.buy(0), play.buy(1))
+  expect play.game.order_trial(
+    0,
+    each(theirs, BullId(0), BullId(999)),
+    :ashdown,
+    1,
+  ) fails :not_your_bull
+
+  cash = play.game.studs[0].cash
+  _ = play.game.order_trial(0, mine, :ashdown, 60)
+  expect play.game.order_trial(0, mine, :dovecote, 41) fails :too_many_daughters
+  _ = play.game.order_trial(0, mine, :dovecote, 40)
+  expect play.game.studs[0].cash == cash - 2 * 200 - 100 * 60
+
+  _ = play.game.order_trial(1, theirs, :ashdown, 100)
+  play.advance()
+  _ = play.game.order_trial(0, mine, :ashdown, 100)
+}
+
+test "the last trials are in year 7, and their records arrive in year 10" {
+  var play = started(1)
+  bull = play.buy(0)
+  play.advance(6)
+  _ = play.game.order_trial(0, bull, :ashdown, 1)
+  play.advance()
+  expect play.game.order_trial(0, bull, :ashdown, 1) fails :too_late_to_test
+  play.advance(2)
+  expect play.records_of(bull) == [(:ashdown, 10)]
+}

@@ -175,9 +175,64 @@ test "when two trainees want the same bull, one gets him and only that one pays"
   })
 }
 
+// The first trainee buys this year's first lot.
+fn Class.buy_first_lot(self) -> Int {
+  @buy(@first, @read("/catalog").int_at("lots.0.bull")).int_at("bull")
+}
+
+fn Class.order_trial(self, owner: TestClient, bull: Int, herd: Herd, daughters: Int) -> Reply {
+  body = json.object().put("bull", bull).put("herd", herd).put("daughters", daughters).finish()
+  owner.post("{@path}/trials", body)
+}
+
+test "a bull isn't ranked until his daughters' records have arrived" with scenarios {
+  with_server(() => {
+    class = new_class("ann")
+    class.advance_to(1)
+    bull = class.buy_first_lot()
+    expect is_refused(class.order_trial(class.second, bull, :elmhurst, 20), "not_your_bull")
+    expect class.order_trial(class.first, bull, :elmhurst, 0).status() == 400
+    expect class.order_trial(class.first, bull, :elmhurst, 20).int_at("fee") == 1400
+    expect class.read("/trials").int_at("trials.0.due_year") == 4
+
+    class.advance_to(3)
+    expect class.records("sire={bull}").is_empty()
+    expect class.read("/estimates").int_at("bulls.size") == 8
+    class.advance_to(4)
+    expect class.read("/estimates").contains("\"bull\":{bull},")
+    expect class.records("sire={bull}&herd=elmhurst").size == 20
+  })
+}
+
+// Each run has a different fault: a crash, a power loss, a full disk or a failed sync.
+test "whatever fails, a retry pays for a trial once and its daughters arrive once" with scenarios {
+  set_time_limit(5m)
+  with_server(() => {
+    class = new_class("ann")
+    class.advance_to(1)
+    bull = class.buy_first_lot()
+    _ = class.order_trial(class.first, bull, :ashdown, 5)
+    class.advance_to(3)
+    (cash, owner) = (class.cash(0), class.first.with_header("idempotency-key", "trial"))
+    (trial, advance) =
+      simulate(() => (class.order_trial(owner, bull, :ashdown, 10), class.advance_from(3)))
+
+    if trial.end is :status(201) { expect class.read("/trials").int_at("trials.size") == 2 }
+    if advance.end is :status(200) { expect class.read("").int_at("year") == 4 }
+
+    // A client that got no reply can't tell what was saved, so it tries again.
+    expect class.order_trial(owner, bull, :ashdown, 10).status() == 201
+    _ = class.advance_from(3)
+    expect class.read("").int_at("year") == 4 and class.cash(0) == cash - 800
+    expect class.records("sire={bull}").size == 5
+  })
+}
+
 fn set_up_customer(name: Str) -> Customer {
   (class, spare) = (new_class(name), log_in(name))
   class.advance_to(1)
+  bull = class.buy(class.first, class.read("/catalog").int_at("lots.9.bull")).int_at("bull")
+  expect class.order_trial(class.first, bull, :ashdown, 2).status() == 201
   Customer {
     people: [class.instructor, class.first, class.second],
     leavers: [(spare, spare.new_request("POST", "/logout", ""))],

@@ -13,6 +13,9 @@ pub table Refusal    | message: Literal {
   already_sold       | "that bull has been sold"
   too_many_purchases | "your stud has bought all the bulls that it may this year"
   not_enough_cash    | "your stud can't afford that"
+  not_your_bull      | "your stud doesn't own that bull"
+  too_late_to_test   | "the records wouldn't arrive before the game ends"
+  too_many_daughters | "that's more daughters than your stud may order in a year"
 }
 
 pub fn Refusal.to_error(self) -> error.Error { error.conflict("{@message}", code: "{self}") }

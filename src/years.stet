@@ -13,6 +13,19 @@ const spare_lots = 4
 // Starts the game, or ends the current year. The caller names that year, so that a request that's
 // sent twice can't skip one.
 pub fn Game.advance(edit self, from_year: Int, edit world: World, edit rng: Rng) {
+  // Records are never changed or removed. A bull that a stud can own gains just the daughters that
+  // were ordered three years before the new one, each once and in her own herd.
+  claim is_extended(old world.herdbook.cows, world.herdbook.cows)
+  claim if succeeds and old @phase is :playing {
+    every bull: BullId, herd: Herd {
+      if Int(bull) >= founders {
+        recorded(world.herdbook.cows, bull, herd)
+          == recorded(old world.herdbook.cows, bull, herd)
+            + if @phase is :playing { ordered_in(@trials, @year - 3, bull, herd) } else { 0 }
+      }
+    }
+  }
+
   if from_year != @year { fail Refusal.wrong_year }
 
   match @phase {
@@ -29,7 +42,70 @@ pub fn Game.advance(edit self, from_year: Int, edit world: World, edit rng: Rng)
     @phase = :finished
   } else {
     @year += 1
+    deliver_records(@trials, @year, edit world, edit rng)
     @lots += new_lots(spare_lots + purchases_per_year * @studs.size, @year, edit world, edit rng)
+  }
+}
+
+spec fn is_extended(before: [Cow], after: [Cow]) -> Bool {
+  after.size >= before.size and every at, cow in before { after[at] == cow }
+}
+
+spec fn recorded(cows: [Cow], bull: BullId, herd: Herd) -> Int {
+  cows.count(cow => cow.sire == bull and cow.herd == herd)
+}
+
+spec fn ordered_in(trials: [Trial], year: Int, bull: BullId, herd: Herd) -> Int {
+  trials.sum(trial => if trial.year == year and trial.bull == bull and trial.herd == herd {
+    Int(trial.daughters)
+  } else {
+    0
+  })
+}
+
+fn deliver_records(trials: [Trial], year: Year, edit world: World, edit rng: Rng) {
+  claim is_extended(old world.herdbook.cows, world.herdbook.cows)
+  claim every bull: BullId, herd: Herd {
+    recorded(world.herdbook.cows, bull, herd)
+      == recorded(old world.herdbook.cows, bull, herd) + ordered_in(trials, year - 3, bull, herd)
+  }
+
+  for at, trial in trials {
+    invariant every bull: BullId, herd: Herd {
+      recorded(world.herdbook.cows, bull, herd)
+        == recorded(old world.herdbook.cows, bull, herd)
+          + ordered_in(trials[..at], year - 3, bull, herd)
+    }
+
+    if trial.due_year() == year {
+      record_daughters(trial.bull, trial.herd, trial.daughters, year, edit world, edit rng)
+    }
+  }
+}
+
+fn record_daughters(
+  sire: BullId,
+  home: Herd,
+  count: Size,
+  year: Year,
+  edit world: World,
+  edit rng: Rng,
+) {
+  claim is_extended(old world.herdbook.cows, world.herdbook.cows)
+  claim every bull: BullId, herd: Herd {
+    recorded(world.herdbook.cows, bull, herd)
+      == recorded(old world.herdbook.cows, bull, herd)
+        + if bull == sire and herd == home { count } else { 0 }
+  }
+
+  for done in 0..count {
+    invariant every bull: BullId, herd: Herd {
+      recorded(world.herdbook.cows, bull, herd)
+        == recorded(old world.herdbook.cows, bull, herd)
+          + if bull == sire and herd == home { done } else { 0 }
+    }
+
+    _ = world.record_daughter(sire, home, year, edit rng)
   }
 }
 
@@ -38,7 +114,7 @@ fn found_herds(edit world: World, edit rng: Rng) {
     founder = world.add_founder(edit rng)
     for step in 0..herds_per_founder {
       herd = Herd.all[(first_herd + step) % Herd.all.size]
-      for _ in 0..first_daughters_per_herd { _ = world.record_daughter(founder, herd, 1, edit rng) }
+      record_daughters(founder, herd, first_daughters_per_herd, 1, edit world, edit rng)
     }
   }
 }
@@ -46,8 +122,13 @@ fn found_herds(edit world: World, edit rng: Rng) {
 // A young bull is by one founder, out of a newly recorded daughter of another. So his parents
 // aren't related, and are within any kinship limit.
 fn new_lots(count: Size, year: Year, edit world: World, edit rng: Rng) -> List<Lot> {
+  claim is_extended(old world.herdbook.cows, world.herdbook.cows)
+  claim adds_only_to_founders(old world.herdbook.cows, world.herdbook.cows)
+
   var lots = List<Lot>()
   for _ in 0..count {
+    invariant adds_only_to_founders(old world.herdbook.cows, world.herdbook.cows)
+
     sire = rng.below(founders)
     dams_sire = (sire + rng.between(1, founders - 1)) % founders
     dam = world.record_daughter(
@@ -61,6 +142,12 @@ fn new_lots(count: Size, year: Year, edit world: World, edit rng: Rng) -> List<L
   }
 
   lots
+}
+
+spec fn adds_only_to_founders(before: [Cow], after: [Cow]) -> Bool {
+  every bull: BullId, herd: Herd {
+    if Int(bull) >= founders { recorded(after, bull, herd) == recorded(before, bull, herd) }
+  }
 }
 
 // Sellers go by the dam's raw record, whatever her herd. That's the trap, and the bargain.
