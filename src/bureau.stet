@@ -1,4 +1,4 @@
-// The routes that publish what's known of the animals, to everyone in a game.
+// The routes that publish the animals, their records and their sales, to everyone in a game.
 import json { Json }
 import server/http { Request, SignedIn }
 import server/verbs { Verbs }
@@ -12,6 +12,7 @@ pub fn add_routes(edit router: http.Router<Text>) {
   router.read("GET /games/:id/bulls", list_bulls)
   router.read("GET /games/:id/records", records)
   router.read("GET /games/:id/estimates", estimates)
+  router.read("GET /games/:id/sales", list_sales)
 }
 
 data RecordView is Json { cow: CowId, sire: BullId, herd: Herd, milk: Milk, recorded: Year }
@@ -146,4 +147,26 @@ fn estimates(caller: SignedIn<Text>, request: Request, id: Str) -> Estimates {
 
 fn raw_average(cows: [Cow]) -> Int {
   estimate.average(cows.map(cow => Int(cow.milk))) else panic("there's at least one cow")
+}
+
+data SaleView { year: Year, bull: BullId, stud: StudId?, doses: Int, income: Int }
+SaleView is Json { writes_null = true }
+
+data SaleSearch is http.Query { year: Year? }
+data SaleList is Json { sales: List<SaleView> }
+
+fn list_sales(caller: SignedIn<Text>, request: Request, id: Str, search: SaleSearch) -> SaleList {
+  access.read_game(request, caller, id, (game, _) => {
+    sales = game.sales.filter(sale => search.year is none or search.year == sale.year).map(sale => {
+      SaleView {
+        year: sale.year,
+        bull: sale.bull,
+        stud: game.owners.get(sale.bull),
+        doses: sale.doses,
+        income: sale.income(),
+      }
+    })
+
+    SaleList { sales }
+  })
 }

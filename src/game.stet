@@ -4,8 +4,10 @@ part moves, years
 import json { Json }
 import random { Rng }
 import server/store
+import ./estimate
 import ./herdbook { BullId, Cow, Herd, last_year, Milk, Parents, Year }
 import ./kinship { Coefficient }
+import ./market
 import ./refusal { Refusal }
 import ./world { World }
 
@@ -36,6 +38,11 @@ const max_daughters_per_year = 100  // for each stud
 // The daughters have to be born, grow up and be milked for a year.
 pub fn Trial.due_year(self) -> Int { @year + 3 }
 
+// What farmers bought of one bull in one year.
+pub data Sale { bull: BullId, year: Year, doses: Size }
+
+pub fn Sale.income(self) -> Int { @doses * market.price_per_dose }
+
 pub type Game {
   pub readonly title: Name,
   pub readonly kinship_limit: Coefficient,
@@ -45,6 +52,7 @@ pub type Game {
   pub readonly lots: List<Lot> = [],
   pub readonly owners: Map<BullId, StudId> = Map(),
   pub readonly trials: List<Trial> = [],
+  pub readonly sales: List<Sale> = [],
 }
   claim every stud in @studs { stud.cash >= 0 }
 

@@ -148,3 +148,26 @@ test "the last trials are in year 7, and their records arrive in year 10" {
   play.advance(2)
   expect play.records_of(bull) == [(:ashdown, 10)]
 }
+
+test "farmers buy by the year's estimates, and each bull's owner is paid" {
+  var play = started(2, seed: each(1..6))
+  for stud in [0, 0, 0, 1, 1, 1] {
+    bull = play.buy(stud)
+    for herd in [Herd.ashdown, :elmhurst] { _ = play.game.order_trial(stud, bull, herd, 15) }
+  }
+
+  cash = play.game.studs.map(stud => stud.cash)
+  play.advance(3)
+  expect play.game.studs.map(stud => stud.cash) == cash  // No records, no sales.
+
+  liked = estimate.rank_bulls(play.world.herdbook.cows).filter(each => each.merit > 0)
+  play.advance()
+  sales = play.game.sales.filter(sale => sale.year == 4)
+  expect sales.map(sale => sale.bull) == liked[..sales.size].map(each => each.bull)
+  expect 3000 - liked.size < sales.sum(sale => sale.doses) <= 3000
+  expect sales.any(sale => play.game.owners.has(sale.bull))
+  for id, stud in play.game.studs {
+    doses = sales.filter(sale => play.game.owners.get(sale.bull) == id).sum(sale => sale.doses)
+    expect stud.cash == cash[id] + 20 * doses
+  }
+}

@@ -228,6 +228,20 @@ test "whatever fails, a retry pays for a trial once and its daughters arrive onc
   })
 }
 
+test "a year's sales are published once it ends, with the top bull first" with scenarios {
+  with_server(() => {
+    class = new_class("ann")
+    class.advance_to(2)
+    top = class.read("/estimates").int_at("bulls.0.bull")
+    expect class.read("/sales?year=2").int_at("sales.size") == 0
+
+    class.advance_to(3)
+    sales = class.read("/sales?year=2")
+    expect sales.int_at("sales.0.bull") == top and sales.json_at("sales.0.stud") == "null"
+    expect sales.int_at("sales.0.income") == 20 * sales.int_at("sales.0.doses")
+  })
+}
+
 fn set_up_customer(name: Str) -> Customer {
   (class, spare) = (new_class(name), log_in(name))
   class.advance_to(1)

@@ -10,6 +10,8 @@ const first_daughters_per_herd = 8
 // Each year's catalog has enough for every stud to buy its fill, and these few more.
 const spare_lots = 4
 
+const doses_wanted_per_stud = 1500
+
 // Starts the game, or ends the current year. The caller names that year, so that a request that's
 // sent twice can't skip one.
 pub fn Game.advance(edit self, from_year: Int, edit world: World, edit rng: Rng) {
@@ -34,7 +36,7 @@ pub fn Game.advance(edit self, from_year: Int, edit world: World, edit rng: Rng)
       found_herds(edit world, edit rng)
       @phase = :playing
     }
-    :playing => {}
+    :playing => @sell_semen(world.herdbook.cows)
     :finished => fail Refusal.not_playing
   }
 
@@ -44,6 +46,17 @@ pub fn Game.advance(edit self, from_year: Int, edit world: World, edit rng: Rng)
     @year += 1
     deliver_records(@trials, @year, edit world, edit rng)
     @lots += new_lots(spare_lots + purchases_per_year * @studs.size, @year, edit world, edit rng)
+  }
+}
+
+// The founders belong to other businesses, so their share goes to nobody in the game.
+fn Game.sell_semen(edit self, cows: [Cow]) {
+  ranking = estimate.rank_bulls(cows)
+  for at, doses in market.doses_bought(ranking, doses_wanted_per_stud * @studs.size) {
+    if doses == 0 { continue }
+    sale = Sale { bull: ranking[at].bull, year: @year, doses }
+    if @owners.get(sale.bull) is some(stud) { @studs[stud].cash += sale.income() }
+    @sales.push(sale)
   }
 }
 
