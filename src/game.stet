@@ -5,7 +5,7 @@ import json { Json }
 import random { Rng }
 import server/store
 import ./estimate
-import ./herdbook { BullId, Cow, Herd, last_year, Milk, Parents, Year }
+import ./herdbook { BullId, Cow, CowId, Herd, Herdbook, last_year, Milk, Parents, Year }
 import ./kinship { Coefficient }
 import ./market
 import ./refusal { Refusal }
@@ -38,6 +38,16 @@ const max_daughters_per_year = 100  // for each stud
 // The daughters have to be born, grow up and be milked for a year.
 pub fn Trial.due_year(self) -> Int { @year + 3 }
 
+// Its bull calf is born as `year` ends.
+pub data Mating {
+  stud: StudId,
+  sire: BullId,
+  dam: CowId,
+  kinship: Coefficient,
+  year: Year,
+  calf: BullId? = none,
+}
+
 // What farmers bought of one bull in one year.
 pub data Sale { bull: BullId, year: Year, doses: Size }
 
@@ -52,9 +62,12 @@ pub type Game {
   pub readonly lots: List<Lot> = [],
   pub readonly owners: Map<BullId, StudId> = Map(),
   pub readonly trials: List<Trial> = [],
+  pub readonly matings: List<Mating> = [],
   pub readonly sales: List<Sale> = [],
 }
   claim every stud in @studs { stud.cash >= 0 }
+  claim every mating in @matings { mating.kinship <= @kinship_limit }
+  claim every method { @kinship_limit == old @kinship_limit }
 
   // No bull is sold twice.
   claim every method {

@@ -171,3 +171,56 @@ test "farmers buy by the year's estimates, and each bull's owner is paid" {
     expect stud.cash == cash[id] + 20 * doses
   }
 }
+
+fn Table.mate(edit self, stud: StudId, sire: BullId, dam: CowId) -> Mating {
+  @game.mate(stud, sire, dam, @world.herdbook)
+}
+
+fn Table.parents_of(self, bull: BullId) -> Parents {
+  @world.herdbook.bull(bull).parents else panic("he isn't a founder")
+}
+
+fn Table.daughter_of(self, sire: BullId) -> CowId {
+  CowId(@world.herdbook.cows.find_where(cow => cow.sire == sire) else panic("he has a daughter"))
+}
+
+test "a mating at the kinship limit is allowed, and a closer one costs nothing" {
+  var at_limit = started(1, kinship_limit: 0.125), just_over = started(1, kinship_limit: 0.124999)
+  bull = at_limit.buy(0)
+  expect just_over.buy(0) == bull
+  Parents { sire, dam } = at_limit.parents_of(bull)
+  half_sister = at_limit.daughter_of(sire)
+
+  before = just_over.game
+  expect just_over.mate(0, bull, half_sister) fails :too_closely_related
+  expect just_over.game == before
+  expect at_limit.mate(0, bull, dam) fails :too_closely_related
+  expect at_limit.mate(0, bull, half_sister).kinship == 0.125
+}
+
+test "a calf is born to its stud once, as the year ends, and is kin to his parents" {
+  var play = started(2, kinship_limit: 0.2)
+  sire = play.buy(1)
+  (dam, cash) = (CowId(0), play.game.studs[1].cash)
+  expect play.mate(1, sire, dam).calf is none and play.game.studs[1].cash == cash - 4000
+
+  play.advance()
+  calf = play.game.matings[0].calf else panic("he's born")
+  expect play.parents_of(calf) == Parents { sire, dam }
+  expect play.mate(1, calf, dam) fails :too_closely_related
+  play.advance()
+  expect play.game.owners == Map.of_pairs([(sire, 1), (calf, 1)])
+}
+
+test "a stud makes two matings a year with its own bulls, and a cow has one calf" {
+  var play = started(2, kinship_limit: 1)
+  (mine, theirs) = (play.buy(0), play.buy(1))
+  expect play.mate(0, theirs, CowId(0)) fails :not_your_bull
+  expect play.mate(0, mine, CowId(play.world.herdbook.cows.size)) fails :no_such_cow
+
+  for dam in 0..2 { _ = play.mate(0, mine, CowId(dam)) }
+  expect play.mate(0, mine, CowId(2)) fails :too_many_matings
+  expect play.mate(1, theirs, CowId(0)) fails :already_in_calf
+  play.advance()
+  _ = play.mate(0, mine, CowId(0))
+}

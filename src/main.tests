@@ -242,11 +242,58 @@ test "a year's sales are published once it ends, with the top bull first" with s
   })
 }
 
+fn Class.mate(self, owner: TestClient, sire: Int, dam: Int) -> Reply {
+  owner.post("{@path}/matings", json.object().put("sire", sire).put("dam", dam).finish())
+}
+
+fn Class.unrelated_cow(self, sire: Int) -> Int {
+  for dam in 0..192 by 24 {
+    if @read("/kinship?sire={sire}&dam={dam}").contains(`"kinship":0.000000`) { return dam }
+  }
+
+  panic("a lot descends from only two founders")
+}
+
+test "a bull can't be mated to his own dam, but can to an unrelated cow" with scenarios {
+  with_server(() => {
+    class = new_class("ann")
+    class.advance_to(1)
+    bull = class.buy_first_lot()
+    his_dam = class.read("/catalog").int_at("lots.0.dam.cow")
+    expect class.read("/kinship?sire={bull}&dam={his_dam}").body
+      == `{"kinship":0.250000,"is_within_limit":false}`
+    expect class.read("/kinship?sire={bull}&dam=9999").status() == 404
+    expect is_refused(class.mate(class.first, bull, his_dam), "too_closely_related")
+
+    expect class.mate(class.first, bull, class.unrelated_cow(bull)).status() == 201
+    class.advance_to(2)
+    calf = class.read("/matings").int_at("matings.0.calf")
+    expect class.read("/bulls").int_at("bulls.{calf}.sire") == bull
+  })
+}
+
+// The access test knows a leak by a name, and these pages have only numbers.
+test "no page of a game is shown to an outsider" with scenarios {
+  with_server(() => {
+    (class, other) = (new_class("ann"), new_class("bo"))
+    class.advance_to(1)
+    for page in [
+      "catalog", "bulls", "records", "estimates", "sales", "trials", "matings",
+      "kinship?sire=0&dam=0",
+    ] {
+      path = "{class.path}/{page}"
+      expect class.first.get(path).status() == 200 and anonymous().get(path).status() == 401
+      expect other.instructor.get(path).status() == 404 and other.first.get(path).status() == 404
+    }
+  })
+}
+
 fn set_up_customer(name: Str) -> Customer {
   (class, spare) = (new_class(name), log_in(name))
   class.advance_to(1)
   bull = class.buy(class.first, class.read("/catalog").int_at("lots.9.bull")).int_at("bull")
   expect class.order_trial(class.first, bull, :ashdown, 2).status() == 201
+  expect class.mate(class.first, bull, class.unrelated_cow(bull)).status() == 201
   Customer {
     people: [class.instructor, class.first, class.second],
     leavers: [(spare, spare.new_request("POST", "/logout", ""))],

@@ -7,6 +7,9 @@ const purchases_per_year = 3
 const fee_per_trial = 200
 const fee_per_daughter = 60
 
+const matings_per_year = 2
+pub const mating_fee = 4000
+
 pub fn Game.buy(edit self, stud: StudId, bull: BullId) -> Lot {
   claim if fails { identical(self, old self) }
   claim if succeeds {
@@ -65,6 +68,42 @@ pub fn Game.order_trial(
 }
 
 pub fn Trial.fee(self) -> Int { fee_per_trial + fee_per_daughter * @daughters }
+
+// Breeds a bull calf from one of the stud's bulls and any recorded cow.
+pub fn Game.mate(edit self, stud: StudId, sire: BullId, dam: CowId, book: Herdbook) -> Mating {
+  claim if fails { identical(self, old self) }
+  claim if succeeds {
+    result == Mating { stud, sire, dam, kinship: kinship.of_mates(book, sire, dam), year: @year }
+      and result.kinship <= @kinship_limit
+      and @matings == old @matings + [result]
+      and @owners.get(sire) == stud
+      and has_paid(old @studs, @studs, stud, mating_fee)
+  }
+
+  claim if fails :too_closely_related { kinship.of_mates(book, sire, dam) > @kinship_limit }
+
+  // A bull is never put to his own daughter, unless the instructor has allowed that much.
+  claim if succeeds and book.cow(dam).sire == sire { @kinship_limit >= 0.25 }
+
+  @check_playing()
+  @check_owner(stud, sire)
+  if not book.has_cow(dam) { fail Refusal.no_such_cow }
+
+  mating = Mating { stud, sire, dam, kinship: kinship.of_mates(book, sire, dam), year: @year }
+  if not @allows_kinship(mating.kinship) { fail Refusal.too_closely_related }
+
+  this_year = @matings.filter(each => each.year == @year)
+  if this_year.any(each => each.dam == dam) { fail Refusal.already_in_calf }
+  if this_year.count(each => each.stud == stud) >= matings_per_year {
+    fail Refusal.too_many_matings
+  }
+
+  @studs[stud].pay(mating_fee)
+  @matings.push(mating)
+  mating
+}
+
+pub fn Game.allows_kinship(self, coefficient: Coefficient) -> Bool { coefficient <= @kinship_limit }
 
 fn Game.check_owner(self, stud: StudId, bull: BullId) {
   if @owners.get(bull) != stud { fail Refusal.not_your_bull }

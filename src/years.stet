@@ -36,7 +36,10 @@ pub fn Game.advance(edit self, from_year: Int, edit world: World, edit rng: Rng)
       found_herds(edit world, edit rng)
       @phase = :playing
     }
-    :playing => @sell_semen(world.herdbook.cows)
+    :playing => {
+      @sell_semen(world.herdbook.cows)
+      @deliver_calves(edit world, edit rng)
+    }
     :finished => fail Refusal.not_playing
   }
 
@@ -57,6 +60,18 @@ fn Game.sell_semen(edit self, cows: [Cow]) {
     sale = Sale { bull: ranking[at].bull, year: @year, doses }
     if @owners.get(sale.bull) is some(stud) { @studs[stud].cash += sale.income() }
     @sales.push(sale)
+  }
+}
+
+fn Game.deliver_calves(edit self, edit world: World, edit rng: Rng) {
+  claim world.herdbook.cows == old world.herdbook.cows
+
+  for edit mating in @matings {
+    if mating.calf is not none { continue }
+    calf = world.add_son(Parents { sire: mating.sire, dam: mating.dam }, mating.year, edit rng)
+    if @owners.has(calf) { panic("a newborn calf has no owner yet") }
+    @owners[calf] = mating.stud
+    mating.calf = calf
   }
 }
 
