@@ -1,10 +1,11 @@
-// The routes that set a game up, move it on and show where it stands.
+// The routes that set a game up, move it on, show where it stands and reveal its end.
 import json { Json }
 import random { Rng }
 import server/http { Created, Reply, Request, Response, SignedIn }
 import server/private_rows { Private }
 import server/verbs { Verbs }
 import ./access
+import ./debrief { Debrief }
 import ./game { Game, Name, Phase, StudId }
 import ./herdbook { Year }
 import ./kinship { Coefficient }
@@ -19,6 +20,8 @@ pub fn add_routes(edit router: http.Router<Text>) {
   router.write("DELETE /games/:id", delete)
   router.write("POST /games/:id/studs", enroll)
   router.write("POST /games/:id/advance", advance)
+  router.write("POST /games/:id/reveal", reveal_truth)
+  router.read("GET /games/:id/debrief", show_debrief)
 }
 
 data StudView is Json { id: StudId, name: Text, cash: Int }
@@ -128,3 +131,21 @@ fn advance(caller: SignedIn<Text>, request: Request, id: Str, wanted: Advance) -
 
 // No seed is kept or chosen, so nobody can replay a game to learn its true values.
 fn fresh_rng() -> Rng { random.new(Random.bytes(8).load_le64(0)) }
+
+fn reveal_truth(caller: SignedIn<Text>, request: Request, id: Str) -> Response {
+  database.write(request, caller, (state, _) => {
+    instructor = access.instructor_for(state, caller, id)
+    var game = instructor.game(state)
+    game.reveal() catch refusal { fail refusal.to_error() }
+    instructor.save_game(edit state, game)
+    http.json_of(200, game_view(id, game, instructor.seat))
+  })
+}
+
+fn show_debrief(caller: SignedIn<Text>, request: Request, id: Str) -> Debrief {
+  database.read(request, state => {
+    viewer = access.viewer_for(state, caller, id)
+    debrief.of_game(viewer.game(state), viewer.world(state))
+      else fail Refusal.not_revealed.to_error()
+  })
+}

@@ -22,7 +22,7 @@ pub const starting_cash = 50_000
 
 pub data Stud { name: Name, cash: Int = starting_cash }
 
-pub type Phase = enrolling | playing | finished
+pub type Phase = enrolling | playing | finished | revealed
 pub Phase is Json
 
 // A young bull who is on sale for one year.
@@ -66,6 +66,8 @@ pub type Game {
   pub readonly sales: List<Sale> = [],
 }
   claim every stud in @studs { stud.cash >= 0 }
+  claim if @phase is :finished | :revealed { @year == last_year }
+  claim every method except [reveal] { (@phase is :revealed) == (old @phase is :revealed) }
   claim every mating in @matings { mating.kinship <= @kinship_limit }
   claim every method { @kinship_limit == old @kinship_limit }
 

@@ -14,11 +14,19 @@ import ./access
 import ./accounts
 import ./bureau
 import ./classroom
+import ./debrief
+import ./game { Game }
 import ./trainees
+import ./world { World }
 import ./state { database }
 
 // A game's rows can only be read for someone who has a seat in it.
 claim never uses private_rows.read_as except [access.viewer_for]
+
+// The true values leave a World only through the debrief, or blurred by chance in a year's records.
+claim never uses World.true_merit except [debrief.of_game]
+claim never uses World.true_feeding except [debrief.of_game]
+claim never uses World.record_daughter except [Game.advance]
 
 fn add_routes(edit router: http.Router<Text>) {
   accounts.add_routes(edit router)

@@ -3,7 +3,7 @@ import json
 import tasks
 import server/access_test { Customer }
 import server/request_search
-import server/scenarios { Reply, TestClient, anonymous, as_user, day, wait }
+import server/scenarios { Reply, TestClient, anonymous, as_user, day, kill, start, wait }
 import ./estimate
 import ./herdbook { BullId, Cow, Herd, Milk, Year }
 
@@ -32,9 +32,17 @@ test "a game needs a title, and a kinship limit from 0 to 1" with scenarios {
 data Class { path: Text, instructor: TestClient, first: TestClient, second: TestClient }
 
 fn new_class(name: Str) -> Class {
-  (instructor, first, second) = (sign_up(name), sign_up("{name}1"), sign_up("{name}2"))
-  id = instructor.post("/games", "\{\"title\":\"{name}\",\"kinship_limit\":0.0625}").text_at("id")
-  class = Class { path: "/games/{id}", instructor, first, second }
+  Class {
+    path: "",
+    instructor: sign_up(name),
+    first: sign_up("{name}1"),
+    second: sign_up("{name}2"),
+  }.in_new_game(name)
+}
+
+fn Class.in_new_game(self, name: Str) -> Class {
+  id = @instructor.post("/games", "\{\"title\":\"{name}\",\"kinship_limit\":0.0625}").text_at("id")
+  class = Class { ..self, path: "/games/{id}" }
   for trainee in ["{name}1", "{name}2"] { expect class.enroll(trainee).status() == 201 }
   class
 }
@@ -272,6 +280,35 @@ test "a bull can't be mated to his own dam, but can to an unrelated cow" with sc
   })
 }
 
+test "the truth is hidden from everyone until the instructor reveals it, after ten years"
+    with scenarios {
+  with_server(() => {
+    (class, outsider) = (new_class("ann"), sign_up("cy"))
+    (reveal_path, debrief_path) = ("{class.path}/reveal", "{class.path}/debrief")
+    class.advance_to(10)
+    expect is_refused(class.instructor.post(reveal_path, ""), "not_finished")
+    expect class.advance_from(10).text_at("phase") == "finished"
+
+    expect class.first.post(reveal_path, "").status() == 403
+    expect outsider.post(reveal_path, "").status() == 404
+    for person in [class.instructor, class.first] {
+      expect is_refused(person.get(debrief_path), "not_revealed")
+    }
+
+    for _ in 0..2 {
+      expect class.instructor.post(reveal_path, "").text_at("phase") == "revealed"
+    }
+
+    debrief = class.first.get(debrief_path)
+    expect debrief.int_at("herds.size") == 8 and debrief.int_at("standings.0.score") == 50_000
+    expect outsider.get(debrief_path).status() == 404
+
+    kill()
+    start([])
+    expect class.first.get(debrief_path).body == debrief.body
+  })
+}
+
 // The access test knows a leak by a name, and these pages have only numbers.
 test "no page of a game is shown to an outsider" with scenarios {
   with_server(() => {
@@ -294,6 +331,10 @@ fn set_up_customer(name: Str) -> Customer {
   bull = class.buy(class.first, class.read("/catalog").int_at("lots.9.bull")).int_at("bull")
   expect class.order_trial(class.first, bull, :ashdown, 2).status() == 201
   expect class.mate(class.first, bull, class.unrelated_cow(bull)).status() == 201
+
+  ended = class.in_new_game(name)
+  ended.advance_to(11)
+  expect ended.instructor.post("{ended.path}/reveal", "").status() == 200
   Customer {
     people: [class.instructor, class.first, class.second],
     leavers: [(spare, spare.new_request("POST", "/logout", ""))],
@@ -308,6 +349,7 @@ test "each route keeps classes apart" with scenarios {
 }
 
 test "no sequence of requests breaks a rule" (seed: request_search.Seed) with scenarios {
+  set_time_limit(5m)
   request_search.run(with_server, seed, set_up_customer)
 }
 

@@ -9,6 +9,8 @@ pub table Refusal     | message: Literal {
   no_studs            | "enroll a trainee first"
   wrong_year          | "that isn't the current year"
   not_playing         | "the game hasn't started, or is over"
+  not_finished        | "the ten years aren't over yet"
+  not_revealed        | "the instructor hasn't revealed the true values yet"
   not_on_sale         | "that bull isn't in this year's catalog"
   already_sold        | "that bull has been sold"
   too_many_purchases  | "your stud has bought all the bulls that it may this year"

@@ -40,7 +40,7 @@ pub fn Game.advance(edit self, from_year: Int, edit world: World, edit rng: Rng)
       @sell_semen(world.herdbook.cows)
       @deliver_calves(edit world, edit rng)
     }
-    :finished => fail Refusal.not_playing
+    :finished | :revealed => fail Refusal.not_playing
   }
 
   if @year == last_year {
@@ -50,6 +50,13 @@ pub fn Game.advance(edit self, from_year: Int, edit world: World, edit rng: Rng)
     deliver_records(@trials, @year, edit world, edit rng)
     @lots += new_lots(spare_lots + purchases_per_year * @studs.size, @year, edit world, edit rng)
   }
+}
+
+pub fn Game.reveal(edit self) {
+  claim succeeds == (old @phase is :finished | :revealed)
+
+  if @phase is :enrolling | :playing { fail Refusal.not_finished }
+  @phase = :revealed
 }
 
 // The founders belong to other businesses, so their share goes to nobody in the game.

@@ -1,0 +1,45 @@
+import random
+
+// Plays ten years with three studs. `play_year` makes each year's moves.
+fn played(seed: Int, play_year: fn(edit Game, World)) -> (Game, World) {
+  var game = Game("Spring class", 0.0625), rng = random.new(seed), world = World(edit rng)
+  for name in ["A", "B", "C"] { _ = game.add_stud(name) }
+  for year in 0..=10 {
+    if year > 0 { play_year(edit game, world) }
+    expect of_game(game, world) is none
+    game.advance(year, edit world, edit rng)
+  }
+
+  expect of_game(game, world) is none
+  game.reveal()
+  (game, world)
+}
+
+fn revealed(game: Game, world: World) -> Debrief {
+  of_game(game, world) else panic("it's revealed")
+}
+
+test "the true values are on the estimates' scale" {
+  (game, world) = played(each(1..4), (_, _) => {})
+  debrief = revealed(game, world)
+  ranked = debrief.bulls.filter(bull => bull.estimated_merit is not none)
+  expect ranked.size == 8 and ranked.sum(bull => bull.true_merit).abs() <= 4
+  expect debrief.bulls.size == world.herdbook.bulls.size
+  expect debrief.bulls.map(bull => -bull.true_merit).is_sorted()
+
+  // A herd has about 40 records, so its estimate has a standard error of under 200 kg.
+  for herd in debrief.herds { expect (herd.true_level - herd.estimated_level).abs() < 600 }
+}
+
+test "a score is cash plus the bulls who are truly above average, and equal scores share a rank" {
+  (game, world) = played(1, (game, _) => { _ = game.buy(1, game.lots_on_sale()[0].bull) })
+  debrief = revealed(game, world)
+  merits = debrief.bulls.filter(bull => bull.stud == 1).map(bull => bull.true_merit)
+  expect merits.size == 10 and merits.any(merit => merit < 0) and merits.any(merit => merit > 0)
+
+  expect debrief.standings.map(standing => (standing.stud, standing.rank))
+    == [(0, 1), (2, 1), (1, 3)]
+  expect debrief.standings[0].score == 50_000
+  expect debrief.standings[2].score
+    == game.studs[1].cash + 15 * merits.filter(merit => merit > 0).sum()
+}
