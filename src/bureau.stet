@@ -30,7 +30,7 @@ data Catalog is Json { year: Year, lots: List<LotView> }
 fn catalog(caller: SignedIn<Text>, request: Request, id: Str) -> Catalog {
   access.read_game(request, caller, id, (game, book) => {
     lots = game.lots_on_sale().map(lot => {
-      parents = book.bull(lot.bull).parents else panic("only a founder has no parents")
+      parents = book.parents(lot.bull)
       LotView {
         bull: lot.bull,
         price: lot.price,
@@ -145,9 +145,7 @@ fn estimates(caller: SignedIn<Text>, request: Request, id: Str) -> Estimates {
   })
 }
 
-fn raw_average(cows: [Cow]) -> Int {
-  estimate.average(cows.map(cow => Int(cow.milk))) else panic("there's at least one cow")
-}
+fn raw_average(cows: [Cow]) -> Int { estimate.mean(cows.map(cow => Int(cow.milk))) }
 
 data SaleView { year: Year, bull: BullId, stud: StudId?, doses: Int, income: Int }
 SaleView is Json { writes_null = true }

@@ -1,18 +1,34 @@
-// What the instructor reveals at the end. No other module may read the true values.
+// What the instructor reveals at the end. The true values can be read only through `of_game`.
 import json { Json }
 import ./estimate { Estimate }
 import ./game { Game, StudId }
 import ./herdbook { BullId, Cow, Herd }
+import ./misled
 import ./world { breed_average, World }
 
 // A stud's bulls count toward its score at this much for each kg of true merit above average. So
 // it's still worth buying and breeding when it's too late to test.
 const worth_per_kg = 15
 
-pub data Debrief { standings: List<Standing>, herds: List<HerdTruth>, bulls: List<BullTruth> }
+pub data Debrief {
+  standings: List<Standing>,
+  misled: List<misled.Case>,
+  herds: List<HerdTruth>,
+  bulls: List<BullTruth>,
+}
+
 pub Debrief is Json
 
-pub data Standing { rank: Int, stud: StudId, name: Text, cash: Int, bulls_worth: Int, score: Int }
+pub data Standing {
+  rank: Int,
+  stud: StudId,
+  name: Text,
+  cash: Int,
+  bulls_worth: Int,
+  score: Int,
+  times_misled: Int,
+}
+
 pub data HerdTruth { herd: Herd, feeding: Int, true_level: Int, estimated_level: Int }
 
 // A bull without daughters has only a true merit. `feeding` is the average of his daughters' herds.
@@ -37,11 +53,15 @@ pub fn of_game(game: Game, world: World) -> Debrief? {
 
   // Estimates compare a bull with the average ranked bull, so the true values do too.
   ranking = estimate.rank_bulls(world.herdbook.cows)
-  base = estimate.average(ranking.map(ranked => world.true_merit(:bull(ranked.bull))))
-    else panic("the founders are ranked")
-
+  base = estimate.mean(ranking.map(ranked => world.true_merit(:bull(ranked.bull))))
   bulls = true_bulls(game, world, ranking, base)
-  Debrief { standings: standings(game, bulls), herds: true_herds(world, ranking, base), bulls }
+  cases = misled.cases(game, world, base)
+  Debrief {
+    standings: standings(game, bulls, cases),
+    misled: cases,
+    herds: true_herds(world, ranking, base),
+    bulls,
+  }
 }
 
 fn true_herds(world: World, ranking: [Estimate], base: Int) -> List<HerdTruth> {
@@ -75,7 +95,7 @@ fn true_bulls(game: Game, world: World, ranking: [Estimate], base: Int) -> List<
 }
 
 // The winner comes first. Equal scores share a rank.
-fn standings(game: Game, bulls: [BullTruth]) -> List<Standing> {
+fn standings(game: Game, bulls: [BullTruth], cases: [misled.Case]) -> List<Standing> {
   worths = List.filled_by(game.studs.size, stud => {
     worth_per_kg * bulls.filter(bull => bull.stud == stud).sum(bull => max(bull.true_merit, 0))
   })
@@ -88,6 +108,7 @@ fn standings(game: Game, bulls: [BullTruth]) -> List<Standing> {
     cash: game.studs[stud].cash,
     bulls_worth: worths[stud],
     score: scores[stud],
+    times_misled: cases.count(case => case.stud == stud),
   })
 
   rows.sorted_by(standing => standing.rank)

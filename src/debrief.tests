@@ -43,3 +43,21 @@ test "a score is cash plus the bulls who are truly above average, and equal scor
   expect debrief.standings[2].score
     == game.studs[1].cash + 15 * merits.filter(merit => merit > 0).sum()
 }
+
+test "the standings count each stud's misled choices" {
+  (game, world) = played(1, (game, _) => {
+    _ = game.buy(2, game.lots_on_sale().sorted_by(lot => -lot.price)[3].bull)
+  })
+
+  debrief = revealed(game, world)
+  expect not debrief.misled.is_empty()
+  for standing in debrief.standings {
+    expect standing.times_misled == if standing.stud == 2 { debrief.misled.size } else { 0 }
+  }
+
+  for case in debrief.misled {
+    expect debrief.bulls.any(
+      bull => Int(bull.bull) == case.animal and bull.true_merit == case.chosen.true_merit
+    )
+  }
+}

@@ -149,3 +149,6 @@ pub fn herd_level(cows: [Cow], ranking: [Estimate], herd: Herd) -> Int? {
 pub fn average(values: [Int]) -> Int? {
   if values.is_empty() { none } else { values.sum().mul_div(1, values.size, :half_even) }
 }
+
+// The same, for values that can't be empty.
+pub fn mean(values: [Int]) -> Int { average(values) else panic("there's at least one value") }

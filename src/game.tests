@@ -42,7 +42,7 @@ test "each year has a new catalog, bred from unrelated parents" (seed: u8) {
     expect play.game.lots_on_sale().size == 10
     book = play.world.herdbook
     for lot in play.game.lots_on_sale() {
-      Parents { sire, dam } = book.bull(lot.bull).parents else panic("a lot has parents")
+      Parents { sire, dam } = book.parents(lot.bull)
       expect book.bull(lot.bull).born == year - 1 and kinship.of_mates(book, sire, dam) == 0
     }
   }
@@ -176,10 +176,6 @@ fn Table.mate(edit self, stud: StudId, sire: BullId, dam: CowId) -> Mating {
   @game.mate(stud, sire, dam, @world.herdbook)
 }
 
-fn Table.parents_of(self, bull: BullId) -> Parents {
-  @world.herdbook.bull(bull).parents else panic("he isn't a founder")
-}
-
 fn Table.daughter_of(self, sire: BullId) -> CowId {
   CowId(@world.herdbook.cows.find_where(cow => cow.sire == sire) else panic("he has a daughter"))
 }
@@ -188,7 +184,7 @@ test "a mating at the kinship limit is allowed, and a closer one costs nothing" 
   var at_limit = started(1, kinship_limit: 0.125), just_over = started(1, kinship_limit: 0.124999)
   bull = at_limit.buy(0)
   expect just_over.buy(0) == bull
-  Parents { sire, dam } = at_limit.parents_of(bull)
+  Parents { sire, dam } = at_limit.world.herdbook.parents(bull)
   half_sister = at_limit.daughter_of(sire)
 
   before = just_over.game
@@ -206,7 +202,7 @@ test "a calf is born to its stud once, as the year ends, and is kin to his paren
 
   play.advance()
   calf = play.game.matings[0].calf else panic("he's born")
-  expect play.parents_of(calf) == Parents { sire, dam }
+  expect play.world.herdbook.parents(calf) == Parents { sire, dam }
   expect play.mate(1, calf, dam) fails :too_closely_related
   play.advance()
   expect play.game.owners == Map.of_pairs([(sire, 1), (calf, 1)])

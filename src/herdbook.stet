@@ -57,6 +57,11 @@ pub fn Herdbook.has_cow(self, id: CowId) -> Bool { Int(id) < @cows.size }
 pub fn Herdbook.bull(self, id: BullId) -> Bull { @bulls[Int(id)] }
 pub fn Herdbook.cow(self, id: CowId) -> Cow { @cows[Int(id)] }
 
+// For any bull but a founder.
+pub fn Herdbook.parents(self, id: BullId) -> Parents {
+  @bull(id).parents else panic("only a founder has no parents")
+}
+
 pub fn Herdbook.add_bull(edit self, bull: Bull) -> BullId {
   require if bull.parents is some(parents) { @has_bull(parents.sire) and @has_cow(parents.dam) }
 
