@@ -46,7 +46,8 @@ test "a score is cash plus the bulls who are truly above average, and equal scor
 
 test "the standings count each stud's misled choices" {
   (game, world) = played(1, (game, _) => {
-    _ = game.buy(2, game.lots_on_sale().sorted_by(lot => -lot.price)[3].bull)
+    if game.year > 6 { return }  // The dearest lots would soon use up its cash.
+    _ = game.buy(2, game.lots_on_sale().sorted_by(lot => -lot.price)[0].bull)
   })
 
   debrief = revealed(game, world)
@@ -57,7 +58,7 @@ test "the standings count each stud's misled choices" {
 
   for case in debrief.misled {
     expect debrief.bulls.any(
-      bull => Int(bull.bull) == case.animal and bull.true_merit == case.chosen.true_merit
+      bull => Int(bull.bull) == case.chosen.id and bull.true_merit == case.chosen.true_merit
     )
   }
 }

@@ -1,108 +1,113 @@
-// Finds the choices in which a trainee was misled by a well-fed herd.
+// Finds the choices in which a trainee was misled by a well-fed herd. Each choice is set beside the
+// animal that they could have had instead, and that would have looked best had all herds fed alike.
 import json { Json }
 import ./estimate
 import ./game { Game, Lot, StudId }
 import ./herdbook { Animal, BullId, Cow, CowId, Year }
+import ./kinship
 import ./world { World }
 
 // How an animal looked, and the truth behind that. `milk` is the average of the raw records that
 // spoke for it, and `feeding` is how much of that came from their herds.
-pub data Showing { milk: Int, feeding: Int, true_merit: Int }
+pub data Showing { id: Int, milk: Int, feeding: Int, true_merit: Int }
 
-// A purchase is judged by the bull's dam's record, against that year's catalog. A mating's sire is
-// judged by his daughters' records, against the stud's other proven bulls, and its dam by her own,
-// against all the cows recorded by then.
+fn Showing.fair_milk(self) -> Int { @milk - @feeding }
+
+// A purchase is judged by the record of the bull's dam. A mating is two choices: a sire, by his
+// daughters' records, and a dam, by her own.
 pub type Choice = purchase | sire | dam
 
-// `animal` is a cow's id if the choice was of a dam, and otherwise a bull's. `field` is the average
-// of the animals that it was chosen from, including itself.
-pub data Case {
-  stud: StudId,
-  year: Year,
-  choice: Choice,
-  animal: Int,
-  chosen: Showing,
-  field: Showing,
-}
-
+// The two animals are cows if the choice was of a dam, and otherwise bulls.
+pub data Case { stud: StudId, year: Year, choice: Choice, chosen: Showing, passed_over: Showing }
 pub Case is Json
 
-// It looked better than the field, wouldn't have without its feeding, and was really worse.
-fn is_misleading(chosen: Showing, field: Showing) -> Bool {
+// Its herds were well fed. It looked better than the other, wouldn't have without its feeding, and
+// was really worse.
+fn is_misleading(chosen: Showing, passed_over: Showing) -> Bool {
   // Nobody is blamed for a good choice, or for one that feeding did nothing to flatter.
   claim if result {
-    chosen.true_merit < field.true_merit and chosen.feeding > field.feeding
+    chosen.true_merit < passed_over.true_merit and chosen.feeding > passed_over.feeding
   }
 
-  chosen.milk > field.milk
-    and chosen.milk - chosen.feeding <= field.milk - field.feeding
-    and chosen.true_merit < field.true_merit
+  chosen.feeding > 0
+    and chosen.milk > passed_over.milk
+    and chosen.fair_milk() < passed_over.fair_milk()
+    and chosen.true_merit < passed_over.true_merit
 }
 
 // The cases come in order of year. Their true merits are relative to `base`.
 pub fn cases(game: Game, world: World, base: Int) -> List<Case> {
   var choices = List<Case>()
   for year in 1..=game.year {
-    view = YearView { game, world, base, year, families: families_by(world, year) }
+    view = YearView { game, world, base, year }
     choices += view.purchases() + view.sires() + view.dams()
   }
 
-  choices.filter(case => is_misleading(case.chosen, case.field))
+  choices.filter(case => is_misleading(case.chosen, case.passed_over))
 }
 
-// `families` has only the records that had arrived by `year`.
-type YearView {
-  game: read Game,
-  world: read World,
-  base: Int,
-  year: Year,
-  families: Map<BullId, List<Cow>>,
-}
+// One year's choices, judged by the records that had arrived by then.
+type YearView { game: read Game, world: read World, base: Int, year: Year }
 
-fn families_by(world: World, year: Year) -> Map<BullId, List<Cow>> {
-  world.herdbook.cows.filter(cow => cow.recorded <= year).group_by(cow => cow.sire)
-}
-
+// The alternatives are the lots that nobody bought.
 fn YearView.purchases(self) -> List<Case> {
   lots = @game.lots.filter(lot => lot.year == @year)
-  field = average_of(lots.map(lot => @lot_showing(lot)))
+  unsold = lots.filter(lot => not @game.owners.has(lot.bull)).map(lot => @lot_showing(lot))
   lots.filter_map(lot => Case {
     stud: try @game.owners.get(lot.bull),
     year: @year,
     choice: :purchase,
-    animal: Int(lot.bull),
     chosen: @lot_showing(lot),
-    field,
+    passed_over: try unsold.max_by(other => other.fair_milk()),
   })
 }
 
-// A sire who had no daughters yet had no records to mislead anyone.
+// The alternatives are the stud's bulls who had daughters, and were far enough from the dam. A sire
+// who had none yet had no records to mislead anyone.
 fn YearView.sires(self) -> List<Case> {
+  families = @world.herdbook.cows.filter(cow => cow.recorded <= @year).group_by(cow => cow.sire)
   @game.matings.filter(mating => mating.year == @year).filter_map(mating => {
-    chosen = @showing(:bull(mating.sire), try @families.get(mating.sire))
-    field = average_of(@families.filter_map((bull, daughters) => {
-      if @game.owners.get(bull) == mating.stud { @showing(:bull(bull), daughters) } else { none }
-    }))
+    others = families.filter_map((bull, daughters) => {
+      if @game.owners.get(bull) == mating.stud and @may_mate(bull, mating.dam) {
+        @showing(:bull(bull), daughters)
+      } else {
+        none
+      }
+    })
 
-    Case { stud: mating.stud, year: @year, choice: :sire, animal: Int(mating.sire), chosen, field }
+    Case {
+      stud: mating.stud,
+      year: @year,
+      choice: :sire,
+      chosen: @showing(:bull(mating.sire), try families.get(mating.sire)),
+      passed_over: try others.max_by(other => other.fair_milk()),
+    }
   })
 }
 
+// The alternatives are the cows that nobody mated that year, and that were far enough from the
+// sire.
 fn YearView.dams(self) -> List<Case> {
-  var recorded = List<Showing>()
+  matings = @game.matings.filter(mating => mating.year == @year)
+  taken = Set.of(matings.map(mating => mating.dam))
+  var free = List<Showing>()
   for at, cow in @world.herdbook.cows {
-    if cow.recorded <= @year { recorded.push(@cow_showing(CowId(at))) }
+    if cow.recorded <= @year and not taken.has(CowId(at)) { free.push(@cow_showing(CowId(at))) }
   }
 
-  field = average_of(recorded)
-  @game.matings.filter(mating => mating.year == @year).map(mating => Case {
+  // With the best first, each mating needs the kinship of only a few.
+  free.sort_by_int(cow => -cow.fair_milk())
+  matings.filter_map(mating => Case {
     stud: mating.stud,
     year: @year,
     choice: :dam,
-    animal: Int(mating.dam),
     chosen: @cow_showing(mating.dam),
-    field,
+    passed_over: try free.first_where(cow => @may_mate(mating.sire, CowId(cow.id))),
   })
+}
+
+fn YearView.may_mate(self, sire: BullId, dam: CowId) -> Bool {
+  @game.allows_kinship(kinship.of_mates(@world.herdbook, sire, dam))
 }
 
 fn YearView.lot_showing(self, lot: Lot) -> Showing {
@@ -115,16 +120,12 @@ fn YearView.cow_showing(self, id: CowId) -> Showing {
 
 fn YearView.showing(self, animal: Animal, records: [Cow]) -> Showing {
   Showing {
+    id: match animal {
+      :bull(id) => Int(id)
+      :cow(id) => Int(id)
+    },
     milk: estimate.mean(records.map(cow => Int(cow.milk))),
     feeding: estimate.mean(records.map(cow => @world.true_feeding(cow.herd))),
     true_merit: @world.true_merit(animal) - @base,
-  }
-}
-
-fn average_of(field: [Showing]) -> Showing {
-  Showing {
-    milk: estimate.mean(field.map(each => each.milk)),
-    feeding: estimate.mean(field.map(each => each.feeding)),
-    true_merit: estimate.mean(field.map(each => each.true_merit)),
   }
 }

@@ -2,19 +2,22 @@ import random
 import ./herdbook { Herd }
 
 test "a choice is misled only if feeding made all of its lead, and it was really worse" {
-  field = Showing { milk: 9000, feeding: 0, true_merit: 0 }
-  flattered = Showing { milk: 10_500, feeding: 1500, true_merit: -1 }
-  expect is_misleading(flattered, field)
-  expect not is_misleading(Showing { ..flattered, true_merit: 0 }, field)  // lucky
-  expect not is_misleading(Showing { ..flattered, feeding: 1499 }, field)  // unlucky
-  expect not is_misleading(Showing { ..flattered, milk: 9000 }, field)     // It never looked good.
-  expect not is_misleading(field, field)
+  other = Showing { id: 1, milk: 9000, feeding: 0, true_merit: 0 }
+  flattered = Showing { id: 2, milk: 10_500, feeding: 1501, true_merit: -1 }
+  expect is_misleading(flattered, other)
+  expect not is_misleading(Showing { ..flattered, true_merit: 0 }, other)  // lucky
+  expect not is_misleading(Showing { ..flattered, feeding: 1500 }, other)  // unlucky
+  expect not is_misleading(Showing { ..flattered, milk: 9000 }, other)  // It never looked better.
+  expect not is_misleading(other, other)
+
+  // An average herd isn't a well-fed one, however poor the other is.
+  expect not is_misleading(Showing { ..flattered, feeding: 0 }, Showing { ..other, feeding: -2000 })
 }
 
 type Play { game: Game, world: World, rng: random.Rng }
 
-fn started(seed: Int) -> Play {
-  var game = Game("Spring class", 1), rng = random.new(seed), world = World(edit rng)
+fn started(seed: Int, kinship_limit: kinship.Coefficient = 1) -> Play {
+  var game = Game("Spring class", kinship_limit), rng = random.new(seed), world = World(edit rng)
   for name in ["Careful", "Hasty"] { _ = game.add_stud(name) }
   game.advance(0, edit world, edit rng)
   Play { game, world, rng }
@@ -30,28 +33,36 @@ fn Play.herds_by_feeding(self) -> List<Herd> {
 
 fn Play.dam_of(self, lot: Lot) -> Cow { @world.herdbook.cow(@world.herdbook.parents(lot.bull).dam) }
 
-test "buying from the best-fed herds misleads, and buying from the worst never does" {
-  var found = List<Case>()
+fn Play.fair_milk(self, cow: Cow) -> Int { cow.milk - @world.true_feeding(cow.herd) }
+
+test "buying by raw records often misleads, and allowing for the herd never does" {
+  var found = 0
   for seed in 0..10 {
     var play = started(seed)
     for year in 1..=8 {
       play.advance_to(year)
-      lots =
-        play.game.lots_on_sale().sorted_by(lot => play.world.true_feeding(play.dam_of(lot).herd))
-      _ = play.game.buy(0, lots[0].bull)
-      _ = play.game.buy(1, lots[9].bull)
+      lots = play.game.lots_on_sale()
+      careful = lots.sorted_by(lot => play.fair_milk(play.dam_of(lot)))[9].bull
+      hasty =
+        lots.filter(lot => lot.bull != careful).sorted_by(lot => play.dam_of(lot).milk)[8].bull
+      _ = play.game.buy(0, careful)
+      _ = play.game.buy(1, hasty)
     }
 
     for case in cases(play.game, play.world, 0) {
-      lot = play.game.lots.first_where(lot => Int(lot.bull) == case.animal) else panic("it's a lot")
-      expect case.choice is :purchase and case.stud == 1 and case.year == lot.year
-      expect case.chosen.milk == play.dam_of(lot).milk
-      expect case.chosen.true_merit == play.world.true_merit(:bull(lot.bull))
-      found.push(case)
+      expect case.choice is :purchase and case.stud == 1
+      expect not play.game.owners.has(BullId(case.passed_over.id))
+      for shown in [case.chosen, case.passed_over] {
+        lot = play.game.lots.first_where(lot => Int(lot.bull) == shown.id) else panic("it's a lot")
+        expect lot.year == case.year and shown.milk == play.dam_of(lot).milk
+        expect shown.true_merit == play.world.true_merit(:bull(lot.bull))
+      }
+
+      found += 1
     }
   }
 
-  expect found.size >= 10  // About a quarter of the 80 should be.
+  expect found >= 16  // a fifth of Hasty's 80 purchases
 }
 
 test "a worse sire who was tested in the best herd misleads, once his records have arrived" {
@@ -71,21 +82,31 @@ test "a worse sire who was tested in the best herd misleads, once his records ha
   }
 
   sires = cases(play.game, play.world, 0).filter(case => case.choice is :sire)
-  expect sires.map(case => (case.stud, case.year, case.animal)) == [(1, 4, Int(worse))]
+  expect sires.map(case => (case.stud, case.year, case.chosen.id)) == [(1, 4, Int(worse))]
+  expect sires[0].passed_over.id == Int(better)
   expect sires[0].chosen.feeding == play.world.true_feeding(herds[7])
 }
 
-test "a poor cow with a good record from the best herd misleads" {
-  var play = started(1)
-  (book, best_fed) = (play.world.herdbook, play.herds_by_feeding()[7])
-  dam = List.filled_by(book.cows.size, at => CowId(at)).first_where(id => {
-    book.cow(id).herd == best_fed
-      and 9500 < book.cow(id).milk < 10_300
-      and play.world.true_merit(:cow(id)) < -200
-  }) else panic("this seed has such a cow")
+test "a misleading dam is set beside the best cow that could have been used instead" {
+  var found = 0
+  for seed in 0..20 {
+    var play = started(seed, kinship_limit: 0)
+    (book, sire) = (play.world.herdbook, play.game.buy(1, play.game.lots[0].bull).bull)
+    unrelated = List
+      .filled_by(book.cows.size, at => CowId(at))
+      .filter(id => kinship.of_mates(book, sire, id) == 0)
+    dam = unrelated.max_by(id => book.cow(id).milk) else panic("most cows are unrelated")
+    best =
+      unrelated.max_by(id => play.fair_milk(book.cow(id))) else panic("most cows are unrelated")
+    _ = play.game.mate(1, sire, dam, book)
+    play.advance_to(5)  // Later records make no difference.
 
-  sire = play.game.buy(0, play.game.lots[0].bull).bull
-  _ = play.game.mate(0, sire, dam, book)
-  dams = cases(play.game, play.world, 0).filter(case => case.choice is :dam)
-  expect dams.map(case => (case.stud, case.year, case.animal)) == [(0, 1, Int(dam))]
+    dams = cases(play.game, play.world, 0).filter(case => case.choice is :dam)
+    was_worse = play.world.true_merit(:cow(dam)) < play.world.true_merit(:cow(best))
+    expected: List<(Int, Int)> = if was_worse { [(Int(dam), Int(best))] } else { [] }
+    expect dams.map(case => (case.chosen.id, case.passed_over.id)) == expected
+    found += dams.size
+  }
+
+  expect found > 0
 }
