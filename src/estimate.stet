@@ -28,6 +28,10 @@ pub proof fn a_herds_level_is_ignored(cows: [Cow], shifted: [Cow], herd: Herd, a
   }
 
   claim rank_bulls(shifted) == rank_bulls(cows)
+
+  // The solver is given the very same input, so its floats round the same way. Without this step,
+  // the search for a proof is close to its limit.
+  prove identical(within_herds(shifted), within_herds(cows))
 }
 
 // `excess` is how much more she gave than her herd's first cow.
