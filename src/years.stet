@@ -105,13 +105,7 @@ fn deliver_records(trials: [Trial], year: Year, edit world: World, edit rng: Rng
       == recorded(old world.herdbook.cows, bull, herd) + ordered_in(trials, year - 3, bull, herd)
   }
 
-  for at, trial in trials {
-    invariant every bull: BullId, herd: Herd {
-      recorded(world.herdbook.cows, bull, herd)
-        == recorded(old world.herdbook.cows, bull, herd)
-          + ordered_in(trials[..at], year - 3, bull, herd)
-    }
-
+  for trial in trials {
     if trial.due_year() == year {
       record_daughters(trial.bull, trial.herd, trial.daughters, year, edit world, edit rng)
     }
