@@ -18,7 +18,7 @@ pub type Name = Text
 pub type StudId = Size
 
 const max_studs = 30
-pub const starting_cash = 50_000
+const starting_cash = 50_000
 
 pub data Stud { name: Name, cash: Int = starting_cash }
 
@@ -66,6 +66,7 @@ pub type Game {
   pub readonly sales: List<Sale> = [],
 }
   claim every stud in @studs { stud.cash >= 0 }
+  claim every method except [advance] { @year == old @year }
   claim if @phase is :finished | :revealed { @year == last_year }
   claim every method except [reveal] { (@phase is :revealed) == (old @phase is :revealed) }
   claim every mating in @matings { mating.kinship <= @kinship_limit }

@@ -41,6 +41,7 @@ test "each year has a new catalog, bred from unrelated parents" (seed: u8) {
     play.advance()
     expect play.game.lots_on_sale().size == 10
     book = play.world.herdbook
+    expect book.cows.all(cow => Int(cow.sire) < 8 and cow.recorded <= year)
     for lot in play.game.lots_on_sale() {
       Parents { sire, dam } = book.parents(lot.bull)
       expect book.bull(lot.bull).born == year - 1 and kinship.of_mates(book, sire, dam) == 0

@@ -16,9 +16,9 @@ import ./bureau
 import ./classroom
 import ./debrief
 import ./game { Game }
+import ./state { database }
 import ./trainees
 import ./world { World }
-import ./state { database }
 
 // A game's rows can only be read for someone who has a seat in it.
 claim never uses private_rows.read_as except [access.viewer_for]

@@ -15,6 +15,10 @@ const doses_wanted_per_stud = 1500
 // Starts the game, or ends the current year. The caller names that year, so that a request that's
 // sent twice can't skip one.
 pub fn Game.advance(edit self, from_year: Int, edit world: World, edit rng: Rng) {
+  // No year comes twice or is skipped, and no trial is dropped.
+  claim if succeeds and @phase is :playing { @year == old @year + 1 }
+  claim @trials == old @trials
+
   // Records are never changed or removed. A bull that a stud can own gains just the daughters that
   // were ordered three years before the new one, each once and in her own herd.
   claim is_extended(old world.herdbook.cows, world.herdbook.cows)
