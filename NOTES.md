@@ -28,3 +28,16 @@ SPEC.md is a short brief. These are the readings that the program follows, for t
 - An instructor has at most 50 games, and a game at most 30 studs. The instructor can't also play.
 - A trainee isn't asked before being enrolled, and can't be taken out of a game.
 - Deleting an account deletes the games that it ran. Its studs stay in other games, and stand idle.
+- Everyone in a game sees every stud's cash and moves.
+- A year ends when the instructor says so, whether or not the trainees have moved. A move that
+  arrives just after that counts for the new year.
+- Each game is dealt at random, and can't be replayed. A herd's feeding stays the same all game.
+- A daughter has one record. Her dam is an unrelated farm cow, so a trial never meets the kinship
+  limit. Estimates don't use a bull's relatives other than his daughters.
+- Bulls with equal estimates are ranked by id. Studs with equal scores share a rank.
+- Animals never age out, and bulls can't be resold. A cow has at most one mating a year. A calf from
+  year 10 is born in time for the score.
+- Kinship is shown to six places, rounded up.
+- In the debrief, the best alternative is the one with the highest record once feeding is taken out:
+  among that year's unsold lots, the stud's proven bulls, or the cows that nobody mated that year.
+  A mate that the kinship limit ruled out isn't one.
