@@ -118,31 +118,59 @@ data Estimates is Json {
 
 // These are worked out for each request, so they can't fall behind the herdbook.
 fn estimates(caller: SignedIn<Text>, request: Request, id: Str) -> Estimates {
-  access.read_game(request, caller, id, (game, book) => {
-    ranking = estimate.rank_bulls(book.cows)
-    daughters = book.cows.group_by(cow => cow.sire)
-    bulls = List.filled_by(ranking.size, at => {
-      ranked = ranking[at]
-      BullEstimate {
-        rank: at + 1,
-        bull: ranked.bull,
-        merit: ranked.merit,
-        daughters: ranked.daughters,
-        reliability: ranked.reliability(),
-        raw_average: raw_average(
-          daughters.get(ranked.bull) else panic("he's ranked by his daughters")
-        ),
-      }
-    })
+  access.read_game(request, caller, id, (game, book) => estimates_of(game.year, book))
+}
 
-    herds = Herd.all.filter_map(herd => {
-      level = try estimate.herd_level(book.cows, ranking, herd)
-      cows = book.cows.filter(cow => cow.herd == herd)
-      HerdEstimate { herd, records: cows.size, level, raw_average: raw_average(cows) }
-    })
+fn estimates_of(year: Year, book: Herdbook) -> Estimates {
+  // The page is the ranking of the herdbook's records, each taken once, and rank 1 is the best.
+  claim result.records == book.cows.size
+  claim result.bulls.size == estimate.rank_bulls(book.cows).size
+  claim every at, ranked in estimate.rank_bulls(book.cows) {
+    result.bulls[at].bull == ranked.bull and result.bulls[at].merit == ranked.merit
+  }
 
-    Estimates { year: game.year, records: book.cows.size, bulls, herds }
+  claim every at, row in result.bulls {
+    row.rank == at + 1
+      and row.daughters == book.cows.count(cow => cow.sire == row.bull)
+      and row.reliability == 100 * row.daughters / (row.daughters + 15)
+  }
+
+  claim every row in result.herds {
+    row.records == book.cows.count(cow => cow.herd == row.herd)
+      and row.level == estimate.herd_level(book.cows, estimate.rank_bulls(book.cows), row.herd)
+  }
+
+  // No bull is ranked ahead of a better one.
+  claim every a in result.bulls {
+    every b in result.bulls {
+      if a.merit > b.merit { a.rank < b.rank }
+    }
+  }
+
+  cows = book.cows
+  ranking = estimate.rank_bulls(cows)
+  daughters = cows.group_by(cow => cow.sire)
+  bulls = List.filled_by(ranking.size, at => {
+    ranked = ranking[at]
+    BullEstimate {
+      rank: at + 1,
+      bull: ranked.bull,
+      merit: ranked.merit,
+      daughters: ranked.daughters,
+      reliability: ranked.reliability(),
+      raw_average: raw_average(
+        daughters.get(ranked.bull) else panic("he's ranked by his daughters")
+      ),
+    }
   })
+
+  herds = Herd.all.filter_map(herd => {
+    level = try estimate.herd_level(cows, ranking, herd)
+    members = cows.filter(cow => cow.herd == herd)
+    HerdEstimate { herd, records: members.size, level, raw_average: raw_average(members) }
+  })
+
+  Estimates { year, records: cows.size, bulls, herds }
 }
 
 fn raw_average(cows: [Cow]) -> Int { estimate.mean(cows.map(cow => Int(cow.milk))) }

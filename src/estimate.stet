@@ -17,7 +17,24 @@ const settled_kg = 0.00001
 const herd_count = Herd.all.size
 
 // Returns the bulls who have daughters among `cows`, best first. Equal ones are in order of id.
-pub fn rank_bulls(cows: [Cow]) -> List<Estimate> { rank_families(families_of(within_herds(cows))) }
+pub fn rank_bulls(cows: [Cow]) -> List<Estimate> {
+  claim every cow in cows { result.any(ranked => ranked.bull == cow.sire) }
+  claim every ranked in result {
+    ranked.daughters == cows.count(cow => cow.sire == ranked.bull)
+  }
+
+  claim every ranked in result { ranked.daughters > 0 }
+  claim is_in_order(result)
+
+  rank_families(families_of(within_herds(cows)))
+}
+
+// No bull is listed twice, or above one with a better estimate.
+spec fn is_in_order(ranking: [Estimate]) -> Bool {
+  every at, later in ranking {
+    every earlier in ranking[..at] { earlier.bull != later.bull and earlier.merit >= later.merit }
+  }
+}
 
 pub proof fn a_herds_level_is_ignored(cows: [Cow], shifted: [Cow], herd: Herd, amount: Int) {
   require shifted.size == cows.size
@@ -58,10 +75,12 @@ type Family = [Group; herd_count]
 fn families_of(records: [Record]) -> Map<BullId, Family> {
   // Each record is in its own sire's group for its own herd, once, and in no other.
   claim every bull: BullId, herd: Herd { is_tally(result, records, bull, herd) }
+  claim every bull: BullId { is_head_count(result, records, bull) }
 
   var families = Map<BullId, Family>()
   for at, record in records {
     invariant every bull: BullId, herd: Herd { is_tally(families, records[..at], bull, herd) }
+    invariant every bull: BullId { is_head_count(families, records[..at], bull) }
 
     edit family = families.get_or_insert(record.sire, [Group {}; herd_count])
     family[Int(record.herd)].daughters += 1
@@ -82,10 +101,34 @@ spec fn is_tally(
   group.daughters == own.size and group.excess == own.sum(record => record.excess)
 }
 
+// A bull has a family only if he has daughters, and its groups add up to them.
+spec fn is_head_count(families: Map<BullId, Family>, records: [Record], bull: BullId) -> Bool {
+  daughters = records.count(record => record.sire == bull)
+  match families.get(bull) {
+    some(family) => daughters > 0 and family.sum(group => group.daughters) == daughters
+    none => daughters == 0
+  }
+}
+
 fn rank_families(families: Map<BullId, Family>) -> List<Estimate> {
+  claim every bull, _ in families { result.any(ranked => ranked.bull == bull) }
+  claim every ranked in result {
+    families.get(ranked.bull) is some(family)
+      and ranked.daughters == family.sum(group => group.daughters)
+  }
+
+  claim is_in_order(result)
+
   merits = settle(families.values())
   var ranking = List<Estimate>()
   for bull, family in families {
+    invariant every ranked in ranking { not _rest.has(ranked.bull) }
+    invariant every i, a in ranking {
+      every j, b in ranking {
+        if i != j { a.bull != b.bull }
+      }
+    }
+
     merit = merits[ranking.size].round().to_int() else panic("a merit is finite")
     ranking.push(Estimate { bull, daughters: daughters_in(family), merit })
   }
@@ -151,6 +194,10 @@ pub fn herd_level(cows: [Cow], ranking: [Estimate], herd: Herd) -> Int? {
 
 // To the nearest whole number, or none if there are no values.
 pub fn average(values: [Int]) -> Int? {
+  claim if result is some(nearest) {
+    2 * (nearest * values.size - values.sum()).abs() <= values.size
+  }
+
   if values.is_empty() { none } else { values.sum().mul_div(1, values.size, :half_even) }
 }
 
