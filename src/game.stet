@@ -4,7 +4,7 @@ part moves, years
 import json { Json }
 import random { Rng }
 import server/store
-import ./estimate
+import ./estimate { Estimate }
 import ./herdbook { BullId, Cow, CowId, Herd, Herdbook, last_year, Milk, Parents, Year }
 import ./kinship { Coefficient }
 import ./market

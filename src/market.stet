@@ -13,6 +13,13 @@ pub fn doses_bought(ranking: [Estimate], wanted: Size) -> List<Int> {
     }
   }
 
+  // Each bull above average gets his share by the square of his estimate, rounded down.
+  claim every at, bull in ranking {
+    squares = ranking.sum(each => max(each.merit, 0) * max(each.merit, 0))
+    result[at]
+      == if bull.merit > 0 and squares > 0 { wanted * bull.merit * bull.merit / squares } else { 0 }
+  }
+
   total = ranking.sum(estimate => appeal(estimate.merit))
   ranking.map(estimate => if total == 0 { 0 } else { wanted * appeal(estimate.merit) / total })
 }

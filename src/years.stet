@@ -32,6 +32,15 @@ pub fn Game.advance(edit self, from_year: Int, edit world: World, edit rng: Rng)
     }
   }
 
+  // Farmers buy by the estimates that were published in the year that ends, and owners are paid.
+  claim if succeeds and old @phase is :playing {
+    ranking = estimate.rank_bulls(old world.herdbook.cows)
+    bought = market.doses_bought(ranking, doses_wanted_per_stud * @studs.size)
+    (old @sales).is_prefix_of(@sales)
+      and are_sales_of(@sales[old @sales.size..], ranking, bought, old @year)
+      and are_paid_for(old @studs, @studs, @sales[old @sales.size..], old @owners)
+  }
+
   if from_year != @year { fail Refusal.wrong_year }
 
   match @phase {
@@ -65,12 +74,48 @@ pub fn Game.reveal(edit self) {
 
 // The founders belong to other businesses, so their share goes to nobody in the game.
 fn Game.sell_semen(edit self, cows: [Cow]) {
+  claim {
+    ranking = estimate.rank_bulls(cows)
+    bought = market.doses_bought(ranking, doses_wanted_per_stud * @studs.size)
+    (old @sales).is_prefix_of(@sales)
+      and are_sales_of(@sales[old @sales.size..], ranking, bought, @year)
+      and are_paid_for(old @studs, @studs, @sales[old @sales.size..], @owners)
+  }
+
   ranking = estimate.rank_bulls(cows)
-  for at, doses in market.doses_bought(ranking, doses_wanted_per_stud * @studs.size) {
+  bought = market.doses_bought(ranking, doses_wanted_per_stud * @studs.size)
+  for at, doses in bought {
+    invariant (old @sales).is_prefix_of(@sales)
+    invariant are_sales_of(@sales[old @sales.size..], ranking[..at], bought, @year)
+    invariant are_paid_for(old @studs, @studs, @sales[old @sales.size..], @owners)
+
     if doses == 0 { continue }
     sale = Sale { bull: ranking[at].bull, year: @year, doses }
     if @owners.get(sale.bull) is some(stud) { @studs[stud].cash += sale.income() }
     @sales.push(sale)
+  }
+}
+
+// Each ranked bull has sold the doses that stand beside him in `bought`, and no other has sold any.
+spec fn are_sales_of(sales: [Sale], ranking: [Estimate], bought: [Int], year: Int) -> Bool {
+  sales.all(sale => sale.year == year) and every bull: BullId {
+    sales.sum(sale => if sale.bull == bull { Int(sale.doses) } else { 0 })
+      == range_list(0, ranking.size)
+        .sum(at => if ranking[at].bull == bull { bought.get(at) else 0 } else { 0 })
+  }
+}
+
+spec fn are_paid_for(
+  before: [Stud],
+  after: [Stud],
+  sales: [Sale],
+  owners: Map<BullId, StudId>,
+) -> Bool {
+  after.size == before.size and every id, stud in before {
+    after[id].name == stud.name
+      and after[id].cash
+        == stud.cash
+          + sales.sum(sale => if owners.get(sale.bull) == id { 20 * sale.doses } else { 0 })
   }
 }
 
