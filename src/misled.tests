@@ -1,4 +1,5 @@
 import random
+import ./game { Mating }
 import ./herdbook { Herd }
 
 test "a choice is misled only if feeding made all of its lead, and it was really worse" {
@@ -109,4 +110,136 @@ test "a misleading dam is set beside the best cow that could have been used inst
   }
 
   expect found > 0
+}
+
+const base = 70  // Any will do.
+
+// An animal that a stud could choose, with the records that spoke for it.
+fn Play.shown(self, animal: Animal, id: Int, records: [Cow]) -> Showing {
+  Showing {
+    id,
+    milk: estimate.mean(records.map(cow => Int(cow.milk))),
+    feeding: estimate.mean(records.map(cow => @world.true_feeding(cow.herd))),
+    true_merit: @world.true_merit(animal) - base,
+  }
+}
+
+fn Play.shown_lot(self, lot: Lot) -> Showing {
+  @shown(:bull(lot.bull), Int(lot.bull), [@dam_of(lot)])
+}
+
+fn Play.shown_cows(self) -> List<Showing> {
+  cows = @world.herdbook.cows
+  List.filled_by(cows.size, id => @shown(:cow(CowId(id)), id, [cows[id]]))
+}
+
+fn Play.proven_bulls(self, stud: StudId) -> List<Showing> {
+  @game.owners.filter_map((bull, owner) => {
+    daughters = @world.herdbook.cows.filter(cow => cow.sire == bull)
+    if owner == stud and not daughters.is_empty() {
+      @shown(:bull(bull), Int(bull), daughters)
+    } else {
+      none
+    }
+  })
+}
+
+fn Play.are_far_enough(self, sire: BullId, dam: CowId) -> Bool {
+  kinship.of_mates(@world.herdbook, sire, dam) <= @game.kinship_limit
+}
+
+// The first of the animals that look best once feeding is taken out.
+fn fairest(animals: [Showing]) -> Showing? {
+  animals.sorted_by(animal => (animal.feeding - animal.milk, animal.id)).first()
+}
+
+// A plain version of `cases`, for the year that's about to end. It sees the game as the trainees do
+// then, so it can't use a record, a calf or a purchase that comes later.
+fn Play.misled_this_year(self) -> List<Case> {
+  (year, lots) = (@game.year, @game.lots_on_sale())
+  matings = @game.matings.filter(mating => mating.year == year)
+  var choices = List<(StudId, Choice, Showing, List<Showing>)>()
+
+  unsold = lots.filter(lot => not @game.owners.has(lot.bull)).map(lot => @shown_lot(lot))
+  for lot in lots {
+    if @game.owners.get(lot.bull) is some(stud) {
+      choices.push((stud, :purchase, @shown_lot(lot), unsold))
+    }
+  }
+
+  for Mating { stud, sire, dam, .. } in matings {
+    proven = @proven_bulls(stud)
+    chosen = proven.first_where(bull => bull.id == Int(sire)) else continue
+    choices.push(
+      (stud, :sire, chosen, proven.filter(bull => @are_far_enough(BullId(bull.id), dam)))
+    )
+  }
+
+  cows = @shown_cows()
+  free = cows.filter(cow => matings.all(mating => Int(mating.dam) != cow.id))
+  for Mating { stud, sire, dam, .. } in matings {
+    choices.push(
+      (stud, :dam, cows[Int(dam)], free.filter(cow => @are_far_enough(sire, CowId(cow.id))))
+    )
+  }
+
+  choices.filter_map(((stud, choice, chosen, others)) => {
+    passed_over = try fairest(others)
+    if is_misleading(chosen, passed_over) {
+      Case { stud, year, choice, chosen, passed_over }
+    } else {
+      none
+    }
+  })
+}
+
+// Careful takes the cow that's best once feeding is taken out, so Hasty can't have her. Hasty goes
+// by raw records, of bulls that were tested in very different herds.
+fn Play.play_year(edit self) {
+  year = @game.year
+  if year <= 2 {
+    (lots, herds) = (@game.lots_on_sale().sorted_by(lot => lot.price), @herds_by_feeding())
+    _ = @game.buy(0, lots[0].bull)
+    _ = @game.order_trial(0, lots[0].bull, herds[year], 4)
+    for at, lot in [lots[1], lots[2], lots[if year == 1 { 9 } else { 3 }]] {
+      _ = @game.buy(1, lot.bull)
+      _ = @game.order_trial(1, lot.bull, herds[8 - 3 * at - year], 4)
+    }
+  }
+
+  cows = @shown_cows()
+  own = @game.owners.filter_map((bull, owner) => if owner == 0 { bull } else { none })
+  @mate_first_allowed(0, own[0], cows.sorted_by(cow => cow.feeding - cow.milk))
+  if @proven_bulls(1).max_by(bull => bull.milk) is some(sire) {
+    @mate_first_allowed(1, BullId(sire.id), cows.sorted_by(cow => -cow.milk))
+  }
+}
+
+fn Play.mate_first_allowed(edit self, stud: StudId, sire: BullId, cows: [Showing]) {
+  for cow in cows {
+    _ = @game.mate(stud, sire, CowId(cow.id), @world.herdbook) catch refusal {
+      if refusal is :not_enough_cash { return }
+      continue
+    }
+
+    return
+  }
+}
+
+test "the debrief agrees with a plain version that judges each year as it ends" {
+  var seen = List<Case>()
+  limit: kinship.Coefficient = each(0, 0.0625, 1)
+  for seed in 0..8 {
+    var play = started(seed, limit), expected = List<Case>()
+    for year in 1..=10 {
+      play.play_year()
+      expected += play.misled_this_year()
+      play.advance_to(year + 1)
+    }
+
+    expect cases(play.game, play.world, base) == expected
+    seen += expected
+  }
+
+  for choice in Choice.all { expect seen.any(case => case.choice == choice) }
 }
