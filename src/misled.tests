@@ -66,15 +66,22 @@ test "buying by raw records often misleads, and allowing for the herd never does
   expect found >= 16  // a fifth of Hasty's 80 purchases
 }
 
-test "a worse sire who was tested in the best herd misleads, once his records have arrived" {
-  var play = started(1)
-  lots = play.game.lots_on_sale().sorted_by(lot => play.world.true_merit(:bull(lot.bull)))
-  (worse, better, herds) = (lots[0].bull, lots[9].bull, play.herds_by_feeding())
+// Hasty buys the worst lot and the best. It tests the first in the best-fed herd, and the second in
+// the poorest.
+fn Play.test_unfairly(edit self) -> (BullId, BullId) {
+  lots = @game.lots_on_sale().sorted_by(lot => @world.true_merit(:bull(lot.bull)))
+  (worse, better, herds) = (lots[0].bull, lots[9].bull, @herds_by_feeding())
   for (bull, herd) in [(worse, herds[7]), (better, herds[0])] {
-    _ = play.game.buy(1, bull)
-    _ = play.game.order_trial(1, bull, herd, 50)
+    _ = @game.buy(1, bull)
+    _ = @game.order_trial(1, bull, herd, 50)
   }
 
+  (worse, better)
+}
+
+test "a worse sire who was tested in the best herd misleads, once his records have arrived" {
+  var play = started(1)
+  (worse, better) = play.test_unfairly()
   for year in [3, 4] {
     play.advance_to(year)
     for dam, sire in [worse, better] {
@@ -85,7 +92,18 @@ test "a worse sire who was tested in the best herd misleads, once his records ha
   sires = cases(play.game, play.world, 0).filter(case => case.choice is :sire)
   expect sires.map(case => (case.stud, case.year, case.chosen.id)) == [(1, 4, Int(worse))]
   expect sires[0].passed_over.id == Int(better)
-  expect sires[0].chosen.feeding == play.world.true_feeding(herds[7])
+  expect sires[0].chosen.feeding == play.world.true_feeding(play.herds_by_feeding()[7])
+}
+
+test "a sire isn't set beside a bull that the kinship limit ruled out" {
+  (limit, alternatives): (kinship.Coefficient, Int) = each((0.25, 1), (0.249999, 0))
+  var play = started(1, limit)
+  (worse, better) = play.test_unfairly()
+  play.advance_to(4)
+
+  // The better bull could only have been put to his own dam, at a kinship of 0.25.
+  _ = play.game.mate(1, worse, play.world.herdbook.parents(better).dam, play.world.herdbook)
+  expect cases(play.game, play.world, 0).count(case => case.choice is :sire) == alternatives
 }
 
 test "a misleading dam is set beside the best cow that could have been used instead" {
