@@ -40,7 +40,7 @@ test "a distant kinship is rounded up, and never to nothing" {
   ancestor = founder(edit book)
   relative = daughter(edit book, ancestor)
   var descendant = ancestor
-  for _ in 0..20 {
+  for _ in 0..each(20, 60) {
     outsider = founder(edit book)
     dam = daughter(edit book, outsider)
     descendant = son(edit book, descendant, dam)
