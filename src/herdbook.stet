@@ -47,10 +47,18 @@ pub type Herdbook { pub readonly bulls: List<Bull> = [], pub readonly cows: List
     }
   }
 
+  // No pedigree or record is ever changed or removed.
+  claim every method { @extends(old self) }
+
 pub Herdbook is store.Row
 pub Herdbook is Equal
 
 pub fn Herdbook.new() -> Herdbook { Herdbook {} }
+
+// Whether it has all of the earlier book's entries, unchanged and under the same ids.
+pub fn Herdbook.extends(self, earlier: Herdbook) -> Bool {
+  @bulls.starts_with(earlier.bulls) and @cows.starts_with(earlier.cows)
+}
 
 pub fn Herdbook.has_bull(self, id: BullId) -> Bool { Int(id) < @bulls.size }
 pub fn Herdbook.has_cow(self, id: CowId) -> Bool { Int(id) < @cows.size }

@@ -24,6 +24,7 @@ pub type World {
   cow_merits: List<Int> = [],
 }
   claim @bull_merits.size == @herdbook.bulls.size and @cow_merits.size == @herdbook.cows.size
+  claim every method { @herdbook.extends(old @herdbook) }
 
 pub World is store.Row
 pub World is Equal

@@ -19,9 +19,16 @@ pub fn Game.advance(edit self, from_year: Int, edit world: World, edit rng: Rng)
   claim if succeeds and @phase is :playing { @year == old @year + 1 }
   claim @trials == old @trials
 
-  // Records are never changed or removed. A bull that a stud can own gains just the daughters that
-  // were ordered three years before the new one, each once and in her own herd.
-  claim is_extended(old world.herdbook.cows, world.herdbook.cows)
+  // No pedigree or record is changed or removed.
+  claim world.herdbook.extends(old world.herdbook)
+
+  // Each mating's calf is born once, with that mating's parents, and goes to its stud.
+  claim if succeeds and old @phase is :playing {
+    have_calved(old @matings, @matings, @owners, world.herdbook)
+  }
+
+  // A bull that a stud can own gains just the daughters that were ordered three years before the
+  // new one, each once and in her own herd.
   claim if succeeds and old @phase is :playing {
     every bull: BullId, herd: Herd {
       if Int(bull) >= founders {
@@ -35,7 +42,7 @@ pub fn Game.advance(edit self, from_year: Int, edit world: World, edit rng: Rng)
   // Farmers buy by the estimates that were published in the year that ends, and owners are paid.
   claim if succeeds and old @phase is :playing {
     ranking = estimate.rank_bulls(old world.herdbook.cows)
-    bought = market.doses_bought(ranking, doses_wanted_per_stud * @studs.size)
+    bought = market.doses_bought(ranking, (old self).doses_wanted())
     (old @sales).is_prefix_of(@sales)
       and are_sales_of(@sales[old @sales.size..], ranking, bought, old @year)
       and are_paid_for(old @studs, @studs, @sales[old @sales.size..], old @owners)
@@ -72,18 +79,20 @@ pub fn Game.reveal(edit self) {
   @phase = :revealed
 }
 
+fn Game.doses_wanted(self) -> Size { doses_wanted_per_stud * @studs.size }
+
 // The founders belong to other businesses, so their share goes to nobody in the game.
 fn Game.sell_semen(edit self, cows: [Cow]) {
   claim {
     ranking = estimate.rank_bulls(cows)
-    bought = market.doses_bought(ranking, doses_wanted_per_stud * @studs.size)
+    bought = market.doses_bought(ranking, (old self).doses_wanted())
     (old @sales).is_prefix_of(@sales)
       and are_sales_of(@sales[old @sales.size..], ranking, bought, @year)
       and are_paid_for(old @studs, @studs, @sales[old @sales.size..], @owners)
   }
 
   ranking = estimate.rank_bulls(cows)
-  bought = market.doses_bought(ranking, doses_wanted_per_stud * @studs.size)
+  bought = market.doses_bought(ranking, @doses_wanted())
   for at, doses in bought {
     invariant (old @sales).is_prefix_of(@sales)
     invariant are_sales_of(@sales[old @sales.size..], ranking[..at], bought, @year)
@@ -121,6 +130,8 @@ spec fn are_paid_for(
 
 fn Game.deliver_calves(edit self, edit world: World, edit rng: Rng) {
   claim world.herdbook.cows == old world.herdbook.cows
+  claim world.herdbook.extends(old world.herdbook)
+  claim have_calved(old @matings, @matings, @owners, world.herdbook)
 
   for edit mating in @matings {
     if mating.calf is not none { continue }
@@ -131,8 +142,22 @@ fn Game.deliver_calves(edit self, edit world: World, edit rng: Rng) {
   }
 }
 
-spec fn is_extended(before: [Cow], after: [Cow]) -> Bool {
-  after.size >= before.size and every at, cow in before { after[at] == cow }
+spec fn have_calved(
+  before: [Mating],
+  after: [Mating],
+  owners: Map<BullId, StudId>,
+  book: Herdbook,
+) -> Bool {
+  after.size == before.size and every at, mating in before {
+    after[at].calf is some(calf) and after[at] == Mating { ..mating, calf } and match mating.calf {
+      some(older) => calf == older
+      none => is_calf_of(book, calf, mating) and owners.get(calf) == mating.stud
+    }
+  }
+}
+
+spec fn is_calf_of(book: Herdbook, calf: BullId, mating: Mating) -> Bool {
+  book.bulls.get(Int(calf))?.parents == Parents { sire: mating.sire, dam: mating.dam }
 }
 
 spec fn recorded(cows: [Cow], bull: BullId, herd: Herd) -> Int {
@@ -148,7 +173,7 @@ spec fn ordered_in(trials: [Trial], year: Int, bull: BullId, herd: Herd) -> Int 
 }
 
 fn deliver_records(trials: [Trial], year: Year, edit world: World, edit rng: Rng) {
-  claim is_extended(old world.herdbook.cows, world.herdbook.cows)
+  claim world.herdbook.extends(old world.herdbook)
   claim every bull: BullId, herd: Herd {
     recorded(world.herdbook.cows, bull, herd)
       == recorded(old world.herdbook.cows, bull, herd) + ordered_in(trials, year - 3, bull, herd)
@@ -169,7 +194,7 @@ fn record_daughters(
   edit world: World,
   edit rng: Rng,
 ) {
-  claim is_extended(old world.herdbook.cows, world.herdbook.cows)
+  claim world.herdbook.extends(old world.herdbook)
   claim every bull: BullId, herd: Herd {
     recorded(world.herdbook.cows, bull, herd)
       == recorded(old world.herdbook.cows, bull, herd)
@@ -200,7 +225,7 @@ fn found_herds(edit world: World, edit rng: Rng) {
 // A young bull is by one founder, out of a newly recorded daughter of another. So his parents
 // aren't related, and are within any kinship limit.
 fn new_lots(count: Size, year: Year, edit world: World, edit rng: Rng) -> List<Lot> {
-  claim is_extended(old world.herdbook.cows, world.herdbook.cows)
+  claim world.herdbook.extends(old world.herdbook)
   claim adds_only_to_founders(old world.herdbook.cows, world.herdbook.cows)
 
   var lots = List<Lot>()
