@@ -1,3 +1,4 @@
+import ./changes
 import ./kinship
 
 // A game with its world.
@@ -220,4 +221,82 @@ test "a stud makes two matings a year with its own bulls, and a cow has one calf
   expect play.mate(1, theirs, CowId(0)) fails :already_in_calf
   play.advance()
   _ = play.mate(0, mine, CowId(0))
+}
+
+// The tests of changes.stet are here, since only this module can put a game in a state that no move
+// leads to. In year 2, each stud owns a bull and has tested and mated him.
+fn under_way() -> Table {
+  var play = started(2, kinship_limit: 0.5)
+  play.advance()
+  for stud in 0..2 {
+    bull = play.buy(stud)
+    _ = play.game.order_trial(stud, bull, :ashdown, 5)
+    _ = play.mate(stud, bull, CowId(stud))
+  }
+
+  play
+}
+
+fn passes(rule: fn(Game, Game) -> Bool, make_edit: fn(edit Game)) -> Bool {
+  before = under_way().game
+  var after = copy before
+  make_edit(edit after)
+  rule(before, after)
+}
+
+fn first_stud_may(make_edit: fn(edit Game)) -> Bool {
+  passes((before, after) => changes.is_move_by(0, before, after), make_edit)
+}
+
+fn instructor_may(make_edit: fn(edit Game)) -> Bool {
+  passes(changes.is_instructors_step, make_edit)
+}
+
+test "a trainee's change can't touch the game's course, or another stud" {
+  expect not first_stud_may(game => game.title = "Mine")
+  expect not first_stud_may(game => game.kinship_limit = 1)
+  expect not first_stud_may(game => game.year = 3)
+  expect not first_stud_may(game => game.phase = :enrolling)
+  expect not first_stud_may(game => game.lots[0].price += 1)
+  expect not first_stud_may(game => game.sales.clear())
+  expect not first_stud_may(game => game.studs.push(Stud { name: "Extra" }))
+  expect not first_stud_may(game => game.studs[1].name = "Losers")
+  expect not first_stud_may(game => game.studs[1].cash += each(-1, 1))
+  expect not first_stud_may(game => game.owners[game.trials[1].bull] = 0)
+  expect not first_stud_may(game => game.owners[game.lots[19].bull] = 1)
+  expect not first_stud_may(game => game.trials[1].herd = :dovecote)
+  expect not first_stud_may(game => game.matings[1].dam = CowId(9))
+}
+
+test "a trainee's change spends the stud's cash, on this year's lots and its own bulls" {
+  expect first_stud_may(game => game.studs[0].cash -= 1)
+  expect not first_stud_may(game => game.studs[0].cash += 1)
+  expect first_stud_may(game => game.owners[game.lots[19].bull] = 0)
+  expect not first_stud_may(game => game.owners[each(game.lots[0].bull, BullId(0))] = 0)
+
+  Game { trials, matings, .. } = under_way().game
+  expect first_stud_may(game => game.trials.push(trials[0]))
+  expect not first_stud_may(game => game.trials.push(Trial { ..trials[0], stud: 1 }))
+  expect not first_stud_may(game => game.trials.push(Trial { ..trials[0], year: 1 }))
+  expect not first_stud_may(game => game.trials.push(Trial { ..trials[1], stud: 0 }))
+  expect first_stud_may(game => game.matings.push(matings[0]))
+  expect not first_stud_may(game => game.matings.push(Mating { ..matings[0], stud: 1 }))
+  expect not first_stud_may(game => game.matings.push(Mating { ..matings[0], year: 1 }))
+  expect not first_stud_may(game => game.matings.push(Mating { ..matings[1], stud: 0 }))
+  expect not first_stud_may(game => game.matings.push(Mating { ..matings[0], calf: BullId(0) }))
+
+  waiting = enrolled(1).game
+  expect not changes.is_move_by(0, waiting, waiting)
+}
+
+test "an instructor's change can't skip ahead, go back or take from a stud" {
+  expect instructor_may(game => game.year = 3)
+  expect not instructor_may(game => game.year = each(1, 4))
+  expect not instructor_may(game => game.phase = each(:enrolling, :revealed))
+  expect not instructor_may(game => game.kinship_limit = 1)
+  expect not instructor_may(game => game.studs[1].cash -= 1)
+  expect not instructor_may(game => game.studs.truncate(1))
+  expect not instructor_may(game => game.owners[game.trials[1].bull] = 0)
+  expect not instructor_may(game => game.trials.clear())
+  expect not instructor_may(game => game.matings.clear())
 }

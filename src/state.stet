@@ -2,6 +2,7 @@
 import server/private_rows { Private }
 import server/saved_state { Tx }
 import server/store
+import ./changes
 import ./game { Game, StudId }
 import ./world { World }
 
@@ -71,9 +72,30 @@ pub State is saved_state.Stored {
 
     tx.guard_rule("only its own people change a game", changed_by_own_people)
 
+    fairly_changed = games.all_changes(before.games, (game_id, old_row, new_row) => {
+      (some(was), some(now)) = (old_row, new_row) else return true
+      match before.seats.get((user, game_id)) {
+        some(:trainee(stud)) => changes.is_move_by(stud, inside(was), inside(now))
+        some(:instructor) => changes.is_instructors_step(inside(was), inside(now))
+        none => false
+      }
+    })
+
+    tx.guard_rule(
+      "a trainee moves only for their own stud, and the instructor only moves the game on",
+      fairly_changed,
+    )
+
     bred_by_instructor =
       worlds.all_changes(before.worlds, (game_id, _, _) => is_run_by(user, game_id, before, after))
     tx.guard_rule("only its instructor changes a game's animals and records", bred_by_instructor)
+
+    only_added_to = worlds.all_changes(before.worlds, (_, old_row, new_row) => {
+      (some(was), some(now)) = (old_row, new_row) else return true
+      inside(now).herdbook.extends(inside(was).herdbook)
+    })
+
+    tx.guard_rule("no pedigree or record is changed or removed", only_added_to)
 
     tx.guard_rule(
       "an instructor has a limited number of games",
@@ -91,4 +113,9 @@ fn is_run_by(member_id: Str, game_id: Str, before: State, after: State) -> Bool 
   } else {
     after.seats.get(key) is some(:instructor)
   }
+}
+
+// For the rules alone, which read every game's rows. main.stet stops a route from calling this.
+fn inside<T>(row: Private<T>) -> read T {
+  row.read(private_rows.read_as(row.owner)) else panic("a row's owner can read it")
 }

@@ -1,12 +1,36 @@
 // These tests break each rule in `State.rules` on purpose, since the routes never do.
 import random
 
-// Ann runs the game "g", and Bo is its trainee.
+// Ann runs the game "g", which is in its first year. Bo has the first of its two studs.
 fn with_one_game() -> State {
   var state = State {}
   add_game(edit state, "ann", "g")
   state.seats.put(("bo", "g"), :trainee(0))
+  edit_game(edit state, game => for name in ["Bo's", "Di's"] { _ = game.add_stud(name) })
+  advance(edit state)
   state
+}
+
+fn edit_game(edit state: State, make_edit: fn(edit Game)) {
+  var game = copy inside(state.games.get("g") else panic("it exists"))
+  make_edit(edit game)
+  state.games.put("g", Private("g", game))
+}
+
+fn advance(edit state: State) {
+  var world = copy inside(state.worlds.get("g") else panic("it exists")), rng = random.new(1)
+  edit_game(edit state, game => game.advance(game.year, edit world, edit rng))
+  state.worlds.put("g", Private("g", world))
+}
+
+fn buy(edit state: State, stud: StudId) {
+  edit_game(edit state, game => { _ = game.buy(stud, game.lots[0].bull) })
+}
+
+fn add_founder(edit state: State) {
+  var world = copy inside(state.worlds.get("g") else panic("it exists")), rng = random.new(1)
+  _ = world.add_founder(edit rng)
+  state.worlds.put("g", Private("g", world))
 }
 
 fn add_game(edit state: State, instructor: Str, id: Str) {
@@ -37,16 +61,26 @@ test "only its instructor decides who joins a game" {
 }
 
 test "only its own people change a game, and only its instructor deletes it" {
-  changed = Private("g", Game("Autumn class", 0.25))
-  expect is_allowed("bo", state => state.games.put("g", changed))
-  expect not is_allowed("cy", state => state.games.put("g", changed))
+  expect is_allowed("bo", state => buy(edit state, 0))
+  expect not is_allowed("cy", state => buy(edit state, 0))
   expect is_allowed("ann", state => state.remove_game("g"))
   expect not is_allowed("bo", state => state.games.remove("g"))
 }
 
-test "only its instructor changes a game's animals and records" {
-  expect is_allowed("ann", state => add_world(edit state, "g", 2))
-  expect not is_allowed("bo", state => add_world(edit state, "g", 2))
+test "a trainee moves only for their own stud, and the instructor only moves the game on" {
+  expect not is_allowed("bo", state => buy(edit state, 1))
+  expect not is_allowed("ann", state => buy(edit state, 0))
+  expect is_allowed("ann", state => advance(edit state))
+  expect not is_allowed("ann", state => for _ in 0..2 { advance(edit state) })
+
+  replaced = Private("g", Game("Autumn class", 0.25))
+  expect not is_allowed(each("ann", "bo"), state => state.games.put("g", replaced))
+}
+
+test "only its instructor changes a game's animals and records, and only by adding to them" {
+  expect is_allowed("ann", state => add_founder(edit state))
+  expect not is_allowed("bo", state => add_founder(edit state))
+  expect not is_allowed("ann", state => add_world(edit state, "g", 2))
 }
 
 test "an instructor has at most 50 games" {
