@@ -3,6 +3,7 @@
 import error
 import server/http { Request, Response, SignedIn }
 import server/private_rows { Private, Reader }
+import server/saved_state { Tx }
 import server/store
 import ./game { Game, StudId }
 import ./herdbook { Herdbook }
@@ -15,18 +16,33 @@ pub check Viewer { reader: Reader, pub readonly seat: Seat }
 
 // Anyone else gets 404, as if the game didn't exist.
 pub fn viewer_for(state: State, caller: SignedIn<Text>, game_id: Str) -> Viewer {
+  claim succeeds == state.seats.has((caller.id, game_id))
   claim if succeeds {
     state.seats.get((caller.id, result.reader.owner)) == result.seat
   }
 
-  seat = error.found(state.seats.get((caller.id, game_id)))
+  seated(state, caller.id, game_id)
+}
+
+// The same in a change, for the member whom `State.rules` will hold to account.
+fn writer_for(state: State, tx: Tx, game_id: Str) -> Viewer {
+  claim succeeds == state.seats.has((tx.user_id, game_id))
+  claim if succeeds {
+    state.seats.get((tx.user_id, result.reader.owner)) == result.seat
+  }
+
+  seated(state, tx.user_id, game_id)
+}
+
+fn seated(state: State, member_id: Str, game_id: Str) -> Viewer {
+  seat = error.found(state.seats.get((member_id, game_id)))
   Viewer { reader: private_rows.read_as(game_id), seat }
 }
 
-pub fn instructor_for(state: State, caller: SignedIn<Text>, game_id: Str) -> Viewer {
+pub fn instructor_for(state: State, tx: Tx, game_id: Str) -> Viewer {
   claim if succeeds { result.seat is :instructor }
 
-  viewer = viewer_for(state, caller, game_id)
+  viewer = writer_for(state, tx, game_id)
   if viewer.seat is not :instructor {
     fail error.forbidden("only the instructor may do that", code: "instructor_only")
   }
@@ -71,8 +87,8 @@ pub fn make_move(
   game_id: Str,
   move: pure fn(edit Game, StudId, Herdbook) -> Response fails Refusal,
 ) -> Response {
-  database.write(request, caller, (state, _) => {
-    viewer = viewer_for(state, caller, game_id)
+  database.write(request, caller, (state, tx) => {
+    viewer = writer_for(state, tx, game_id)
     :trainee(stud) =
       viewer.seat else fail error.forbidden("the instructor has no stud", code: "trainees_only")
 

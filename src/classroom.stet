@@ -92,8 +92,8 @@ fn show(caller: SignedIn<Text>, request: Request, id: Str) -> GameView {
 }
 
 fn delete(caller: SignedIn<Text>, request: Request, id: Str) -> Response {
-  database.write(request, caller, (state, _) => {
-    _ = access.instructor_for(state, caller, id)
+  database.write(request, caller, (state, tx) => {
+    _ = access.instructor_for(state, tx, id)
     state.remove_game(id)
     http.empty(204)
   })
@@ -104,7 +104,7 @@ data NewStud is Json { trainee: Text, name: Name }
 
 fn enroll(caller: SignedIn<Text>, request: Request, id: Str, new: NewStud) -> Response {
   database.write(request, caller, (state, tx) => {
-    instructor = access.instructor_for(state, caller, id)
+    instructor = access.instructor_for(state, tx, id)
     trainee = tx.members.by_name(new.trainee) else fail Refusal.no_such_member.to_error()
     if state.seats.has((trainee.id, id)) { fail Refusal.already_enrolled.to_error() }
 
@@ -119,8 +119,8 @@ fn enroll(caller: SignedIn<Text>, request: Request, id: Str, new: NewStud) -> Re
 data Advance is Json { from_year: Year }
 
 fn advance(caller: SignedIn<Text>, request: Request, id: Str, wanted: Advance) -> Response {
-  database.write(request, caller, (state, _) => {
-    instructor = access.instructor_for(state, caller, id)
+  database.write(request, caller, (state, tx) => {
+    instructor = access.instructor_for(state, tx, id)
     var game = instructor.game(state), world = instructor.world(state), rng = fresh_rng()
     game.advance(wanted.from_year, edit world, edit rng) catch refusal { fail refusal.to_error() }
     instructor.save_game(edit state, game)
@@ -133,8 +133,8 @@ fn advance(caller: SignedIn<Text>, request: Request, id: Str, wanted: Advance) -
 fn fresh_rng() -> Rng { random.new(Random.bytes(8).load_le64(0)) }
 
 fn reveal_truth(caller: SignedIn<Text>, request: Request, id: Str) -> Response {
-  database.write(request, caller, (state, _) => {
-    instructor = access.instructor_for(state, caller, id)
+  database.write(request, caller, (state, tx) => {
+    instructor = access.instructor_for(state, tx, id)
     var game = instructor.game(state)
     game.reveal() catch refusal { fail refusal.to_error() }
     instructor.save_game(edit state, game)

@@ -4,6 +4,7 @@ part moves, years
 import json { Json }
 import random { Rng }
 import server/store
+import ./changes
 import ./estimate { Estimate }
 import ./herdbook { BullId, Cow, CowId, Herd, Herdbook, last_year, Milk, Parents, Year }
 import ./kinship { Coefficient }
@@ -67,6 +68,7 @@ pub type Game {
 }
   claim every stud in @studs { stud.cash >= 0 }
   claim every method except [advance] { @year == old @year }
+  claim if @phase is :enrolling { @year == 0 }
   claim if @phase is :finished | :revealed { @year == last_year }
   claim every method except [reveal] { (@phase is :revealed) == (old @phase is :revealed) }
   claim every mating in @matings { mating.kinship <= @kinship_limit }

@@ -21,7 +21,7 @@ import ./trainees
 import ./world { World }
 
 // A game's rows can only be read for someone who has a seat in it, or by the rules on changes.
-claim never uses private_rows.read_as except [access.viewer_for, State.rules]
+claim never uses private_rows.read_as except [access.viewer_for, access.writer_for, State.rules]
 
 // The true values leave a World only through the debrief, or blurred by chance in a year's records.
 claim never uses World.true_merit except [debrief.of_game]

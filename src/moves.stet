@@ -11,7 +11,7 @@ const matings_per_year = 2
 pub const mating_fee = 4000
 
 pub fn Game.buy(edit self, stud: StudId, bull: BullId) -> Lot {
-  claim if fails { identical(self, old self) }
+  claim if fails { identical(self, old self) } else { changes.is_move_by(stud, old self, self) }
   claim if succeeds {
     result.bull == bull
       and result.year == @year
@@ -41,7 +41,7 @@ pub fn Game.order_trial(
   herd: Herd,
   daughters: Daughters,
 ) -> Trial {
-  claim if fails { identical(self, old self) }
+  claim if fails { identical(self, old self) } else { changes.is_move_by(stud, old self, self) }
   claim if succeeds {
     result == Trial { stud, bull, herd, daughters, year: @year }
       and @trials == old @trials + [result]
@@ -71,7 +71,7 @@ pub fn Trial.fee(self) -> Int { fee_per_trial + fee_per_daughter * @daughters }
 
 // Breeds a bull calf from one of the stud's bulls and any recorded cow.
 pub fn Game.mate(edit self, stud: StudId, sire: BullId, dam: CowId, book: Herdbook) -> Mating {
-  claim if fails { identical(self, old self) }
+  claim if fails { identical(self, old self) } else { changes.is_move_by(stud, old self, self) }
   claim if succeeds {
     result == Mating { stud, sire, dam, kinship: kinship.of_mates(book, sire, dam), year: @year }
       and result.kinship <= @kinship_limit
@@ -113,7 +113,7 @@ fn Game.check_playing(self) {
   if @phase is not :playing { fail Refusal.not_playing }
 }
 
-fn Stud.pay(edit self, amount: Int) {
+fn Stud.pay(edit self, amount: Size) {
   if amount > @cash { fail Refusal.not_enough_cash }
   @cash -= amount
 }

@@ -35,9 +35,28 @@ pub const database = saved_state.Database<State>.new()
 const max_games_per_instructor = 50
 
 pub fn State.remove_game(edit self, game_id: Str) {
+  claim @games.row(game_id) is none and @games.differs_only_at(old @games, game_id)
+  claim @worlds.row(game_id) is none and @worlds.differs_only_at(old @worlds, game_id)
+  claim every key: (Text, Text) {
+    @seats.row(key) == if key.1 == game_id { none } else { (old @seats).row(key) }
+  }
+
   // A new table won't compile until it's listed here.
   State { seats: _, games: _, worlds: _ } = self
-  for key in @seats.all_with_key(it => it.game, game_id).keys() { @seats.remove(key) }
+  keys = @seats.all_with_key(it => it.game, game_id).keys()
+  prove every key in keys { key.1 == game_id }
+  prove every key: (Text, Text) {
+    if key.1 == game_id and @seats.row(key) is not none { keys.has(key) }
+  }
+
+  for done, key in keys {
+    invariant every other: (Text, Text) {
+      @seats.row(other) == if keys[..done].has(other) { none } else { (old @seats).row(other) }
+    }
+
+    @seats.remove(key)
+  }
+
   @games.remove(game_id)
   @worlds.remove(game_id)
 }
@@ -46,10 +65,26 @@ pub fn State.remove_game(edit self, game_id: Str) {
 // estimates rest on those daughters too. The library calls this as that member.
 pub fn State.remove_member(edit self, edit tx: Tx, _member_id: Str) {
   for (_, game_id) in @seats.all_with_key(it => it.instructor, tx.user_id).keys() {
+    invariant lacks_only_games_of(tx.user_id, old self, self)
+
     @remove_game(game_id)
   }
 
   _ = @seats.remove_range(:under(tx.user_id))
+}
+
+spec fn lacks_only_games_of(member_id: Text, before: State, after: State) -> Bool {
+  (every id: Text {
+    (identical(after.games.row(id), before.games.row(id))
+        and identical(after.worlds.row(id), before.worlds.row(id)))
+      or (before.seats.row((member_id, id)) == :instructor
+        and after.games.row(id) is none
+        and after.worlds.row(id) is none)
+  })
+    and every key: (Text, Text) {
+      after.seats.row(key) == before.seats.row(key)
+        or (before.seats.row((member_id, key.1)) == :instructor and after.seats.row(key) is none)
+    }
 }
 
 pub State is saved_state.Stored {
@@ -63,14 +98,18 @@ pub State is saved_state.Stored {
       is_run_by(user, game_id, before, after) or (member_id == user and seat is none)
     })
 
-    tx.guard_rule("only its instructor decides who joins a game", seated_by_instructor)
+    kept_seated_by_instructor =
+      tx.keeps_rule("only its instructor decides who joins a game", seated_by_instructor)
+    proved require kept_seated_by_instructor
 
     changed_by_own_people = games.all_changes(before.games, (game_id, _, game) => {
       is_run_by(user, game_id, before, after)
         or (before.seats.has((user, game_id)) and game is not none)
     })
 
-    tx.guard_rule("only its own people change a game", changed_by_own_people)
+    kept_changed_by_own_people =
+      tx.keeps_rule("only its own people change a game", changed_by_own_people)
+    proved require kept_changed_by_own_people
 
     fairly_changed = games.all_changes(before.games, (game_id, old_row, new_row) => {
       (some(was), some(now)) = (old_row, new_row) else return true
@@ -81,21 +120,25 @@ pub State is saved_state.Stored {
       }
     })
 
-    tx.guard_rule(
+    kept_fairly_changed = tx.keeps_rule(
       "a trainee moves only for their own stud, and the instructor only moves the game on",
       fairly_changed,
     )
+    proved require kept_fairly_changed
 
     bred_by_instructor =
       worlds.all_changes(before.worlds, (game_id, _, _) => is_run_by(user, game_id, before, after))
-    tx.guard_rule("only its instructor changes a game's animals and records", bred_by_instructor)
+    kept_bred_by_instructor =
+      tx.keeps_rule("only its instructor changes a game's animals and records", bred_by_instructor)
+    proved require kept_bred_by_instructor
 
     only_added_to = worlds.all_changes(before.worlds, (_, old_row, new_row) => {
       (some(was), some(now)) = (old_row, new_row) else return true
       inside(now).herdbook.extends(inside(was).herdbook)
     })
 
-    tx.guard_rule("no pedigree or record is changed or removed", only_added_to)
+    kept_only_added_to = tx.keeps_rule("no pedigree or record is changed or removed", only_added_to)
+    proved require kept_only_added_to
 
     tx.guard_rule(
       "an instructor has a limited number of games",
@@ -108,11 +151,8 @@ pub State is saved_state.Stored {
 // Whether the member was this game's instructor before a change, or creates the game in it.
 fn is_run_by(member_id: Str, game_id: Str, before: State, after: State) -> Bool {
   key = (Text(member_id), Text(game_id))
-  if before.games.has(game_id) {
-    before.seats.get(key) is some(:instructor)
-  } else {
-    after.seats.get(key) is some(:instructor)
-  }
+  before.seats.get(key) is some(:instructor)
+    or (not before.games.has(game_id) and after.seats.get(key) is some(:instructor))
 }
 
 // For the rules alone, which read every game's rows. main.stet stops a route from calling this.

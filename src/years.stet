@@ -18,6 +18,7 @@ pub fn Game.advance(edit self, from_year: Int, edit world: World, edit rng: Rng)
   // No year comes twice or is skipped, and no trial is dropped.
   claim if succeeds and @phase is :playing { @year == old @year + 1 }
   claim @trials == old @trials
+  claim changes.is_instructors_step(old self, self)
 
   // No pedigree or record is changed or removed.
   claim world.herdbook.extends(old world.herdbook)
