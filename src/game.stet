@@ -1,5 +1,5 @@
 // One game's studs and their moves. All of it may be shown to everyone in the game.
-part moves, years
+part moves, soundness, years
 
 import json { Json }
 import random { Rng }
@@ -10,6 +10,7 @@ import ./herdbook { BullId, Cow, CowId, Herd, Herdbook, last_year, Milk, Parents
 import ./kinship { Coefficient }
 import ./market
 import ./refusal { Refusal }
+import ./textbook
 import ./world { World }
 
 pub type Name = Text

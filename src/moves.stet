@@ -12,6 +12,10 @@ pub const mating_fee = 4000
 
 pub fn Game.buy(edit self, stud: StudId, bull: BullId) -> Lot {
   claim if fails { identical(self, old self) } else { changes.is_move_by(stud, old self, self) }
+  claim every book: Herdbook {
+    if (old self).is_sound(book) { @is_sound(book) }
+  }
+
   claim if succeeds {
     result.bull == bull
       and result.year == @year
@@ -42,6 +46,10 @@ pub fn Game.order_trial(
   daughters: Daughters,
 ) -> Trial {
   claim if fails { identical(self, old self) } else { changes.is_move_by(stud, old self, self) }
+  claim every book: Herdbook {
+    if (old self).is_sound(book) { @is_sound(book) }
+  }
+
   claim if succeeds {
     result == Trial { stud, bull, herd, daughters, year: @year }
       and @trials == old @trials + [result]
@@ -80,6 +88,7 @@ pub fn Game.mate(edit self, stud: StudId, sire: BullId, dam: CowId, book: Herdbo
       and has_paid(old @studs, @studs, stud, mating_fee)
   }
 
+  claim if (old self).is_sound(book) { @is_sound(book) }
   claim if fails :too_closely_related { kinship.of_mates(book, sire, dam) > @kinship_limit }
 
   // A bull is never put to his own daughter, unless the instructor has allowed that much.

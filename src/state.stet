@@ -145,8 +145,24 @@ pub State is saved_state.Stored {
       seats.count_by(it => it.instructor, user) <= max_games_per_instructor,
       message: "You have too many games. Delete one first.",
     )
+
+    // This isn't checked as the server runs. The `if` leaves out the tests that break a rule.
+    if not tx.skips_proof {
+      proved require if before.is_sound() { after.is_sound() }
+    }
   }
 }
+
+// Every game has its world, and the two are as soundness.stet says.
+spec fn State.is_sound(self) -> Bool {
+  every id: Text {
+    if @games.row(id) is some(game) {
+      @worlds.row(id) is some(world) and inside(game).is_sound(inside(world).herdbook)
+    }
+  }
+}
+
+pub proof fn a_new_server_is_sound() { claim State {}.is_sound() }
 
 // Whether the member was this game's instructor before a change, or creates the game in it.
 fn is_run_by(member_id: Str, game_id: Str, before: State, after: State) -> Bool {

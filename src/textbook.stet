@@ -90,3 +90,44 @@ pub proof fn is_symmetric(book: Herdbook, a: Animal?, b: Animal?, links: Int) {
     }
   }
 }
+
+// Two animals' kinship is settled once both are in the herdbook.
+pub proof fn ignores_later_entries(
+  before: Herdbook,
+  after: Herdbook,
+  a: Animal?,
+  b: Animal?,
+  links: Int,
+) {
+  require after.extends(before), is_entered(before, a), is_entered(before, b)
+  claim kin(after, a, b, links) == kin(before, a, b, links)
+  decreases max(links, 0)
+
+  if links > 0 {
+    descent_is_settled(before, after, b, a)
+    ignores_later_entries(before, after, sire(before, a), dam(before, a), links - 1)
+    ignores_later_entries(before, after, sire(before, a), b, links - 1)
+    ignores_later_entries(before, after, dam(before, a), b, links - 1)
+    ignores_later_entries(before, after, a, sire(before, b), links - 1)
+    ignores_later_entries(before, after, a, dam(before, b), links - 1)
+  }
+}
+
+proof fn descent_is_settled(before: Herdbook, after: Herdbook, animal: Animal?, ancestor: Animal?) {
+  require after.extends(before), is_entered(before, animal)
+  claim descends_from(after, animal, ancestor) == descends_from(before, animal, ancestor)
+  decreases seniority(before, animal)
+
+  if animal is not none {
+    descent_is_settled(before, after, sire(before, animal), ancestor)
+    descent_is_settled(before, after, dam(before, animal), ancestor)
+  }
+}
+
+pub spec fn is_entered(book: Herdbook, animal: Animal?) -> Bool {
+  match animal {
+    none => true
+    some(:bull(id)) => book.has_bull(id)
+    some(:cow(id)) => book.has_cow(id)
+  }
+}

@@ -49,6 +49,8 @@ pub fn Game.advance(edit self, from_year: Int, edit world: World, edit rng: Rng)
       and are_paid_for(old @studs, @studs, @sales[old @sales.size..], old @owners)
   }
 
+  claim if (old self).is_sound(old world.herdbook) { @is_sound(world.herdbook) }
+
   if from_year != @year { fail Refusal.wrong_year }
 
   match @phase {
@@ -70,6 +72,17 @@ pub fn Game.advance(edit self, from_year: Int, edit world: World, edit rng: Rng)
     @year += 1
     deliver_records(@trials, @year, edit world, edit rng)
     @lots += new_lots(spare_lots + purchases_per_year * @studs.size, @year, edit world, edit rng)
+  }
+
+  prove are_accounted_for(old world.herdbook, world.herdbook, old @matings)
+  prove if (old self).is_sound(old world.herdbook) { has_founders(world.herdbook) }
+  prove if (old self).is_sound(old world.herdbook) { @is_bred_within_limit(world.herdbook) } by {
+    breeding_stays_within_limit(old self, self, old world.herdbook, world.herdbook)
+  }
+
+  prove every bull: BullId, herd: Herd {
+    ordered_by(@trials, @year - 3, bull, herd)
+      == ordered_by(@trials, @year - 4, bull, herd) + ordered_in(@trials, @year - 3, bull, herd)
   }
 }
 
@@ -133,6 +146,7 @@ fn Game.deliver_calves(edit self, edit world: World, edit rng: Rng) {
   claim world.herdbook.cows == old world.herdbook.cows
   claim world.herdbook.extends(old world.herdbook)
   claim have_calved(old @matings, @matings, @owners, world.herdbook)
+  claim are_accounted_for(old world.herdbook, world.herdbook, old @matings)
 
   for edit mating in @matings {
     if mating.calf is not none { continue }
@@ -175,6 +189,8 @@ spec fn ordered_in(trials: [Trial], year: Int, bull: BullId, herd: Herd) -> Int 
 
 fn deliver_records(trials: [Trial], year: Year, edit world: World, edit rng: Rng) {
   claim world.herdbook.extends(old world.herdbook)
+  claim world.herdbook.bulls == old world.herdbook.bulls
+  claim are_dated(old world.herdbook.cows, world.herdbook.cows, year)
   claim every bull: BullId, herd: Herd {
     recorded(world.herdbook.cows, bull, herd)
       == recorded(old world.herdbook.cows, bull, herd) + ordered_in(trials, year - 3, bull, herd)
@@ -196,6 +212,8 @@ fn record_daughters(
   edit rng: Rng,
 ) {
   claim world.herdbook.extends(old world.herdbook)
+  claim world.herdbook.bulls == old world.herdbook.bulls
+  claim are_dated(old world.herdbook.cows, world.herdbook.cows, year)
   claim every bull: BullId, herd: Herd {
     recorded(world.herdbook.cows, bull, herd)
       == recorded(old world.herdbook.cows, bull, herd)
@@ -214,6 +232,11 @@ fn record_daughters(
 }
 
 fn found_herds(edit world: World, edit rng: Rng) {
+  claim world.herdbook.extends(old world.herdbook)
+  claim world.herdbook.bulls.size == old world.herdbook.bulls.size + founders
+  claim every bull in world.herdbook.bulls[old world.herdbook.bulls.size..] { bull.parents is none }
+  claim are_dated(old world.herdbook.cows, world.herdbook.cows, 1)
+
   for first_herd in 0..founders {
     founder = world.add_founder(edit rng)
     for step in 0..herds_per_founder {
@@ -227,6 +250,8 @@ fn found_herds(edit world: World, edit rng: Rng) {
 // aren't related, and are within any kinship limit.
 fn new_lots(count: Size, year: Year, edit world: World, edit rng: Rng) -> List<Lot> {
   claim world.herdbook.extends(old world.herdbook)
+  claim are_accounted_for(old world.herdbook, world.herdbook, [])
+  claim are_dated(old world.herdbook.cows, world.herdbook.cows, year)
   claim adds_only_to_founders(old world.herdbook.cows, world.herdbook.cows)
 
   var lots = List<Lot>()
