@@ -223,6 +223,32 @@ test "a stud makes two matings a year with its own bulls, and a cow has one calf
   _ = play.mate(0, mine, CowId(0))
 }
 
+// The coefficient is proved exact for 20 generations. Each year here adds one, by the newest bull
+// and the newest cow, which is as fast as the rules allow.
+test "ten years of line breeding come to 13 generations" {
+  var play = started(1, kinship_limit: 1), sire = play.buy(0)
+  play.game.studs[0].cash = 100_000
+  for year in 1..=10 {
+    if year <= 7 { _ = play.game.order_trial(0, sire, :ashdown, 1) }
+    dam = play.world.herdbook.cows.find_max_by(cow => Int(cow.sire)) else panic("there are cows")
+    _ = play.mate(0, sire, CowId(dam))
+    play.advance()
+    sire = play.game.matings[year - 1].calf else panic("he's born")
+  }
+
+  book = play.world.herdbook
+  var generations = List<Int>()
+  for bull in book.bulls {
+    generations.push(match bull.parents {
+      some(Parents { sire: father, dam }) =>
+        1 + max(generations[Int(father)], 1 + generations[Int(book.cow(dam).sire)])
+      none => 1
+    })
+  }
+
+  expect generations.max() == 13
+}
+
 // The tests of changes.stet are here, since only this module can put a game in a state that no move
 // leads to. In year 2, each stud owns a bull and has tested and mated him.
 fn under_way() -> Table {
