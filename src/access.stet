@@ -74,10 +74,17 @@ pub fn read_game<R: Copy + Owned>(
   game_id: Str,
   show: pure fn(Game, Herdbook) -> R fails error.Error,
 ) -> R {
-  database.read(request, state => {
-    viewer = viewer_for(state, caller, game_id)
-    show(viewer.game(state), viewer.world(state).herdbook)
-  })
+  database.read(request, state => show_game(state, caller, game_id, show))
+}
+
+pub fn show_game<R: Owned>(
+  state: State,
+  caller: SignedIn<Text>,
+  game_id: Str,
+  show: pure fn(Game, Herdbook) -> R fails error.Error,
+) -> R {
+  viewer = viewer_for(state, caller, game_id)
+  show(viewer.game(state), viewer.world(state).herdbook)
 }
 
 // Has `move` act for the caller's own stud, and saves the game unless it's refused.
@@ -87,17 +94,24 @@ pub fn make_move(
   game_id: Str,
   move: pure fn(edit Game, StudId, Herdbook) -> Response fails Refusal,
 ) -> Response {
-  database.write(request, caller, (state, tx) => {
-    viewer = writer_for(state, tx, game_id)
-    :trainee(stud) =
-      viewer.seat else fail error.forbidden("the instructor has no stud", code: "trainees_only")
+  database.write(request, caller, (state, tx) => apply_move(edit state, tx, game_id, move))
+}
 
-    var game = viewer.game(state)
-    response = move(edit game, stud, viewer.world(state).herdbook) catch refusal {
-      fail refusal.to_error()
-    }
+pub fn apply_move(
+  edit state: State,
+  tx: Tx,
+  game_id: Str,
+  move: pure fn(edit Game, StudId, Herdbook) -> Response fails Refusal,
+) -> Response {
+  viewer = writer_for(state, tx, game_id)
+  :trainee(stud) =
+    viewer.seat else fail error.forbidden("the instructor has no stud", code: "trainees_only")
 
-    viewer.save_game(edit state, game)
-    response
-  })
+  var game = viewer.game(state)
+  response = move(edit game, stud, viewer.world(state).herdbook) catch refusal {
+    fail refusal.to_error()
+  }
+
+  viewer.save_game(edit state, game)
+  response
 }

@@ -3,14 +3,15 @@ import json { Json }
 import random { Rng }
 import server/http { Created, Reply, Request, Response, SignedIn }
 import server/private_rows { Private }
+import server/saved_state { Tx }
 import server/verbs { Verbs }
 import ./access
 import ./debrief { Debrief }
-import ./game { Game, Name, Phase, StudId }
+import ./game { follows_from, Game, Name, Phase, Stud, StudId }
 import ./herdbook { Year }
 import ./kinship { Coefficient }
 import ./refusal { Refusal }
-import ./state { database, Seat }
+import ./state { database, Seat, State }
 import ./world { World }
 
 pub fn add_routes(edit router: http.Router<Text>) {
@@ -38,8 +39,12 @@ data GameView {
 
 GameView is Json { writes_null = true }
 
-fn stud_view(game: Game, id: StudId) -> StudView {
-  StudView { id, name: game.studs[id].name, cash: game.studs[id].cash }
+fn stud_view(studs: [Stud], id: StudId) -> StudView {
+  StudView { id, name: studs[id].name, cash: studs[id].cash }
+}
+
+fn stud_views(studs: [Stud]) -> List<StudView> {
+  List.filled_by(studs.size, id => stud_view(studs, id))
 }
 
 fn game_view(id: Str, game: Game, seat: Seat) -> GameView {
@@ -50,7 +55,7 @@ fn game_view(id: Str, game: Game, seat: Seat) -> GameView {
     phase: game.phase,
     year: game.year,
     your_stud: if seat is :trainee(stud) { stud } else { none },
-    studs: List.filled_by(game.studs.size, stud => stud_view(game, stud)),
+    studs: stud_views(game.studs),
   }
 }
 
@@ -112,7 +117,7 @@ fn enroll(caller: SignedIn<Text>, request: Request, id: Str, new: NewStud) -> Re
     stud = game.add_stud(new.name) catch refusal { fail refusal.to_error() }
     state.seats.insert((trainee.id, id), :trainee(stud))
     instructor.save_game(edit state, game)
-    Created(stud_view(game, stud)).respond()
+    Created(stud_view(game.studs, stud)).respond()
   })
 }
 
@@ -120,13 +125,27 @@ data Advance is Json { from_year: Year }
 
 fn advance(caller: SignedIn<Text>, request: Request, id: Str, wanted: Advance) -> Response {
   database.write(request, caller, (state, tx) => {
-    instructor = access.instructor_for(state, tx, id)
-    var game = instructor.game(state), world = instructor.world(state), rng = fresh_rng()
-    game.advance(wanted.from_year, edit world, edit rng) catch refusal { fail refusal.to_error() }
-    instructor.save_game(edit state, game)
-    instructor.save_world(edit state, world)
-    http.json_of(200, game_view(id, game, instructor.seat))
+    var rng = fresh_rng()
+    move_on(edit state, tx, id, wanted.from_year, edit rng)
   })
+}
+
+pub fn move_on(edit state: State, tx: Tx, id: Str, from_year: Year, edit rng: Rng) -> Response {
+  claim if succeeds {
+    (old state).game_at(id) is some(was)
+      and (old state).herdbook_at(id) is some(before)
+      and state.game_at(id) is some(now)
+      and state.herdbook_at(id) is some(after)
+      and follows_from(was, now, before, after)
+      and identical(result, http.json_of(200, game_view(id, now, :instructor)))
+  }
+
+  instructor = access.instructor_for(state, tx, id)
+  var game = instructor.game(state), world = instructor.world(state)
+  game.advance(from_year, edit world, edit rng) catch refusal { fail refusal.to_error() }
+  instructor.save_game(edit state, game)
+  instructor.save_world(edit state, world)
+  http.json_of(200, game_view(id, game, instructor.seat))
 }
 
 // No seed is kept or chosen, so nobody can replay a game to learn its true values.
@@ -143,9 +162,10 @@ fn reveal_truth(caller: SignedIn<Text>, request: Request, id: Str) -> Response {
 }
 
 fn show_debrief(caller: SignedIn<Text>, request: Request, id: Str) -> Debrief {
-  database.read(request, state => {
-    viewer = access.viewer_for(state, caller, id)
-    debrief.of_game(viewer.game(state), viewer.world(state))
-      else fail Refusal.not_revealed.to_error()
-  })
+  database.read(request, state => debrief_for(state, caller, id))
+}
+
+pub fn debrief_for(state: State, caller: SignedIn<Text>, id: Str) -> Debrief {
+  viewer = access.viewer_for(state, caller, id)
+  debrief.of_game(viewer.game(state), viewer.world(state)) else fail Refusal.not_revealed.to_error()
 }

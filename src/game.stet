@@ -1,5 +1,5 @@
 // One game's studs and their moves. All of it may be shown to everyone in the game.
-part moves, soundness, years
+part moves, soundness, year_end, years
 
 import json { Json }
 import random { Rng }

@@ -16,12 +16,28 @@ import ./bureau
 import ./classroom
 import ./debrief
 import ./game { Game }
+import ./secrecy
 import ./state { database, State }
 import ./trainees
 import ./world { World }
 
 // A game's rows can only be read for someone who has a seat in it, or by the rules on changes.
 claim never uses private_rows.read_as except [access.viewer_for, access.writer_for, State.rules]
+
+// Routes reach a World only through these four functions. secrecy.stet proves that their replies
+// don't depend on its true values until the reveal.
+claim never uses private_rows.Private.read except [
+  access.Viewer.game,
+  access.Viewer.world,
+  State.rules,
+]
+
+claim never uses access.Viewer.world except [
+  access.show_game,
+  access.apply_move,
+  classroom.move_on,
+  classroom.debrief_for,
+]
 
 // The true values leave a World only through the debrief, or blurred by chance in a year's records.
 claim never uses World.true_merit except [debrief.of_game]

@@ -4,6 +4,7 @@ import server/saved_state { Tx }
 import server/store
 import ./changes
 import ./game { Game, StudId }
+import ./herdbook { Herdbook }
 import ./world { World }
 
 // A member's place in a game.
@@ -161,6 +162,9 @@ spec fn State.is_sound(self) -> Bool {
     }
   }
 }
+
+pub spec fn State.game_at(self, id: Str) -> Game? { inside(try @games.row(id)) }
+pub spec fn State.herdbook_at(self, id: Str) -> Herdbook? { inside(try @worlds.row(id)).herdbook }
 
 pub proof fn a_new_server_is_sound() { claim State {}.is_sound() }
 

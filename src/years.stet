@@ -15,6 +15,21 @@ const doses_wanted_per_stud = 1500
 // Starts the game, or ends the current year. The caller names that year, so that a request that's
 // sent twice can't skip one.
 pub fn Game.advance(edit self, from_year: Int, edit world: World, edit rng: Rng) {
+  claim if from_year != old @year {
+    fails :wrong_year
+  } else if old @phase is :finished | :revealed {
+    fails :not_playing
+  } else if old @studs.is_empty() and old @phase is :enrolling {
+    fails :no_studs
+  } else {
+    succeeds
+  }
+
+  claim if fails { identical(self, old self) and identical(world, old world) }
+  claim if succeeds {
+    follows_from(old self, self, old world.herdbook, world.herdbook)
+  }
+
   // No year comes twice or is skipped, and no trial is dropped.
   claim if succeeds and @phase is :playing { @year == old @year + 1 }
   claim @trials == old @trials
@@ -22,11 +37,6 @@ pub fn Game.advance(edit self, from_year: Int, edit world: World, edit rng: Rng)
 
   // No pedigree or record is changed or removed.
   claim world.herdbook.extends(old world.herdbook)
-
-  // Each mating's calf is born once, with that mating's parents, and goes to its stud.
-  claim if succeeds and old @phase is :playing {
-    have_calved(old @matings, @matings, @owners, world.herdbook)
-  }
 
   // A bull that a stud can own gains just the daughters that were ordered three years before the
   // new one, each once and in her own herd.
@@ -38,15 +48,6 @@ pub fn Game.advance(edit self, from_year: Int, edit world: World, edit rng: Rng)
             + if @phase is :playing { ordered_in(@trials, @year - 3, bull, herd) } else { 0 }
       }
     }
-  }
-
-  // Farmers buy by the estimates that were published in the year that ends, and owners are paid.
-  claim if succeeds and old @phase is :playing {
-    ranking = estimate.rank_bulls(old world.herdbook.cows)
-    bought = market.doses_bought(ranking, (old self).doses_wanted())
-    (old @sales).is_prefix_of(@sales)
-      and are_sales_of(@sales[old @sales.size..], ranking, bought, old @year)
-      and are_paid_for(old @studs, @studs, @sales[old @sales.size..], old @owners)
   }
 
   claim if (old self).is_sound(old world.herdbook) { @is_sound(world.herdbook) }
@@ -97,13 +98,7 @@ fn Game.doses_wanted(self) -> Size { doses_wanted_per_stud * @studs.size }
 
 // The founders belong to other businesses, so their share goes to nobody in the game.
 fn Game.sell_semen(edit self, cows: [Cow]) {
-  claim {
-    ranking = estimate.rank_bulls(cows)
-    bought = market.doses_bought(ranking, (old self).doses_wanted())
-    (old @sales).is_prefix_of(@sales)
-      and are_sales_of(@sales[old @sales.size..], ranking, bought, @year)
-      and are_paid_for(old @studs, @studs, @sales[old @sales.size..], @owners)
-  }
+  claim has_sold_by_estimates(old self, @sales, @studs, cows)
 
   ranking = estimate.rank_bulls(cows)
   bought = market.doses_bought(ranking, @doses_wanted())
@@ -119,34 +114,13 @@ fn Game.sell_semen(edit self, cows: [Cow]) {
   }
 }
 
-// Each ranked bull has sold the doses that stand beside him in `bought`, and no other has sold any.
-spec fn are_sales_of(sales: [Sale], ranking: [Estimate], bought: [Int], year: Int) -> Bool {
-  sales.all(sale => sale.year == year) and every bull: BullId {
-    sales.sum(sale => if sale.bull == bull { Int(sale.doses) } else { 0 })
-      == range_list(0, ranking.size)
-        .sum(at => if ranking[at].bull == bull { bought.get(at) else 0 } else { 0 })
-  }
-}
-
-spec fn are_paid_for(
-  before: [Stud],
-  after: [Stud],
-  sales: [Sale],
-  owners: Map<BullId, StudId>,
-) -> Bool {
-  after.size == before.size and every id, stud in before {
-    after[id].name == stud.name
-      and after[id].cash
-        == stud.cash
-          + sales.sum(sale => if owners.get(sale.bull) == id { 20 * sale.doses } else { 0 })
-  }
-}
-
 fn Game.deliver_calves(edit self, edit world: World, edit rng: Rng) {
   claim world.herdbook.cows == old world.herdbook.cows
   claim world.herdbook.extends(old world.herdbook)
   claim have_calved(old @matings, @matings, @owners, world.herdbook)
   claim are_accounted_for(old world.herdbook, world.herdbook, old @matings)
+  claim world.herdbook.bulls.size == old world.herdbook.bulls.size + unborn(old @matings)
+  claim are_numbered(old self, self, old world.herdbook.bulls.size)
 
   for edit mating in @matings {
     if mating.calf is not none { continue }
@@ -155,24 +129,6 @@ fn Game.deliver_calves(edit self, edit world: World, edit rng: Rng) {
     @owners[calf] = mating.stud
     mating.calf = calf
   }
-}
-
-spec fn have_calved(
-  before: [Mating],
-  after: [Mating],
-  owners: Map<BullId, StudId>,
-  book: Herdbook,
-) -> Bool {
-  after.size == before.size and every at, mating in before {
-    after[at].calf is some(calf) and after[at] == Mating { ..mating, calf } and match mating.calf {
-      some(older) => calf == older
-      none => is_calf_of(book, calf, mating) and owners.get(calf) == mating.stud
-    }
-  }
-}
-
-spec fn is_calf_of(book: Herdbook, calf: BullId, mating: Mating) -> Bool {
-  book.bulls.get(Int(calf))?.parents == Parents { sire: mating.sire, dam: mating.dam }
 }
 
 spec fn recorded(cows: [Cow], bull: BullId, herd: Herd) -> Int {
@@ -253,6 +209,7 @@ fn new_lots(count: Size, year: Year, edit world: World, edit rng: Rng) -> List<L
   claim are_accounted_for(old world.herdbook, world.herdbook, [])
   claim are_dated(old world.herdbook.cows, world.herdbook.cows, year)
   claim adds_only_to_founders(old world.herdbook.cows, world.herdbook.cows)
+  claim result.size == count and are_newest_bulls(result, year, world.herdbook)
 
   var lots = List<Lot>()
   for _ in 0..count {
