@@ -2,8 +2,8 @@
 // animal that they could have had instead, and that would have looked best had all herds fed alike.
 import json { Json }
 import ./estimate
-import ./game { Game, Lot, StudId }
-import ./herdbook { Animal, BullId, Cow, CowId, Year }
+import ./game { Game, Lot, Mating, StudId }
+import ./herdbook { Animal, BullId, Cow, CowId, Herdbook, Year }
 import ./kinship
 import ./world { World }
 
@@ -37,8 +37,14 @@ fn is_misleading(chosen: Showing, passed_over: Showing) -> Bool {
 
 // The cases come in order of year. Their true merits are relative to `base`.
 pub fn cases(game: Game, world: World, base: Int) -> List<Case> {
+  // Nobody is blamed for passing over an animal that they couldn't have had, or that was no better.
+  claim every case in result { was_on_offer(game, world.herdbook, case) }
+  claim every case in result { case.chosen.true_merit < case.passed_over.true_merit }
+
   var choices = List<Case>()
   for year in 1..=game.year {
+    invariant every case in choices { was_on_offer(game, world.herdbook, case) }
+
     view = YearView { game, world, base, year }
     choices += view.purchases() + view.sires() + view.dams()
   }
@@ -46,11 +52,54 @@ pub fn cases(game: Game, world: World, base: Int) -> List<Case> {
   choices.filter(case => is_misleading(case.chosen, case.passed_over))
 }
 
+// The stud made this choice in that year, and could have had the other animal instead.
+spec fn was_on_offer(game: Game, book: Herdbook, case: Case) -> Bool {
+  (chosen, other) = (case.chosen.id, case.passed_over.id)
+  match case.choice {
+    :purchase => (any lot in game.lots {
+      Int(lot.bull) == chosen and lot.year == case.year and game.owners.get(lot.bull) == case.stud
+    })
+      and any lot in game.lots {
+        Int(lot.bull) == other and lot.year == case.year and not game.owners.has(lot.bull)
+      }
+    :sire => any mating in game.matings {
+      mating.stud == case.stud
+        and mating.year == case.year
+        and Int(mating.sire) == chosen
+        and could_have_sired(game, book, mating, other)
+    }
+    :dam => any mating in game.matings {
+      mating.stud == case.stud
+        and mating.year == case.year
+        and Int(mating.dam) == chosen
+        and was_free(game, book, case.year, other)
+        and kinship.is_within(book, mating.sire, CowId(other), game.kinship_limit)
+    }
+  }
+}
+
+spec fn could_have_sired(game: Game, book: Herdbook, mating: Mating, bull: Int) -> Bool {
+  any cow in book.cows {
+    Int(cow.sire) == bull
+      and cow.recorded <= mating.year
+      and game.owners.get(cow.sire) == mating.stud
+      and kinship.is_within(book, cow.sire, mating.dam, game.kinship_limit)
+  }
+}
+
+spec fn was_free(game: Game, book: Herdbook, year: Int, cow: Int) -> Bool {
+  book.cows.get(cow) is some(record)
+    and record.recorded <= year
+    and every mating in game.matings { mating.year != year or Int(mating.dam) != cow }
+}
+
 // One year's choices, judged by the records that had arrived by then.
 type YearView { game: read Game, world: read World, base: Int, year: Year }
 
 // The alternatives are the lots that nobody bought.
 fn YearView.purchases(self) -> List<Case> {
+  claim every case in result { was_on_offer(@game, @world.herdbook, case) }
+
   lots = @game.lots.filter(lot => lot.year == @year)
   unsold = lots.filter(lot => not @game.owners.has(lot.bull)).map(lot => @lot_showing(lot))
   lots.filter_map(lot => Case {
@@ -65,16 +114,11 @@ fn YearView.purchases(self) -> List<Case> {
 // The alternatives are the stud's bulls who had daughters, and were far enough from the dam. A sire
 // who had none yet had no records to mislead anyone.
 fn YearView.sires(self) -> List<Case> {
+  claim every case in result { was_on_offer(@game, @world.herdbook, case) }
+
   families = @world.herdbook.cows.filter(cow => cow.recorded <= @year).group_by(cow => cow.sire)
   @game.matings.filter(mating => mating.year == @year).filter_map(mating => {
-    others = families.filter_map((bull, daughters) => {
-      if @game.owners.get(bull) == mating.stud and @may_mate(bull, mating.dam) {
-        @showing(:bull(bull), daughters)
-      } else {
-        none
-      }
-    })
-
+    others = @possible_sires(mating, families)
     Case {
       stud: mating.stud,
       year: @year,
@@ -85,13 +129,37 @@ fn YearView.sires(self) -> List<Case> {
   })
 }
 
+fn YearView.possible_sires(
+  self,
+  mating: Mating,
+  families: Map<BullId, List<Cow>>,
+) -> List<Showing> {
+  proved require every bull, _ in families {
+    any cow in @world.herdbook.cows { cow.sire == bull and cow.recorded <= mating.year }
+  }
+
+  claim every bull in result { could_have_sired(@game, @world.herdbook, mating, bull.id) }
+
+  families.filter_map((bull, daughters) => {
+    if @game.owners.get(bull) == mating.stud and @may_mate(bull, mating.dam) {
+      @showing(:bull(bull), daughters)
+    } else {
+      none
+    }
+  })
+}
+
 // The alternatives are the cows that nobody mated that year, and that were far enough from the
 // sire.
 fn YearView.dams(self) -> List<Case> {
+  claim every case in result { was_on_offer(@game, @world.herdbook, case) }
+
   matings = @game.matings.filter(mating => mating.year == @year)
   taken = Set.of(matings.map(mating => mating.dam))
   var free = List<Showing>()
   for at, cow in @world.herdbook.cows {
+    invariant every each in free { was_free(@game, @world.herdbook, @year, each.id) }
+
     if cow.recorded <= @year and not taken.has(CowId(at)) { free.push(@cow_showing(CowId(at))) }
   }
 
@@ -107,6 +175,10 @@ fn YearView.dams(self) -> List<Case> {
 }
 
 fn YearView.may_mate(self, sire: BullId, dam: CowId) -> Bool {
+  claim if result {
+    kinship.is_within(@world.herdbook, sire, dam, @game.kinship_limit)
+  }
+
   @game.allows_kinship(kinship.of_mates(@world.herdbook, sire, dam))
 }
 

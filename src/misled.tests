@@ -1,5 +1,4 @@
 import random
-import ./game { Mating }
 import ./herdbook { Herd }
 
 test "a choice is misled only if feeding made all of its lead, and it was really worse" {
