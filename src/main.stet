@@ -26,6 +26,8 @@ claim never uses private_rows.read_as except [access.viewer_for, access.writer_f
 
 // Routes reach a World only through these four functions. secrecy.stet proves that their replies
 // don't depend on its true values until the reveal.
+claim never uses private_rows.Private.read_for_index
+
 claim never uses private_rows.Private.read except [
   access.Viewer.game,
   access.Viewer.world,
