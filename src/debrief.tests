@@ -62,3 +62,42 @@ test "the standings count each stud's misled choices" {
     )
   }
 }
+
+test "the debrief shows the final estimates beside the truth, with each daughter once" {
+  (game, world) = played(each(1..4), (game, _) => {
+    if game.year > 7 { return }
+    bull = game.buy(game.year % 3, game.lots_on_sale()[0].bull).bull
+    for step in 0..2 {
+      _ = game.order_trial(game.year % 3, bull, Herd.all[game.year - step], 5 + step)
+    }
+  })
+
+  (debrief, cows) = (revealed(game, world), world.herdbook.cows)
+  ranking = estimate.rank_bulls(cows)
+  base = estimate.mean(ranking.map(ranked => world.true_merit(:bull(ranked.bull))))
+  expect ranking.size == 15 and debrief.bulls.sum(row => row.daughters) == cows.size
+  for row in debrief.bulls {
+    daughters = cows.filter(cow => cow.sire == row.bull)
+    expect row == BullTruth {
+      bull: row.bull,
+      stud: game.owners.get(row.bull),
+      true_merit: world.true_merit(:bull(row.bull)) - base,
+      estimated_merit: ranking.first_where(ranked => ranked.bull == row.bull)?.merit,
+      daughters: daughters.size,
+      raw_average: estimate.average(daughters.map(cow => Int(cow.milk))),
+      feeding: estimate.average(daughters.map(cow => world.true_feeding(cow.herd))),
+    }
+  }
+
+  expect debrief.herds.map(row => row.herd) == Herd.all
+  for row in debrief.herds {
+    expect row.feeding == world.true_feeding(row.herd)
+    expect row.true_level == 9000 + row.feeding + base
+    expect row.estimated_level == estimate.herd_level(cows, ranking, row.herd)
+  }
+
+  for row in debrief.standings {
+    expect row.name == game.studs[row.stud].name and row.cash == game.studs[row.stud].cash
+    expect row.score == row.cash + row.bulls_worth
+  }
+}

@@ -365,6 +365,46 @@ test "a bull can't be mated to his own dam, but can to an unrelated cow" with sc
   })
 }
 
+test "each move is listed as it was made, under its own stud" with scenarios {
+  with_server(() => {
+    class = new_class("ann")
+    class.advance_to(2)
+    lot = class.read("/catalog")
+    (bull, price) = (lot.int_at("lots.3.bull"), lot.int_at("lots.3.price"))
+    dam = class.unrelated_cow(bull)
+    expect class.buy(class.second, bull).int_at("price") == price
+    trial = class.order_trial(class.second, bull, :dovecote, 7).body
+    expect class.mate(class.second, bull, dam).json_at("calf") == "null"
+    expect class.cash(0) == 50_000 and class.cash(1) == 50_000 - price - 620 - 4000
+    class.advance_to(3)
+
+    expect trial
+      == json.object()
+        .put("stud", 1)
+        .put("bull", bull)
+        .put("herd", "dovecote")
+        .put("daughters", 7)
+        .put("fee", 620)
+        .put("year", 2)
+        .put("due_year", 5)
+        .finish()
+    expect class.read("/trials").json_at("trials") == "[{trial}]"
+
+    mating = class.read("/matings")
+    expect ["stud", "sire", "dam", "fee", "year"].map(field => mating.int_at("matings.0.{field}"))
+      == [1, bull, dam, 4000, 2]
+    expect mating.json_at("matings.0.kinship") == "0.000000"
+
+    own = class.read("/bulls?stud=1")
+    fields: List<Text> = ["bull", "born", "sire", "dam"]
+    expect own.int_at("bulls.size") == 2
+    expect fields.map(field => own.int_at("bulls.0.{field}"))
+      == [bull, 1, lot.int_at("lots.3.sire"), lot.int_at("lots.3.dam.cow")]
+    expect fields.map(field => own.int_at("bulls.1.{field}"))
+      == [mating.int_at("matings.0.calf"), 2, bull, dam]
+  })
+}
+
 test "the truth is hidden from everyone until the instructor reveals it, after ten years"
     with scenarios {
   with_server(() => {
@@ -407,6 +447,42 @@ test "no page of a game is shown to an outsider" with scenarios {
       expect class.first.get(path).status() == 200 and anonymous().get(path).status() == 401
       expect other.instructor.get(path).status() == 404 and other.first.get(path).status() == 404
     }
+  })
+}
+
+test "an outsider's requests change nothing, and get what they would for a deleted game"
+    with scenarios {
+  with_server(() => {
+    (class, outsider) = (new_class("ann"), new_class("bo").first)
+    class.advance_to(1)
+    bull = class.buy_first_lot()
+    requests: List<(Text, Text, Text)> = [
+      ("GET", "", ""),
+      ("GET", "/trials", ""),
+      ("GET", "/kinship?sire={bull}&dam=0", ""),
+      ("GET", "/kinship?sire=9999&dam=0", ""),
+      ("GET", "/debrief", ""),
+      ("POST", "/purchases", `{"bull":9}`),
+      ("POST", "/trials", `{"bull":8,"herd":"ashdown","daughters":5}`),
+      ("POST", "/matings", `{"sire":8,"dam":0}`),
+      ("POST", "/studs", `{"trainee":"bo1","name":"Intruder"}`),
+      ("POST", "/advance", `{"from_year":1}`),
+      ("POST", "/reveal", ""),
+      ("DELETE", "", ""),
+    ]
+
+    before = class.read("").body
+    replies = replies_to(outsider, class.path, requests)
+    expect replies.all(reply => reply.0 == 404) and class.read("").body == before
+    expect class.instructor.delete(class.path).status() == 204
+    expect replies_to(outsider, class.path, requests) == replies
+  })
+}
+
+fn replies_to(client: TestClient, path: Str, requests: [(Text, Text, Text)]) -> List<(Int, Text)> {
+  requests.map(((method, page, body)) => {
+    reply = client.call(method, "{path}{page}", body)
+    (reply.status(), reply.body)
   })
 }
 
