@@ -6,6 +6,7 @@ import server/private_rows { Private }
 import server/saved_state { Tx }
 import server/verbs { Verbs }
 import ./access
+import ./changes
 import ./debrief { Debrief }
 import ./game { follows_from, Game, Name, Phase, Stud, StudId }
 import ./herdbook { Year }
@@ -138,7 +139,15 @@ pub fn move_on(edit state: State, tx: Tx, id: Str, from_year: Year, edit rng: Rn
       and state.herdbook_at(id) is some(after)
       and follows_from(was, now, before, after)
       and identical(result, http.json_of(200, game_view(id, now, :instructor)))
+      and changes.is_instructors_step(was, now)
+      and after.extends(before)
+      and (not was.is_sound(before) or now.is_sound(after))
   }
+
+  claim if succeeds { (old state).seats.row((tx.user_id, id)) == :instructor }
+  claim identical(state.seats, old state.seats)
+  claim state.games.differs_only_at(old state.games, id)
+  claim state.worlds.differs_only_at(old state.worlds, id)
 
   instructor = access.instructor_for(state, tx, id)
   var game = instructor.game(state), world = instructor.world(state)

@@ -86,6 +86,13 @@ pub Game is Equal
 pub fn Game.new(title: Name, kinship_limit: Coefficient) -> Game { Game { title, kinship_limit } }
 
 pub fn Game.add_stud(edit self, name: Name) -> StudId {
+  // A new trainee never gets a stud that's someone else's.
+  claim if succeeds { result == old @studs.size and @studs.size == result + 1 }
+  claim changes.is_instructors_step(old self, self)
+  claim every book: Herdbook {
+    if (old self).is_sound(book) { @is_sound(book) }
+  }
+
   if @phase is not :enrolling { fail Refusal.already_started }
   if @studs.size >= max_studs { fail Refusal.game_is_full }
   @studs.push(Stud { name })

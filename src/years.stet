@@ -89,6 +89,10 @@ pub fn Game.advance(edit self, from_year: Int, edit world: World, edit rng: Rng)
 
 pub fn Game.reveal(edit self) {
   claim succeeds == (old @phase is :finished | :revealed)
+  claim changes.is_instructors_step(old self, self)
+  claim every book: Herdbook {
+    if (old self).is_sound(book) { @is_sound(book) }
+  }
 
   if @phase is :enrolling | :playing { fail Refusal.not_finished }
   @phase = :revealed
