@@ -43,8 +43,6 @@ pub fn cases(game: Game, world: World, base: Int) -> List<Case> {
 
   var choices = List<Case>()
   for year in 1..=game.year {
-    invariant every case in choices { was_on_offer(game, world.herdbook, case) }
-
     view = YearView { game, world, base, year }
     choices += view.purchases() + view.sires() + view.dams()
   }

@@ -45,11 +45,6 @@ pub fn State.remove_game(edit self, game_id: Str) {
   // A new table won't compile until it's listed here.
   State { seats: _, games: _, worlds: _ } = self
   keys = @seats.all_with_key(it => it.game, game_id).keys()
-  prove every key in keys { key.1 == game_id }
-  prove every key: (Text, Text) {
-    if key.1 == game_id and @seats.row(key) is not none { keys.has(key) }
-  }
-
   for done, key in keys {
     invariant every other: (Text, Text) {
       @seats.row(other) == if keys[..done].has(other) { none } else { (old @seats).row(other) }

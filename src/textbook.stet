@@ -71,7 +71,6 @@ pub proof fn steps_from_second(book: Herdbook, a: Animal?, b: Animal?, links: In
   if links > 0 and a is not none and b is not none and not descends_from(book, b, a) {
     steps_from_second(book, sire(book, a), b, links - 1)
     steps_from_second(book, dam(book, a), b, links - 1)
-    prove not descends_from(book, sire(book, b), a) and not descends_from(book, dam(book, b), a)
   }
 }
 

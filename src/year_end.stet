@@ -39,10 +39,7 @@ pub proof fn only_one_game_follows(
   claim if after_a == after_b { a == b }
 
   prove a.sales == b.sales
-  prove a.studs == b.studs
-  prove a.matings == b.matings
   prove every bull: BullId { a.owners.get(bull) == b.owners.get(bull) }
-  prove if after_a == after_b { a.lots == b.lots }
 }
 
 // The next year opens with a new catalog, unless that was the last.

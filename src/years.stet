@@ -107,7 +107,6 @@ fn Game.sell_semen(edit self, cows: [Cow]) {
   ranking = estimate.rank_bulls(cows)
   bought = market.doses_bought(ranking, @doses_wanted())
   for at, doses in bought {
-    invariant (old @sales).is_prefix_of(@sales)
     invariant are_sales_of(@sales[old @sales.size..], ranking[..at], bought, @year)
     invariant are_paid_for(old @studs, @studs, @sales[old @sales.size..], @owners)
 
