@@ -132,6 +132,7 @@ fn advance(caller: SignedIn<Text>, request: Request, id: Str, wanted: Advance) -
 }
 
 pub fn move_on(edit state: State, tx: Tx, id: Str, from_year: Year, edit rng: Rng) -> Response {
+  // The proofs in state.stet and secrecy.stet rest on these.
   claim if succeeds {
     (old state).game_at(id) is some(was)
       and (old state).herdbook_at(id) is some(before)

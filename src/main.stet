@@ -24,8 +24,7 @@ import ./world { World }
 // A game's rows can only be read for someone who has a seat in it, or by the rules on changes.
 claim never uses private_rows.read_as except [access.viewer_for, access.writer_for, State.rules]
 
-// Routes reach a World only through these four functions. secrecy.stet proves that their replies
-// don't depend on its true values until the reveal.
+// Only a Viewer and the rules look inside a saved row.
 claim never uses private_rows.Private.read_for_index
 
 claim never uses private_rows.Private.read except [
@@ -34,6 +33,8 @@ claim never uses private_rows.Private.read except [
   State.rules,
 ]
 
+// Routes reach a saved World only through these four functions. secrecy.stet proves that their
+// replies don't depend on its true values until the reveal, so a fifth needs a proof there too.
 claim never uses access.Viewer.world except [
   access.show_game,
   access.apply_move,

@@ -74,6 +74,8 @@ pub fn truth_changes_no_advance(
   claim result
 
   var other = secret.swapped_into(state) else return proof_only(true)
+
+  // Both runs start from the same game and herdbook, and only one game can follow from those.
   spec start = state
   prove identical(start.game_at(id), other.game_at(id))
     and identical(start.herdbook_at(id), other.herdbook_at(id))

@@ -69,6 +69,7 @@ pub fn State.remove_member(edit self, edit tx: Tx, _member_id: Str) {
   _ = @seats.remove_range(:under(tx.user_id))
 }
 
+// Nothing has changed, except that rows of the games that this member ran may be gone.
 spec fn lacks_only_games_of(member_id: Text, before: State, after: State) -> Bool {
   (every id: Text {
     (identical(after.games.row(id), before.games.row(id))

@@ -26,6 +26,9 @@ pub fn Game.advance(edit self, from_year: Int, edit world: World, edit rng: Rng)
   }
 
   claim if fails { identical(self, old self) and identical(world, old world) }
+
+  // Farmers buy by the year's estimates, and each calf gets its mating's parents. year_end.stet has
+  // the whole of it.
   claim if succeeds {
     follows_from(old self, self, old world.herdbook, world.herdbook)
   }
