@@ -23,6 +23,8 @@ SPEC.md is a short brief. These are the readings that the program follows, for t
    nothing.
 7. Only a game's own people can see it. Only its instructor runs it, and a trainee acts only for
    their own stud.
+8. No pedigree or milk record is changed or removed while its game exists.
+9. The debrief sets a choice only beside an animal that the stud could have had instead.
 
 ## Other rules
 - An instructor has at most 50 games, and a game at most 30 studs. The instructor can't also play.

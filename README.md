@@ -91,13 +91,27 @@ These are under /games/:id:
 
 | Rule | Proved | Only tested |
 |-|-|-|
-| Only arrived records are used | Years pass one at a time. As each of years 2 to 10 begins, any bull but a founder gains exactly the daughters that were ordered for him three years before. Moving on a year never changes or removes a record. | That the first year has only the founders' daughters, and that the published estimates are those of the published records. |
-| Each daughter counts once | The same, and that the estimator tallies each record once, under its own sire and herd. | The solving, against an exact solution of the same equations. |
+| Only arrived records are used | In every saved game, no record is from a later year, and any bull but a founder has exactly the daughters that were ordered for him at least three years ago, each in her own herd. Years pass one at a time. | How many daughters the founders have, and that `GET /records` lists the herdbook's records. |
+| Each daughter counts once | The estimator tallies each record once, under its own sire and herd. The estimates list each bull who has a record once, best first, with the right `rank`, `daughters` and `reliability`. Farmers buy by the estimates of the same records. | The solving, against an exact solution of the same equations. A herd's `level`, the raw averages and the debrief's estimates. Every field that `GET /estimates` sends is compared with the published records in each year of a game. |
 | A herd's level doesn't matter | Adding the same amount to every record in one herd changes neither the ranking nor any bull's estimate. | |
-| Close matings are refused | A trainee's mating is accepted only if its kinship is within the limit, which never changes. Parent and calf come to at least 0.25, and a half brother and sister by one sire to at least 0.125. | The exact coefficient, against the tabular method, and that the catalog's bulls have unrelated parents. |
-| The truth stays hidden | Outside the simulation, only the debrief reads a true value, and there's no debrief until a game is revealed after its tenth year. | That only the instructor can reveal it. |
-| Money and bulls | No bull changes owner, and no stud's cash goes below 0. A move charges its price to its own stud alone, and a refused one changes nothing. Farmers never buy fewer doses of a bull with a better estimate. | How many doses they buy, paying the studs for them, the yearly limits and the score. |
-| Games are kept apart | A game's moves and animals are read only for someone who is in it. | That a trainee acts only for their own stud. Who may change which rows is also checked at every change. |
+| Close matings are refused | In every saved game, each mating's pair and each bull's parents are within the limit, which never changes. That's by the textbook's definition of kinship (src/textbook.stet), and covers the catalog's bulls. A calf is entered with his mating's parents. A mating is refused as too close only if its coefficient is over the limit. That coefficient is never too low, and for up to 20 generations it's exact, rounded up to six places. | That ten years of line breeding come to 13 generations, and what `GET /kinship` shows. |
+| The herdbook is only added to | No route changes or removes a pedigree or a record, except by deleting its game. | |
+| The truth stays hidden | Until a game is revealed after its tenth year, its pages, moves and refusals are the same whatever the true values are, once its herdbook is the same. Ending a year lets them reach the game only through the new herdbook. Only the instructor can reveal it. | |
+| Money and bulls | No bull changes owner, and no stud's cash goes below 0. A move charges its price to its own stud alone, and a refused one changes nothing. Farmers share their doses by the square of the estimate, and each bull's owner is paid $20 a dose. | The number of doses that farmers want, the fees' amounts, the yearly limits and the score. |
+| Games are kept apart | A game's moves and animals are read only for someone who is in it. A trainee's change only spends their own stud's cash, and adds purchases, trials and matings for that stud. Only the instructor adds people, animals or records, moves the game on or deletes it, and they can't take a stud's cash or bulls. | That a trainee is seated at the stud that was made for them, and that an outsider can't tell a game from a deleted one. |
+| The debrief is fair | The animal that was passed over is shown with the higher true merit, and was on offer that year: an unsold lot, one of the stud's bulls with a record, or a recorded cow that nobody mated. A mate that was passed over was within the kinship limit. | That it was the best of those, the numbers shown for both, and that no case is left out, against a plain version. |
 
-Who was misled, the simulated genetics, races and crashes are tested too. test/run.stet plays a
-game of 30 studs and over 15,000 daughters on the built server.
+The proofs stop here:
+- They say what's never saved or shown. That a fair move is accepted, and that each route passes on
+  what it was sent and sends what was worked out, is only tested.
+- "Every saved game" means that a new server starts that way and no route can break it. It isn't
+  checked of the data that's already on a disk.
+- The hidden truth's proof (src/secrecy.stet) says nothing of timing, panics or the files on disk.
+  It covers the four functions that can open a saved world, and not the route that creates one.
+- They cover calls that return, and trust the library's sign-in and store.
+
+The rules on who may change what, and that the herdbook is only added to, are also checked at every
+change. The limit of 50 games is only checked then, and isn't proved.
+
+The simulated genetics, races and crashes are tested too. test/run.stet plays a game of 30 studs
+and over 15,000 daughters on the built server.
