@@ -94,6 +94,25 @@ test "a worse sire who was tested in the best herd misleads, once his records ha
   expect sires[0].chosen.feeding == play.world.true_feeding(play.herds_by_feeding()[7])
 }
 
+test "a sire who led the published ranking doesn't mislead, though his herd was well fed" {
+  var play = started(14)
+  (lots, herds) = (play.game.lots_on_sale(), play.herds_by_feeding())
+  (proven, lucky) = (play.game.buy(0, lots[0].bull).bull, play.game.buy(0, lots[1].bull).bull)
+  _ = play.game.order_trial(0, proven, herds[7], 80)
+  _ = play.game.order_trial(0, lucky, herds[0], 1)
+  play.advance_to(4)
+
+  // The other's one daughter did well for her herd, and he's truly better. Nobody could know that.
+  book = play.world.herdbook
+  [first, second] = play.proven_bulls(0) else panic("both have daughters")
+  expect first.fair_milk() < second.fair_milk() and first.true_merit < second.true_merit
+  ranking = estimate.rank_bulls(book.cows).map(ranked => ranked.bull)
+  expect ranking.filter(bull => play.game.owners.has(bull)) == [proven, lucky]
+
+  _ = play.game.mate(0, proven, CowId(0), book)
+  expect not cases(play.game, play.world, 0).any(case => case.choice is :sire)
+}
+
 test "a sire isn't set beside a bull that the kinship limit ruled out" {
   (limit, alternatives): (kinship.Coefficient, Int) = each((0.25, 1), (0.249999, 0))
   var play = started(1, limit)
