@@ -279,3 +279,41 @@ test "the debrief agrees with a plain version that judges each year as it ends" 
 
   for choice in Choice.all { expect seen.any(case => case.choice == choice) }
 }
+
+// Both studs go by the year's estimates alone, and test their bulls unevenly, in any herd.
+fn Play.follow_estimates(edit self) {
+  cows = copy @world.herdbook.cows
+  ranking = estimate.rank_bulls(cows)
+  levels = Herd.all.map(herd => {
+    estimate.herd_level(cows, ranking, herd) else panic("every herd has records")
+  })
+
+  best_cows = @shown_cows().sorted_by(cow => levels[Int(cows[cow.id].herd)] - cow.milk)
+  best_lots =
+    @game.lots_on_sale().sorted_by(lot => { levels[Int(@dam_of(lot).herd)] - @dam_of(lot).milk })
+
+  for stud in 0..2 {
+    if @game.year <= 2 {
+      for lot in best_lots[2 * stud..2 * stud + 2] {
+        _ = @game.buy(stud, lot.bull)
+        _ = @game.order_trial(stud, lot.bull, Herd.all[@rng.below(8)], 1 + @rng.below(5).pow(2))
+      }
+    }
+
+    if ranking.first_where(ranked => @game.owners.get(ranked.bull) == stud) is some(sire) {
+      @mate_first_allowed(stud, sire.bull, best_cows)
+    }
+  }
+}
+
+// The estimates are the same however the herds are fed, so feeding can't mislead through them.
+test "nobody who goes by the published estimates is named as misled" (seed: u32) {
+  var play = started(seed, each(0.0625, 1))
+  for year in 1..=10 {
+    play.follow_estimates()
+    play.advance_to(year + 1)
+  }
+
+  expect play.game.matings.size >= 4
+  expect cases(play.game, play.world, base) == []
+}
