@@ -5,8 +5,8 @@ SPEC.md is a short brief. These are the readings that the program follows, for t
 
 - **Who can be misled, if the estimates already allow for the herd?** Trainees also see raw milk
   records, and a young bull's price follows his dam's. So the reveal names the trainees who chose an
-  animal whose records looked good only because of feeding. It judges choices, and can't know why
-  they were made.
+  animal whose records looked good only because of feeding, when the estimates favored another. It
+  judges choices, and can't know why they were made.
 - **What does "closer than the kinship limit" mean?** The coefficient of kinship of sire and dam is
   over the limit. A mating exactly at the limit is allowed. Father and daughter are 0.25.
 - **How long is a turn, and how many are "several"?** A turn is a year, and records take three.
@@ -25,6 +25,7 @@ SPEC.md is a short brief. These are the readings that the program follows, for t
    their own stud.
 8. No pedigree or milk record is changed or removed while its game exists.
 9. The debrief sets a choice only beside an animal that the stud could have had instead.
+10. Nobody is named as misled for a choice that the year's estimates were in favor of.
 
 ## Other rules
 - An instructor has at most 50 games, and a game at most 30 studs. The instructor can't also play.

@@ -3,13 +3,14 @@
 import json { Json }
 import ./estimate
 import ./game { Game, Lot, Mating, StudId }
-import ./herdbook { Animal, BullId, Cow, CowId, Herdbook, Year }
+import ./herdbook { Animal, BullId, Cow, CowId, Herd, Herdbook, Year }
 import ./kinship
 import ./world { World }
 
 // How an animal looked, and the truth behind that. `milk` is the average of the raw records that
-// spoke for it, and `feeding` is how much of that came from their herds.
-pub data Showing { id: Int, milk: Int, feeding: Int, true_merit: Int }
+// spoke for it, and `feeding` is how much of that came from their herds. `estimate` is what that
+// year's estimates made of them: a sire's merit, or a cow's record less her herd's level.
+pub data Showing { id: Int, milk: Int, feeding: Int, estimate: Int, true_merit: Int }
 
 fn Showing.fair_milk(self) -> Int { @milk - @feeding }
 
@@ -22,7 +23,8 @@ pub data Case { stud: StudId, year: Year, choice: Choice, chosen: Showing, passe
 pub Case is Json
 
 // Its herds were well fed. It looked better than the other, wouldn't have without its feeding, and
-// was really worse.
+// was really worse. Feeding can't move the estimates, so it isn't to blame if they agreed with the
+// choice.
 fn is_misleading(chosen: Showing, passed_over: Showing) -> Bool {
   // Nobody is blamed for a good choice, or for one that feeding did nothing to flatter.
   claim if result {
@@ -32,6 +34,7 @@ fn is_misleading(chosen: Showing, passed_over: Showing) -> Bool {
   chosen.feeding > 0
     and chosen.milk > passed_over.milk
     and chosen.fair_milk() < passed_over.fair_milk()
+    and chosen.estimate < passed_over.estimate
     and chosen.true_merit < passed_over.true_merit
 }
 
@@ -41,9 +44,12 @@ pub fn cases(game: Game, world: World, base: Int) -> List<Case> {
   claim every case in result { was_on_offer(game, world.herdbook, case) }
   claim every case in result { case.chosen.true_merit < case.passed_over.true_merit }
 
+  // Nor is anybody blamed for a choice that the estimates were in favor of.
+  claim every case in result { case.chosen.estimate < case.passed_over.estimate }
+
   var choices = List<Case>()
   for year in 1..=game.year {
-    view = YearView { game, world, base, year }
+    view = YearView { game, world, base, year, published: published_in(year, world.herdbook) }
     choices += view.purchases() + view.sires() + view.dams()
   }
 
@@ -91,8 +97,25 @@ spec fn was_free(game: Game, book: Herdbook, year: Int, cow: Int) -> Bool {
     and every mating in game.matings { mating.year != year or Int(mating.dam) != cow }
 }
 
+// One year's estimates. `levels` is in the order of `Herd.all`.
+data Published { merits: Map<BullId, Int>, levels: List<Int> }
+
+fn published_in(year: Year, book: Herdbook) -> Published {
+  cows = book.cows.filter(cow => cow.recorded <= year)
+  ranking = estimate.rank_bulls(cows)
+  Published {
+    merits: Map.of(ranking, ranked => (ranked.bull, ranked.merit)),
+    levels: Herd.all.map(herd => {
+      estimate.herd_level(cows, ranking, herd)
+        else panic("the founders have daughters in every herd")
+    }),
+  }
+}
+
+fn Published.of_cow(self, cow: Cow) -> Int { cow.milk - @levels[Int(cow.herd)] }
+
 // One year's choices, judged by the records that had arrived by then.
-type YearView { game: read Game, world: read World, base: Int, year: Year }
+type YearView { game: read Game, world: read World, base: Int, year: Year, published: Published }
 
 // The alternatives are the lots that nobody bought.
 fn YearView.purchases(self) -> List<Case> {
@@ -121,7 +144,7 @@ fn YearView.sires(self) -> List<Case> {
       stud: mating.stud,
       year: @year,
       choice: :sire,
-      chosen: @showing(:bull(mating.sire), try families.get(mating.sire)),
+      chosen: @sire_showing(mating.sire, try families.get(mating.sire)),
       passed_over: try others.max_by(other => other.fair_milk()),
     }
   })
@@ -140,7 +163,7 @@ fn YearView.possible_sires(
 
   families.filter_map((bull, daughters) => {
     if @game.owners.get(bull) == mating.stud and @may_mate(bull, mating.dam) {
-      @showing(:bull(bull), daughters)
+      @sire_showing(bull, daughters)
     } else {
       none
     }
@@ -181,14 +204,21 @@ fn YearView.may_mate(self, sire: BullId, dam: CowId) -> Bool {
 }
 
 fn YearView.lot_showing(self, lot: Lot) -> Showing {
-  @showing(:bull(lot.bull), [@world.herdbook.cow(@world.herdbook.parents(lot.bull).dam)])
+  dam = @world.herdbook.cow(@world.herdbook.parents(lot.bull).dam)
+  @showing(:bull(lot.bull), [dam], @published.of_cow(dam))
+}
+
+fn YearView.sire_showing(self, id: BullId, daughters: [Cow]) -> Showing {
+  merit = @published.merits.get(id) else panic("a bull with daughters is ranked")
+  @showing(:bull(id), daughters, merit)
 }
 
 fn YearView.cow_showing(self, id: CowId) -> Showing {
-  @showing(:cow(id), [@world.herdbook.cow(id)])
+  cow = @world.herdbook.cow(id)
+  @showing(:cow(id), [cow], @published.of_cow(cow))
 }
 
-fn YearView.showing(self, animal: Animal, records: [Cow]) -> Showing {
+fn YearView.showing(self, animal: Animal, records: [Cow], estimated: Int) -> Showing {
   Showing {
     id: match animal {
       :bull(id) => Int(id)
@@ -196,6 +226,7 @@ fn YearView.showing(self, animal: Animal, records: [Cow]) -> Showing {
     },
     milk: estimate.mean(records.map(cow => Int(cow.milk))),
     feeding: estimate.mean(records.map(cow => @world.true_feeding(cow.herd))),
+    estimate: estimated,
     true_merit: @world.true_merit(animal) - @base,
   }
 }

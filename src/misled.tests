@@ -1,13 +1,15 @@
 import random
-import ./herdbook { Herd }
 
 test "a choice is misled only if feeding made all of its lead, and it was really worse" {
-  other = Showing { id: 1, milk: 9000, feeding: 0, true_merit: 0 }
-  flattered = Showing { id: 2, milk: 10_500, feeding: 1501, true_merit: -1 }
+  other = Showing { id: 1, milk: 9000, feeding: 0, estimate: 0, true_merit: 0 }
+  flattered = Showing { id: 2, milk: 10_500, feeding: 1501, estimate: -1, true_merit: -1 }
   expect is_misleading(flattered, other)
   expect not is_misleading(Showing { ..flattered, true_merit: 0 }, other)  // lucky
   expect not is_misleading(Showing { ..flattered, feeding: 1500 }, other)  // unlucky
   expect not is_misleading(Showing { ..flattered, milk: 9000 }, other)  // It never looked better.
+
+  // No warning was published.
+  expect not is_misleading(Showing { ..flattered, estimate: 0 }, other)
   expect not is_misleading(other, other)
 
   // An average herd isn't a well-fed one, however poor the other is.
@@ -124,6 +126,14 @@ test "a sire isn't set beside a bull that the kinship limit ruled out" {
   expect cases(play.game, play.world, 0).count(case => case.choice is :sire) == alternatives
 }
 
+// As the estimates of these records give them, in the order of `Herd.all`.
+fn herd_levels(cows: [Cow]) -> List<Int> {
+  ranking = estimate.rank_bulls(cows)
+  Herd.all.map(
+    herd => estimate.herd_level(cows, ranking, herd) else panic("every herd has records")
+  )
+}
+
 test "a misleading dam is set beside the best cow that could have been used instead" {
   var found = 0
   for seed in 0..20 {
@@ -140,7 +150,9 @@ test "a misleading dam is set beside the best cow that could have been used inst
 
     dams = cases(play.game, play.world, 0).filter(case => case.choice is :dam)
     was_worse = play.world.true_merit(:cow(dam)) < play.world.true_merit(:cow(best))
-    expected: List<(Int, Int)> = if was_worse { [(Int(dam), Int(best))] } else { [] }
+    (levels, chosen, other) = (herd_levels(book.cows), book.cow(dam), book.cow(best))
+    was_warned = chosen.milk - levels[Int(chosen.herd)] < other.milk - levels[Int(other.herd)]
+    expected: List<(Int, Int)> = if was_worse and was_warned { [(Int(dam), Int(best))] } else { [] }
     expect dams.map(case => (case.chosen.id, case.passed_over.id)) == expected
     found += dams.size
   }
@@ -151,32 +163,34 @@ test "a misleading dam is set beside the best cow that could have been used inst
 const base = 70  // Any will do.
 
 // An animal that a stud could choose, with the records that spoke for it.
-fn Play.shown(self, animal: Animal, id: Int, records: [Cow]) -> Showing {
+fn Play.shown(self, animal: Animal, id: Int, records: [Cow], estimated: Int) -> Showing {
   Showing {
     id,
     milk: estimate.mean(records.map(cow => Int(cow.milk))),
     feeding: estimate.mean(records.map(cow => @world.true_feeding(cow.herd))),
+    estimate: estimated,
     true_merit: @world.true_merit(animal) - base,
   }
 }
 
 fn Play.shown_lot(self, lot: Lot) -> Showing {
-  @shown(:bull(lot.bull), Int(lot.bull), [@dam_of(lot)])
+  (dam, levels) = (@dam_of(lot), herd_levels(@world.herdbook.cows))
+  @shown(:bull(lot.bull), Int(lot.bull), [dam], dam.milk - levels[Int(dam.herd)])
 }
 
 fn Play.shown_cows(self) -> List<Showing> {
-  cows = @world.herdbook.cows
-  List.filled_by(cows.size, id => @shown(:cow(CowId(id)), id, [cows[id]]))
+  (cows, levels) = (@world.herdbook.cows, herd_levels(@world.herdbook.cows))
+  List.filled_by(cows.size, id => {
+    @shown(:cow(CowId(id)), id, [cows[id]], cows[id].milk - levels[Int(cows[id].herd)])
+  })
 }
 
 fn Play.proven_bulls(self, stud: StudId) -> List<Showing> {
+  ranking = estimate.rank_bulls(@world.herdbook.cows)
   @game.owners.filter_map((bull, owner) => {
+    ranked = try ranking.first_where(each => each.bull == bull)
     daughters = @world.herdbook.cows.filter(cow => cow.sire == bull)
-    if owner == stud and not daughters.is_empty() {
-      @shown(:bull(bull), Int(bull), daughters)
-    } else {
-      none
-    }
+    if owner == stud { @shown(:bull(bull), Int(bull), daughters, ranked.merit) } else { none }
   })
 }
 
@@ -282,16 +296,9 @@ test "the debrief agrees with a plain version that judges each year as it ends" 
 
 // Both studs go by the year's estimates alone, and test their bulls unevenly, in any herd.
 fn Play.follow_estimates(edit self) {
-  cows = copy @world.herdbook.cows
-  ranking = estimate.rank_bulls(cows)
-  levels = Herd.all.map(herd => {
-    estimate.herd_level(cows, ranking, herd) else panic("every herd has records")
-  })
-
-  best_cows = @shown_cows().sorted_by(cow => levels[Int(cows[cow.id].herd)] - cow.milk)
-  best_lots =
-    @game.lots_on_sale().sorted_by(lot => { levels[Int(@dam_of(lot).herd)] - @dam_of(lot).milk })
-
+  ranking = estimate.rank_bulls(@world.herdbook.cows)
+  best_cows = @shown_cows().sorted_by(cow => -cow.estimate)
+  best_lots = @game.lots_on_sale().sorted_by(lot => -@shown_lot(lot).estimate)
   for stud in 0..2 {
     if @game.year <= 2 {
       for lot in best_lots[2 * stud..2 * stud + 2] {
