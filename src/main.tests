@@ -434,6 +434,32 @@ test "the truth is hidden from everyone until the instructor reveals it, after t
   })
 }
 
+// A reply is kept in memory for a day under its idempotency key, and a reveal can be repeated for
+// ever. An instructor who runs 50 full games in one day makes 2,200 changes, and a trainee makes at
+// most 750 in a game.
+test "a member can have 3,000 replies kept in a day, and no more" with scenarios {
+  set_time_limit(5m)
+  with_server(() => {
+    class = new_class("ann")
+    class.advance_to(11)
+    for key in 0..3000 { expect class.reveal_with_key("{key}").status() == 200 }
+    expect class.reveal_with_key("one more").status() == 429
+
+    // That stops no retry, no request without a key, and nobody else.
+    expect class.reveal_with_key("0").status() == 200
+    expect class.instructor.post("{class.path}/reveal", "").status() == 200
+    other = class.first.with_header("idempotency-key", "one more")
+    expect other.post("/games", `{"title":"Spring","kinship_limit":0}`).status() == 201
+
+    wait(2 * day)
+    expect class.reveal_with_key("one more").status() == 200
+  })
+}
+
+fn Class.reveal_with_key(self, key: Str) -> Reply {
+  @instructor.with_header("idempotency-key", key).post("{@path}/reveal", "")
+}
+
 // The access test knows a leak by a name, and these pages have only numbers.
 test "no page of a game is shown to an outsider" with scenarios {
   with_server(() => {
