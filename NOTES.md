@@ -29,6 +29,8 @@ SPEC.md is a short brief. These are the readings that the program follows, for t
 
 ## Other rules
 - An instructor has at most 50 games, and a game at most 30 studs. The instructor can't also play.
+- A member can use 3,000 idempotency keys in a day. After that a new key gets 429, and a request
+  without one still works.
 - A trainee isn't asked before being enrolled, and can't be taken out of a game.
 - Deleting an account deletes the games that it ran. Its studs stay in other games, and stand idle.
 - Everyone in a game sees every stud's cash and moves.

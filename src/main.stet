@@ -70,9 +70,12 @@ fn main() {
     logged_params: ["id"],  // The log shows each write's :id, so it mustn't be a secret.
   }
 
+  // Each key keeps a reply of up to 15 KB in memory for a day, and anyone may sign up.
+  store_options = saved_state.Options { max_idempotency_keys_per_caller: 3000 }
+
   // Check the settings first, since opening the data may upgrade it, and that can't be undone.
   http_config.validate(host)
-  with saved_state.Store = database.open() {
+  with saved_state.Store = database.open(store_options) {
     // Up to four cores serve requests. They share what's provided above, and each has its own
     // copy of anything that's created inside this call.
     cores.each(config.core_count(port), _ => {
