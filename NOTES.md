@@ -22,7 +22,7 @@ SPEC.md is a short brief. These are the readings that the program follows, for t
 6. No bull is sold twice, no stud spends money that it doesn't have, and a refused move costs
    nothing.
 7. Only a game's own people can see it. Only its instructor runs it, and a trainee acts only for
-   their own stud.
+   their own stud, which was made for them.
 8. No pedigree or milk record is changed or removed while its game exists.
 9. The debrief sets a choice only beside an animal that the stud could have had instead.
 10. Nobody is named as misled for a choice that the year's estimates were in favor of.

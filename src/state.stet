@@ -99,6 +99,20 @@ pub State is saved_state.Stored {
       tx.keeps_rule("only its instructor decides who joins a game", seated_by_instructor)
     proved require kept_seated_by_instructor
 
+    // The rules below go by the member's seat, so they'd mean little if seats could be swapped.
+    seated_at_own_stud = seats.all_changes(before.seats, ((_, game_id), old_seat, new_seat) => {
+      match (old_seat, new_seat) {
+        (some(was), some(now)) => now == was
+        (none, some(:trainee(stud))) =>
+          before.stud_count(game_id) <= stud < after.stud_count(game_id)
+        (none, some(:instructor)) | (_, none) => true
+      }
+    })
+
+    kept_seated_at_own_stud =
+      tx.keeps_rule("a trainee is seated at a new stud, and no seat changes", seated_at_own_stud)
+    proved require kept_seated_at_own_stud
+
     changed_by_own_people = games.all_changes(before.games, (game_id, _, game) => {
       is_run_by(user, game_id, before, after)
         or (before.seats.has((user, game_id)) and game is not none)
@@ -169,6 +183,10 @@ fn is_run_by(member_id: Str, game_id: Str, before: State, after: State) -> Bool 
   key = (Text(member_id), Text(game_id))
   before.seats.get(key) is some(:instructor)
     or (not before.games.has(game_id) and after.seats.get(key) is some(:instructor))
+}
+
+fn State.stud_count(self, game_id: Str) -> Int {
+  if @games.get(game_id) is some(row) { inside(row).studs.size } else { 0 }
 }
 
 // For the rules alone, which read every game's rows. main.stet stops a route from calling this.

@@ -1,14 +1,24 @@
 // These tests break each rule in `State.rules` on purpose, since the routes never do.
 import random
 
-// Ann runs the game "g", which is in its first year. Bo has the first of its two studs.
-fn with_one_game() -> State {
+// Ann runs the game "g", which is in its first year. Bo has the first of its two studs. She
+// also runs "next", which has no studs yet.
+fn with_games() -> State {
   var state = State {}
   add_game(edit state, "ann", "g")
   state.seats.put(("bo", "g"), :trainee(0))
   edit_game(edit state, game => for name in ["Bo's", "Di's"] { _ = game.add_stud(name) })
   advance(edit state)
+  add_game(edit state, "ann", "next")
   state
+}
+
+// Gives "next" its first stud, and seats the member at `stud`.
+fn enroll(edit state: State, member_id: Str, stud: StudId) {
+  var game = copy inside(state.games.get("next") else panic("it exists"))
+  _ = game.add_stud("New")
+  state.games.put("next", Private("next", game))
+  state.seats.put((member_id, "next"), :trainee(stud))
 }
 
 fn edit_game(edit state: State, make_edit: fn(edit Game)) {
@@ -45,7 +55,7 @@ fn add_world(edit state: State, id: Str, seed: Int) {
 }
 
 fn is_allowed(user_id: Str, make_edit: fn(edit State)) -> Bool {
-  before = with_one_game()
+  before = with_games()
   var after = copy before, tx = saved_state.fake_tx(user_id, Moment.epoch())
   make_edit(edit after)
   saved_state.run_rules(before, after, edit tx)
@@ -53,11 +63,19 @@ fn is_allowed(user_id: Str, make_edit: fn(edit State)) -> Bool {
 }
 
 test "only its instructor decides who joins a game" {
-  expect is_allowed("ann", state => state.seats.put(("cy", "g"), :trainee(1)))
+  expect is_allowed("ann", state => enroll(edit state, "cy", 0))
+  expect not is_allowed("cy", state => enroll(edit state, "cy", 0))
   expect is_allowed("bo", state => state.seats.remove(("bo", "g")))
   expect not is_allowed("bo", state => state.seats.put(("bo", "g"), :instructor))
   expect not is_allowed("cy", state => state.seats.put(("cy", "g"), :instructor))
   expect not is_allowed("cy", state => state.seats.remove(("bo", "g")))
+}
+
+test "a trainee is seated at a new stud, and no seat changes" {
+  expect not is_allowed("ann", state => enroll(edit state, "cy", 1))
+  expect not is_allowed("ann", state => state.seats.put(("cy", "g"), :trainee(each(0, 1, 2))))
+  expect not is_allowed("ann", state => state.seats.put((each("ann", "bo"), "g"), :trainee(1)))
+  expect not is_allowed("ann", state => state.seats.put(("bo", "g"), :instructor))
 }
 
 test "only its own people change a game, and only its instructor deletes it" {
@@ -89,10 +107,10 @@ test "an instructor has at most 50 games" {
 }
 
 test "a removed member's games and seats are deleted, and nobody else's are" {
-  var state = with_one_game(), tx = saved_state.fake_tx("bo", Moment.epoch())
+  var state = with_games(), tx = saved_state.fake_tx("bo", Moment.epoch())
   add_game(edit state, "bo", "h")
   state.seats.put(("ann", "h"), :trainee(0))
   state.remove_member(edit tx, "bo")
-  expect state.games.all().keys() == ["g"] and state.worlds.all().keys() == ["g"]
-  expect state.seats.all().keys() == [("ann", "g")]
+  expect state.games.all().keys() == ["g", "next"] and state.worlds.all().keys() == ["g", "next"]
+  expect state.seats.all().keys() == [("ann", "g"), ("ann", "next")]
 }
