@@ -100,7 +100,7 @@ These are under /games/:id:
 | The herdbook is only added to | No route changes or removes a pedigree or a record, except by deleting its game. | |
 | The truth stays hidden | Until a game is revealed after its tenth year, its pages, moves and refusals are the same whatever the true values are, once its herdbook is the same. Ending a year lets them reach the game only through the new herdbook. Only the instructor can reveal it. | |
 | Money and bulls | No bull changes owner, and no stud's cash goes below 0. A move charges its price to its own stud alone, and a refused one changes nothing. Farmers share their doses by the square of the estimate, and each bull's owner is paid $20 a dose. | The number of doses that farmers want, the fees' amounts, the yearly limits and the score. |
-| Games are kept apart | A game's moves and animals are read only for someone who is in it. A trainee's change only spends their own stud's cash, and adds purchases, trials and matings for that stud. Only the instructor adds people, animals or records, moves the game on or deletes it, and they can't take a stud's cash or bulls. A trainee is seated only at a stud that's made in the same change, and nobody's seat is ever swapped for another. | That an outsider can't tell a game from a deleted one. |
+| Games are kept apart | A game's moves and animals are read only for someone who is in it. A trainee's change only spends their own stud's cash, and adds purchases, trials and matings for that stud. Only the instructor adds people, animals or records, moves the game on or deletes it, and they can't take a stud's cash or bulls, or add to them except by ending a year. A trainee is seated only at a stud that's made in the same change, and nobody's seat is ever swapped for another. | That an outsider can't tell a game from a deleted one. |
 | The debrief is fair | The animal that was passed over is shown with the higher true merit and the higher estimate, and was on offer that year: an unsold lot, one of the stud's bulls with a record, or a recorded cow that nobody mated. A mate that was passed over was within the kinship limit. | That it was the best of those, the numbers shown for both, and that no case is left out, against a plain version. That a stud which goes by the published estimates is never named. |
 
 The proofs stop here:

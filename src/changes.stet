@@ -44,12 +44,20 @@ pub fn is_move_by(stud: StudId, before: Game, after: Game) -> Bool {
     and mates_its_own
 }
 
-// An instructor moves the game on by a step at most, and takes nothing from a stud.
+// An instructor moves the game on by a step at most, and takes nothing from a stud. Only the end of
+// a year pays a stud or gives it a calf.
 pub fn is_instructors_step(before: Game, after: Game) -> Bool {
   keeps_cash = after.studs.size >= before.studs.size
     and every id, was in before.studs { after.studs[id].cash >= was.cash }
 
+  ends_a_year = before.phase is :playing and (after.year != before.year or after.phase is :finished)
+  gives_nothing = after.studs.starts_with(before.studs)
+    and after.owners == before.owners
+    and after.matings == before.matings
+    and after.sales == before.sales
+
   is_in_order(before.phase, after.phase, after.year - before.year)
+    and (ends_a_year or gives_nothing)
     and after.kinship_limit == before.kinship_limit
     and after.trials == before.trials
     and after.matings.size == before.matings.size

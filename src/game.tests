@@ -326,3 +326,14 @@ test "an instructor's change can't skip ahead, go back or take from a stud" {
   expect not instructor_may(game => game.trials.clear())
   expect not instructor_may(game => game.matings.clear())
 }
+
+test "an instructor's change gives a stud nothing, except as a year ends" {
+  expect not instructor_may(game => game.studs[1].cash += 1)
+  expect not instructor_may(game => game.owners[game.lots[19].bull] = 0)
+  expect not instructor_may(game => game.matings[0].calf = BullId(0))
+  expect not instructor_may(game => game.sales.push(game.sales[0]))
+  expect instructor_may(game => {
+    game.year = 3
+    game.studs[1].cash += 1
+  })
+}
