@@ -94,7 +94,7 @@ These are under /games/:id:
 | Rule | Proved | Only tested |
 |-|-|-|
 | Only arrived records are used | In every saved game, no record is from a later year, and any bull but a founder has exactly the daughters that were ordered for him at least three years ago, each in her own herd. Years pass one at a time. | How many daughters the founders have, and that `GET /records` lists the herdbook's records. |
-| Each daughter counts once | The estimator tallies each record once, under its own sire and herd. The estimates list each bull who has a record once, best first, with the right `rank`, `daughters` and `reliability`. Farmers buy by the estimates of the same records. | The solving, against an exact solution of the same equations. A herd's `level`, the raw averages and the debrief's estimates. Every field that `GET /estimates` sends is compared with the published records in each year of a game. |
+| Each daughter counts once | The estimator tallies each record once, under its own sire and herd, and leaves the differences between herdmates as they are. The estimates list each bull who has a record once, best first, with the right `rank`, `daughters` and `reliability`. Farmers buy by the estimates of the same records. | The solving, against an exact solution of the same equations. A herd's `level`, the raw averages and the debrief's estimates. Every field that `GET /estimates` sends is compared with the published records in each year of a game. |
 | A herd's level doesn't matter | Adding the same amount to every record in one herd changes neither the ranking nor any bull's estimate. | |
 | Close matings are refused | In every saved game, each mating's pair and each bull's parents are within the limit, which never changes. That's by the textbook's definition of kinship (src/textbook.stet), and covers the catalog's bulls. A calf is entered with his mating's parents. A mating is refused as too close only if its coefficient is over the limit. That coefficient is never too low, and for up to 20 generations it's exact, rounded up to six places. | That ten years of line breeding come to 13 generations, and what `GET /kinship` shows. |
 | The herdbook is only added to | No route changes or removes a pedigree or a record, except by deleting its game. | |

@@ -60,6 +60,13 @@ fn within_herds(cows: [Cow]) -> List<Record> {
   claim result.size == cows.size
   claim every i, cow in cows { result[i].sire == cow.sire and result[i].herd == cow.herd }
 
+  // No cow's lead over a herdmate is changed, so none weighs more than another.
+  claim every i, cow in cows {
+    every j, mate in cows {
+      if cow.herd == mate.herd { result[i].excess - result[j].excess == cow.milk - mate.milk }
+    }
+  }
+
   cows.map(cow => {
     first = cows.first_where(other => other.herd == cow.herd) else panic("she is in her own herd")
     Record { sire: cow.sire, herd: cow.herd, excess: cow.milk - first.milk }

@@ -30,57 +30,54 @@ test "a bull who has a herd to himself learns nothing from it, and ties go by id
   expect merits(cows) == [(3, 0), (5, 0)]
 }
 
-// Few sires and herds, so that families overlap.
+// Few sires, so that families overlap.
 type FewIds = Int where 0 <= it <= 3
 type Sample = Int where 0 <= it <= 50_000
 type Batch = Int where 1 <= it <= 40
-data Entry { sire: FewIds, herd: FewIds, milk: Sample, count: Batch }
+data Entry { sire: FewIds, herd: Herd, milk: Sample, count: Batch }
 
 fn cows_of(entries: [Entry]) -> List<Cow> {
-  entries.flat_map(entry => daughters(entry.count, entry.sire, Herd.all[entry.herd], entry.milk))
+  entries.flat_map(entry => daughters(entry.count, entry.sire, entry.herd, entry.milk))
 }
 
 test "adding to a herd's records changes no estimate" (
   entries: List<Entry>,
-  herd: FewIds,
+  herd: Herd,
   amount: Sample,
 ) {
   cows = cows_of(entries)
-  richer = cows.map(cow => if Int(cow.herd) == herd {
-    Cow { ..cow, milk: cow.milk + amount }
-  } else {
-    cow
-  })
+  richer =
+    cows.map(cow => if cow.herd == herd { Cow { ..cow, milk: cow.milk + amount } } else { cow })
 
   expect rank_bulls(richer) == rank_bulls(cows)
 }
 
 // Henderson's mixed model equations, built a cow at a time and solved by elimination. The unknowns
-// are four herds and then four sires.
+// are the eight herds and then four sires.
 fn solved_directly(cows: [Cow]) -> List<F64> {
-  var rows = [[0.0; 9]; 8]
+  var rows = [[0.0; 13]; 12]
   for cow in cows {
-    unknowns = [Int(cow.herd), 4 + Int(cow.sire)]
+    unknowns = [Int(cow.herd), 8 + Int(cow.sire)]
     for row in unknowns {
       for column in unknowns { rows[row][column] += 1.0 }
-      rows[row][8] += F64(cow.milk)
+      rows[row][12] += F64(cow.milk)
     }
   }
 
-  for herd in 0..4 {
+  for herd in 0..8 {
     if rows[herd][herd] == 0.0 { rows[herd][herd] = 1.0 }
   }
 
-  for sire in 4..8 { rows[sire][sire] += 15.0 }
-  for pivot in 0..8 {
-    for row in 0..8 {
+  for sire in 8..12 { rows[sire][sire] += 15.0 }
+  for pivot in 0..12 {
+    for row in 0..12 {
       if row == pivot { continue }
       factor = rows[row][pivot] / rows[pivot][pivot]
-      for column in 0..9 { rows[row][column] -= factor * rows[pivot][column] }
+      for column in 0..13 { rows[row][column] -= factor * rows[pivot][column] }
     }
   }
 
-  List.filled_by(4, sire => rows[4 + sire][8] / rows[4 + sire][4 + sire])
+  List.filled_by(4, sire => rows[8 + sire][12] / rows[8 + sire][8 + sire])
 }
 
 test "the rounds settle on the exact solution, with each daughter once" (entries: List<Entry>) {
