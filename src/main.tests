@@ -40,8 +40,9 @@ fn new_class(name: Str) -> Class {
   }.in_new_game(name)
 }
 
-fn Class.in_new_game(self, name: Str) -> Class {
-  id = @instructor.post("/games", "\{\"title\":\"{name}\",\"kinship_limit\":0.0625}").text_at("id")
+fn Class.in_new_game(self, name: Str, limit: Str = "0.0625") -> Class {
+  body = "\{\"title\":\"{name}\",\"kinship_limit\":{limit}}"
+  id = @instructor.post("/games", body).text_at("id")
   class = Class { ..self, path: "/games/{id}" }
   for trainee in ["{name}1", "{name}2"] { expect class.enroll(trainee).status() == 201 }
   class
@@ -362,6 +363,35 @@ test "a bull can't be mated to his own dam, but can to an unrelated cow" with sc
     class.advance_to(2)
     calf = class.read("/matings").int_at("matings.0.calf")
     expect class.read("/bulls").int_at("bulls.{calf}.sire") == bull
+  })
+}
+
+test "each game goes by the kinship limit that its instructor chose" with scenarios {
+  with_server(() => {
+    people = new_class("ann")
+    limits: List<(Text, Bool)> = [
+      ("0.000000", false),
+      ("0.124999", false),
+      ("0.125000", true),
+      ("1.000000", true),
+    ]
+    for (limit, is_allowed) in limits {
+      class = people.in_new_game("ann", limit)
+      class.advance_to(1)
+      expect class.read("").json_at("kinship_limit") == limit
+
+      (bull, his_sire) = (class.buy_first_lot(), class.read("/catalog").int_at("lots.0.sire"))
+      half_sister = class.read("/records?sire={his_sire}").int_at("records.0.cow")
+      expect class.read("/kinship?sire={bull}&dam={half_sister}").body
+        == "\{\"kinship\":0.125000,\"is_within_limit\":{is_allowed}}"
+
+      mating = class.mate(class.first, bull, half_sister)
+      if is_allowed {
+        expect mating.status() == 201 and mating.json_at("kinship") == "0.125000"
+      } else {
+        expect is_refused(mating, "too_closely_related")
+      }
+    }
   })
 }
 
