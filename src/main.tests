@@ -464,6 +464,36 @@ test "the truth is hidden from everyone until the instructor reveals it, after t
   })
 }
 
+data HerdFeeding is json.Json { feeding: Int }
+data BullTruth is json.Json { bull: Int, true_merit: Int }
+
+// Anyone can run a game of their own to its reveal. The proofs in secrecy.stet would all hold if
+// that showed them the true values of every other game.
+test "no two games are dealt the same feeding or the same bulls, even after a restart"
+    with scenarios {
+  with_server(() => {
+    people = new_class("ann")
+    var feedings = Set<List<Int>>(), merits = Set<List<Int>>()
+    for round in 0..3 {
+      if round != 1 {
+        kill()
+        start([])
+      }
+
+      class = people.in_new_game("ann")
+      class.advance_to(11)
+      expect class.instructor.post("{class.path}/reveal", "").status() == 200
+      debrief = class.read("/debrief")
+      herds = json.decode<List<HerdFeeding>>(debrief.json_at("herds"))
+      bulls = json.decode<List<BullTruth>>(debrief.json_at("bulls"))
+      feedings.add(herds.map(herd => herd.feeding))
+      merits.add(bulls.filter(row => row.bull < 8).map(row => row.true_merit))
+    }
+
+    expect feedings.size == 3 and merits.size == 3
+  })
+}
+
 // A reply is kept in memory for a day under its idempotency key, and a reveal can be repeated for
 // ever. An instructor who runs 50 full games in one day makes 2,200 changes, and a trainee makes at
 // most 750 in a game.

@@ -12,6 +12,13 @@ test "herds differ by far more than bulls do" (seed: u32) {
   expect feeding[7] - feeding[0] > 2500
 }
 
+test "any herd may be the best fed" {
+  var rng = random.new(1)
+  worlds = List.filled_by(100, _ => World(edit rng))
+  best = worlds.filter_map(world => Herd.all.max_by(herd => world.true_feeding(herd)))
+  for herd in Herd.all { expect best.has(herd) }
+}
+
 test "daughters average their herd's feeding plus their sire's merit" {
   var rng = random.new(each(1..4)), world = World(edit rng)
   sire = world.add_founder(edit rng)
