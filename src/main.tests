@@ -70,6 +70,24 @@ test "the instructor enrolls trainees, who then see the game" with scenarios {
   })
 }
 
+test "an instructor's 50 games are listed in pages, newest first, and there's no room for more"
+    with scenarios {
+  with_server(() => {
+    ann = sign_up("ann")
+    body = `{"title":"Spring","kinship_limit":0}`
+    ids = List.filled_by(50, _ => ann.post("/games", body).text_at("id"))
+    expect ann.post("/games", body).status() == 409
+
+    first = ann.get("/games?limit=30")
+    second = ann.get("/games?limit=30&from={first.text_at("next")}")
+    listed = [first, second].flat_map(page => {
+      List.filled_by(page.int_at("games.size"), at => page.text_at("games.{at}.id"))
+    })
+
+    expect listed == ids.reversed() and second.json_at("next") == "null"
+  })
+}
+
 test "only the instructor deletes a game" with scenarios {
   with_server(() => {
     class = new_class("ann")
@@ -333,6 +351,8 @@ test "a year's sales are published once it ends, with the top bull first" with s
     sales = class.read("/sales?year=2")
     expect sales.int_at("sales.0.bull") == top and sales.json_at("sales.0.stud") == "null"
     expect sales.int_at("sales.0.income") == 20 * sales.int_at("sales.0.doses")
+    expect class.read("/sales").int_at("sales.size")
+      == class.read("/sales?year=1").int_at("sales.size") + sales.int_at("sales.size")
   })
 }
 
@@ -606,5 +626,23 @@ test "an old session needs the password to delete the account" with scenarios {
     wait(day)
     expect ann.delete("/me").status() == 403
     expect ann.call("DELETE", "/me", `{"password":"ann password"}`).status() == 204
+  })
+}
+
+test "a deleted account's games go, and its studs stay out of reach of whoever takes its name"
+    with scenarios {
+  with_server(() => {
+    class = new_class("ann")
+    class.advance_to(1)
+    bull = class.buy_first_lot()
+    expect class.first.delete("/me").status() == 204
+    namesake = sign_up("ann1")
+    wait(1m)
+    expect namesake.get(class.path).status() == 404
+    expect class.read("/bulls?stud=0").int_at("bulls.0.bull") == bull
+
+    expect class.instructor.delete("/me").status() == 204
+    wait(1m)
+    expect class.read("").status() == 404 and class.second.get("/games").int_at("games.size") == 0
   })
 }
