@@ -10,7 +10,17 @@ SPEC.md is a short brief. These are the readings that the program follows, for t
 - **What does "closer than the kinship limit" mean?** The coefficient of kinship of sire and dam is
   over the limit. A mating exactly at the limit is allowed. Father and daughter are 0.25.
 - **How long is a turn, and how many are "several"?** A turn is a year, and records take three.
-- **Who is an instructor?** Whoever creates a game, for that game. Anyone may sign up.
+- **Who is an instructor?** Whoever creates a game, for that game. Anyone may sign up, so
+  a stranger with many accounts can fill the server, at up to about 70 MB each. On a public address,
+  sign-up would need an invitation or a limit on members.
+- **Should a trainee have to accept a place, or be able to leave?** They aren't asked, and can't be
+  taken out. So a mistyped name can't be undone without a new game, and a stranger's 50 games push
+  a trainee's own off the first page of their list.
+- **Should a move name its year?** It doesn't, so one that arrives just after the instructor ends a
+  year counts for the new one, and a trial's records then come a year later. It could be refused.
+- **Should `reliability` allow for herdmates?** It goes by the number of daughters alone. In a class
+  of six, 80 daughters in one herd show as 84%, where the model's own figure averages 65%. The exact
+  one would show trainees what they gain by spreading a trial over several herds.
 - **Who wins?** The stud with the most cash plus bulls, which are valued by their true merit.
 
 ## Rules that must always hold
@@ -31,11 +41,9 @@ SPEC.md is a short brief. These are the readings that the program follows, for t
 - An instructor has at most 50 games, and a game at most 30 studs. The instructor can't also play.
 - A member can use 3,000 idempotency keys in a day. After that a new key gets 429, and a request
   without one still works.
-- A trainee isn't asked before being enrolled, and can't be taken out of a game.
 - Deleting an account deletes the games that it ran. Its studs stay in other games, and stand idle.
 - Everyone in a game sees every stud's cash and moves.
-- A year ends when the instructor says so, whether or not the trainees have moved. A move that
-  arrives just after that counts for the new year.
+- A year ends when the instructor says so, whether or not the trainees have moved.
 - Each game is dealt at random, and can't be replayed. A herd's feeding stays the same all game.
 - A daughter has one record. Her dam is an unrelated farm cow, so a trial never meets the kinship
   limit. Estimates don't use a bull's relatives other than his daughters.

@@ -96,11 +96,11 @@ These are under /games/:id:
 | Only arrived records are used | In every saved game, no record is from a later year, and any bull but a founder has exactly the daughters that were ordered for him at least three years ago, each in her own herd. Years pass one at a time. | How many daughters the founders have, and that `GET /records` lists the herdbook's records. |
 | Each daughter counts once | The estimator tallies each record once, under its own sire and herd, and leaves the differences between herdmates as they are. The estimates list each bull who has a record once, best first, with the right `rank`, `daughters` and `reliability`. Farmers buy by the estimates of the same records. | The solving, against an exact solution of the same equations. A herd's `level`, the raw averages and the debrief's estimates. Every field that `GET /estimates` sends is compared with the published records in each year of a game. |
 | A herd's level doesn't matter | Adding the same amount to every record in one herd changes neither the ranking nor any bull's estimate. | |
-| Close matings are refused | In every saved game, each mating's pair and each bull's parents are within the limit, which never changes. That's by the textbook's definition of kinship (src/textbook.stet), and covers the catalog's bulls. A calf is entered with his mating's parents. A mating is refused as too close only if its coefficient is over the limit. That coefficient is never too low, and for up to 20 generations it's exact, rounded up to six places. | That ten years of line breeding come to 13 generations, and what `GET /kinship` shows. |
+| Close matings are refused | In every saved game, each mating's pair and each bull's parents are within the limit, which never changes. That's by the textbook's definition of kinship (src/textbook.stet), and covers the catalog's bulls. A calf is entered with his mating's parents. A mating is refused as too close only if its coefficient is over the limit. That coefficient is never too low, and for up to 20 generations it's exact, rounded up to six places. | That the saved limit is the one that the instructor sent, that ten years of line breeding come to 13 generations, and what `GET /kinship` shows. |
 | The herdbook is only added to | No route changes or removes a pedigree or a record, except by deleting its game. | |
 | The truth stays hidden | Until a game is revealed after its tenth year, its pages, moves and refusals are the same whatever the true values are, once its herdbook is the same. Ending a year lets them reach the game only through the new herdbook. Only the instructor can reveal it. | That each game is dealt afresh, so one reveal says nothing of another game. |
 | Money and bulls | No bull changes owner, and no stud's cash goes below 0. A move charges its price to its own stud alone, and a refused one changes nothing. Farmers share their doses by the square of the estimate, and each bull's owner is paid $20 a dose. | The number of doses that farmers want, the fees' amounts, the yearly limits and the score. |
-| Games are kept apart | A game's moves and animals are read only for someone who is in it. A trainee's change only spends their own stud's cash, and adds purchases, trials and matings for that stud. Only the instructor adds people, animals or records, moves the game on or deletes it, and they can't take a stud's cash or bulls, or add to them except by ending a year. A trainee is seated only at a stud that's made in the same change, and nobody's seat is ever swapped for another. | That an outsider can't tell a game from a deleted one. |
+| Games are kept apart | A game's moves and animals are read only for someone who is in it. A trainee's change only spends their own stud's cash, and adds purchases, trials and matings for that stud. Only the instructor adds people, animals or records, moves the game on or deletes it, and they can't take a stud's cash or bulls, or add to them except by ending a year. A trainee is seated only at a stud that's made in the same change, and no change swaps a member's seat for another. | That no two trainees share a stud, and that an outsider can't tell a game from a deleted one. |
 | The debrief is fair | The animal that was passed over is shown with the higher true merit and the higher estimate, and was on offer that year: an unsold lot, one of the stud's bulls with a record, or a recorded cow that nobody mated. A mate that was passed over was within the kinship limit. | That it was the best of those, the numbers shown for both, and that no case is left out, against a plain version. That a stud which goes by the published estimates is never named. |
 
 The proofs stop here:
@@ -113,7 +113,8 @@ The proofs stop here:
 - They cover calls that return, and trust the library's sign-in and store.
 
 The rules on who may change what, and that the herdbook is only added to, are also checked at every
-change. The limit of 50 games is only checked then, and isn't proved.
+change. The limit of 50 games is only checked then, and isn't proved. The limit on a member's
+idempotency keys is only tested.
 
 The simulated genetics, races and crashes are tested too. test/run.stet plays a game of 30 studs
 and over 15,000 daughters on the built server.
