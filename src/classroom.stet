@@ -152,9 +152,16 @@ pub fn move_on(edit state: State, tx: Tx, id: Str, from_year: Year, edit rng: Rn
 
   instructor = access.instructor_for(state, tx, id)
   var game = instructor.game(state), world = instructor.world(state)
+
+  // These steps tie the rows to the copies. Without them, the proof needs a long search.
+  prove state.game_at(id) is some(was) and identical(was, game)
+  prove state.herdbook_at(id) is some(before) and identical(before, world.herdbook)
   game.advance(from_year, edit world, edit rng) catch refusal { fail refusal.to_error() }
   instructor.save_game(edit state, game)
+  spec book = world.herdbook
   instructor.save_world(edit state, world)
+  prove state.game_at(id) is some(now) and identical(now, game)
+  prove state.herdbook_at(id) is some(after) and identical(after, book)
   http.json_of(200, game_view(id, game, instructor.seat))
 }
 
