@@ -1,8 +1,14 @@
-// This many records of one bull's daughters in one herd.
-data Batch { sire: Size, herd: Herd, daughters: Size, milk: Milk = 9000 }
+import random
+import ./sire_model
 
-// The reliabilities that the estimates page shows, in order of the bulls' ids.
-fn reliabilities(batches: [Batch]) -> List<Int> {
+// Few sires, so that families overlap.
+type Sire = Int where 0 <= it <= 11
+type BatchSize = Int where 1 <= it <= 100
+
+// This many records of one bull's daughters in one herd.
+data Batch { sire: Sire, herd: Herd, daughters: BatchSize, milk: Milk = 9000 }
+
+fn book_of(batches: [Batch]) -> Herdbook {
   var book = Herdbook()
   for Batch { sire, herd, daughters, milk } in batches {
     while not book.has_bull(BullId(sire)) { _ = book.add_bull(Bull { parents: none, born: 0 }) }
@@ -11,10 +17,19 @@ fn reliabilities(batches: [Batch]) -> List<Int> {
     }
   }
 
-  estimates_of(1, book).bulls.sorted_by(row => Int(row.bull)).map(row => row.reliability)
+  book
 }
 
-fn in_herd(herd: Herd, sire: Size, daughters: Size) -> Batch { Batch { sire, herd, daughters } }
+// The reliabilities that the estimates page shows, in order of the bulls' ids.
+fn reliabilities(batches: [Batch]) -> List<Int> {
+  estimates_of(1, book_of(batches)).bulls
+    .sorted_by(row => Int(row.bull))
+    .map(row => row.reliability)
+}
+
+fn in_herd(herd: Herd, sire: Sire, daughters: BatchSize) -> Batch {
+  Batch { sire, herd, daughters }
+}
 
 test "daughters with no herdmates by another bull add nothing to their sire's reliability" {
   expect reliabilities([in_herd(:ashdown, 0, 100)]) == [0]
@@ -38,4 +53,38 @@ test "100 daughters are worth more in five herds than in one" {
 
   in_five = reliabilities(founders + Herd.all[..5].map(herd => in_herd(herd, 8, 20)))
   expect [in_five[8], in_five[0], in_five[5]] == [70, 51, 47]
+}
+
+test "each bull's reliability is the sire model's own" (batches: List<Batch>) {
+  book = book_of(batches)
+  exact = sire_model.reliabilities(book.cows)
+  for row in estimates_of(1, book).bulls {
+    expect sire_model.is_nearest(row.reliability, exact.get(row.bull))
+    expect 0 <= row.reliability <= (100 * row.daughters).ceil_div(row.daughters + 15)
+  }
+}
+
+test "a herd that one bull has to himself changes nobody's reliability" (
+  batches: List<Batch>,
+  daughters: BatchSize,
+) {
+  others = batches.filter(batch => batch.herd is not :highfield)
+  tested = others.first() else return
+  exact = sire_model.reliabilities(book_of(others).cows)
+  for row in estimates_of(
+    1,
+    book_of(others + [in_herd(:highfield, tested.sire, daughters)]),
+  ).bulls {
+    expect sire_model.is_nearest(row.reliability, exact.get(row.bull))
+  }
+}
+
+test "neither the milk nor the order of the records changes a reliability" (
+  batches: List<Batch>,
+  seed: u8,
+) {
+  var rng = random.new(seed)
+  var others = batches.map(batch => Batch { ..batch, milk: rng.below(20_000) })
+  rng.shuffle(edit others)
+  expect reliabilities(others) == reliabilities(batches)
 }

@@ -6,6 +6,7 @@ import server/request_search
 import server/scenarios { Reply, TestClient, anonymous, as_user, day, kill, start, wait }
 import ./estimate
 import ./herdbook { BullId, Cow, Herd, Milk, Year }
+import ./sire_model
 
 fn with_server(scenario: fn()) { scenarios.run(main, scenario) }
 
@@ -236,6 +237,7 @@ fn expect_estimates_of(cows: [Cow], published: Estimates) {
   expect published.bulls.map(row => (row.bull, row.merit))
     == estimate.rank_bulls(cows).map(ranked => (ranked.bull, ranked.merit))
   expect published.bulls.sum(row => row.daughters) == cows.size
+  reliabilities = sire_model.reliabilities(cows)
   for row in published.bulls {
     milks = cows.filter(cow => cow.sire == row.bull).map(cow => Int(cow.milk))
     ahead = published.bulls.count(other => {
@@ -244,7 +246,7 @@ fn expect_estimates_of(cows: [Cow], published: Estimates) {
 
     expect row.rank == ahead + 1
     expect row.daughters == milks.size and is_nearest_average(row.raw_average, milks)
-    expect row.reliability == 100 * milks.size / (milks.size + 15)
+    expect sire_model.is_nearest(row.reliability, reliabilities.get(row.bull))
   }
 
   merits = Map.of(published.bulls, row => (row.bull, row.merit))
