@@ -18,9 +18,6 @@ SPEC.md is a short brief. These are the readings that the program follows, for t
   a trainee's own off the first page of their list.
 - **Should a move name its year?** It doesn't, so one that arrives just after the instructor ends a
   year counts for the new one, and a trial's records then come a year later. It could be refused.
-- **Should `reliability` allow for herdmates?** It goes by the number of daughters alone. In a class
-  of six, 80 daughters in one herd show as 84%, where the model's own figure averages 65%. The exact
-  one would show trainees what they gain by spreading a trial over several herds.
 - **Who wins?** The stud with the most cash plus bulls, which are valued by their true merit.
 
 ## Rules that must always hold
@@ -36,6 +33,10 @@ SPEC.md is a short brief. These are the readings that the program follows, for t
 8. No pedigree or milk record is changed or removed while its game exists.
 9. The debrief sets a choice only beside an animal that the stud could have had instead.
 10. Nobody is named as misled for a choice that the year's estimates were in favor of.
+11. A bull's reliability depends only on how many arrived records each bull has in each herd, and
+    never on the milk.
+12. The reliability of a bull with n records is never below 0, or above 100 × n / (n + 15) rounded
+    up.
 
 ## Other rules
 - An instructor has at most 50 games, and a game at most 30 studs. The instructor can't also play.
@@ -47,6 +48,11 @@ SPEC.md is a short brief. These are the readings that the program follows, for t
 - Each game is dealt at random, and can't be replayed. A herd's feeding stays the same all game.
 - A daughter has one record. Her dam is an unrelated farm cow, so a trial never meets the kinship
   limit. Estimates don't use a bull's relatives other than his daughters.
+- Reliability is the sire model's own, with the herds' levels unknown. Let n(s,h) be bull s's
+  records in herd h, n(s) all of his, and n(h) all of that herd's. In a matrix of the ranked bulls,
+  the entry for s and t is minus the sum of n(s,h) × n(t,h) / n(h) over the herds with records, plus
+  n(s) + 15 on the diagonal. If c is a bull's diagonal entry in its inverse, his reliability is
+  100 × (1 − 15c), to the nearest whole number. An exact half may go either way.
 - Bulls with equal estimates are ranked by id. Studs with equal scores share a rank.
 - Animals never age out, and bulls can't be resold. A cow has at most one mating a year. A calf from
   year 10 is born in time for the score.

@@ -48,8 +48,14 @@ A stud starts with $50,000. The instructor ends each year, and until then a trai
 
 - **Estimates.** A bull's `merit` is the kg of milk that he adds to a daughter, compared with the
   average ranked bull. It comes from a sire model (BLUP) with a heritability of a quarter, so few
-  daughters count for little. So do daughters who have few herdmates by other bulls, though
-  `reliability` goes only by their number. A bull isn't ranked until he has a daughter's record.
+  daughters count for little. So do daughters who have few herdmates by other bulls. A bull isn't
+  ranked until he has a daughter's record.
+- **Reliability.** A bull's `reliability`, from 0 to 100, says how far to trust his merit. It rises
+  when more of his daughters can be compared with other bulls' daughters in the same herd, and most
+  when those bulls are many and well tested themselves. So spread a trial over several herds, and
+  choose herds where other bulls have records. Beside the founders alone, 100 daughters give about
+  50 in one herd, and 70 in five. Daughters in a herd that he has to himself add nothing, and how
+  much milk they give makes no difference.
 - **Sales.** As each year ends, farmers buy 1,500 doses of semen for each stud in the game, at $20.
   They share them among the bulls above average, by the square of the estimate. Eight founder
   bulls, who belong to nobody, compete too.
@@ -94,8 +100,9 @@ These are under /games/:id:
 | Rule | Proved | Only tested |
 |-|-|-|
 | Only arrived records are used | In every saved game, no record is from a later year, and any bull but a founder has exactly the daughters that were ordered for him at least three years ago, each in her own herd. Years pass one at a time. | How many daughters the founders have, and that `GET /records` lists the herdbook's records. |
-| Each daughter counts once | The estimator tallies each record once, under its own sire and herd, and leaves the differences between herdmates as they are. The estimates list each bull who has a record once, best first, with the right `rank`, `daughters` and `reliability`. Farmers buy by the estimates of the same records. | The solving, against an exact solution of the same equations. A herd's `level`, the raw averages and the debrief's estimates. Every field that `GET /estimates` sends is compared with the published records in each year of a game. |
+| Each daughter counts once | The estimator tallies each record once, under its own sire and herd, and leaves the differences between herdmates as they are. The estimates list each bull who has a record once, best first, with the right `rank` and `daughters`. Farmers buy by the estimates of the same records. | The solving, against an exact solution of the same equations. A herd's `level`, the raw averages and the debrief's estimates. Every field that `GET /estimates` sends is compared with the published records in each year of a game. |
 | A herd's level doesn't matter | Adding the same amount to every record in one herd changes neither the ranking nor any bull's estimate. | |
+| Reliability is honest | The reliabilities on the estimates page depend only on how many records each bull has in each herd, and not on their milk or their order. | That each is the sire model's own figure, against the full inverse of the bulls' matrix. That a bull with n records is from 0 to 100 × n / (n + 15), rounded up, is also checked on every call: a figure outside that would fail the request, and is never shown. |
 | Close matings are refused | In every saved game, each mating's pair and each bull's parents are within the limit, which never changes. That's by the textbook's definition of kinship (src/textbook.stet), and covers the catalog's bulls. A calf is entered with his mating's parents. A mating is refused as too close only if its coefficient is over the limit. That coefficient is never too low, and for up to 20 generations it's exact, rounded up to six places. | That the saved limit is the one that the instructor sent, that ten years of line breeding come to 13 generations, and what `GET /kinship` shows. |
 | The herdbook is only added to | No route changes or removes a pedigree or a record, except by deleting its game. | |
 | The truth stays hidden | Until a game is revealed after its tenth year, its pages, moves and refusals are the same whatever the true values are, once its herdbook is the same. Ending a year lets them reach the game only through the new herdbook. Only the instructor can reveal it. | That each game is dealt afresh, so one reveal says nothing of another game. |

@@ -6,6 +6,7 @@ import ./access
 import ./estimate
 import ./game { StudId }
 import ./herdbook { Bull, BullId, Cow, CowId, Herd, Herdbook, Milk, Year }
+import ./reliability
 
 pub fn add_routes(edit router: http.Router<Text>) {
   router.read("GET /games/:id/catalog", catalog)
@@ -132,7 +133,8 @@ fn estimates_of(year: Year, book: Herdbook) -> Estimates {
   claim every at, row in result.bulls {
     row.rank == at + 1
       and row.daughters == book.cows.count(cow => cow.sire == row.bull)
-      and row.reliability == 100 * row.daughters / (row.daughters + 15)
+      and row.reliability == reliability.of_bulls(book.cows)[Int(row.bull)]
+      and reliability.is_possible(row.reliability, row.daughters)
   }
 
   claim every row in result.herds {
@@ -149,6 +151,7 @@ fn estimates_of(year: Year, book: Herdbook) -> Estimates {
 
   cows = book.cows
   ranking = estimate.rank_bulls(cows)
+  reliabilities = reliability.of_bulls(cows)
   daughters = cows.group_by(cow => cow.sire)
   bulls = List.filled_by(ranking.size, at => {
     ranked = ranking[at]
@@ -157,7 +160,7 @@ fn estimates_of(year: Year, book: Herdbook) -> Estimates {
       bull: ranked.bull,
       merit: ranked.merit,
       daughters: ranked.daughters,
-      reliability: ranked.reliability(),
+      reliability: reliabilities[Int(ranked.bull)],
       raw_average: raw_average(
         daughters.get(ranked.bull) else panic("he's ranked by his daughters")
       ),

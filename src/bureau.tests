@@ -88,3 +88,22 @@ test "neither the milk nor the order of the records changes a reliability" (
   rng.shuffle(edit others)
   expect reliabilities(others) == reliabilities(batches)
 }
+
+// Two bulls with 45 daughters each in one herd are exactly 37.5% reliable.
+test "an exact half goes the same way, whichever bull is ranked or recorded first" {
+  (herd, others) = (Herd.dovecote, in_herd(:ashdown, 2, each(1..20)))
+  pair = List.filled_by(2, sire => Batch { sire, herd, daughters: 45, milk: 8000 + 1000 * sire })
+  shown = reliabilities(pair + [others])
+  expect shown[0] == shown[1] and shown[0] is 37 | 38
+
+  swapped = pair.map(batch => Batch { ..batch, sire: 1 - batch.sire })
+  expect reliabilities([others] + swapped) == shown
+}
+
+// A stud can order 700 daughters in a game.
+test "the most lopsided trials still get the model's figure" {
+  lone = List.filled(7, in_herd(:ashdown, 0, 100))
+  expect reliabilities(lone) == [0]
+  expect reliabilities(lone + [in_herd(:ashdown, 1, 1)]) == [6, 6]
+  expect reliabilities(lone + List.filled(7, in_herd(:ashdown, 1, 100))) == [49, 49]
+}

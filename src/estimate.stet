@@ -11,10 +11,10 @@ pub data Estimate { bull: BullId, daughters: Int, merit: Int }
 
 // A bull is judged as if he also had this many average daughters, so a lucky few can't make his
 // name. It's (4 - h²) / h², for a heritability of a quarter.
-const prior_daughters = 15
+pub const prior_daughters = 15
 
 const settled_kg = 0.00001
-const herd_count = Herd.all.size
+pub const herd_count = Herd.all.size
 
 // Returns the bulls who have daughters among `cows`, best first. Equal ones are in order of id.
 pub fn rank_bulls(cows: [Cow]) -> List<Estimate> {
@@ -185,10 +185,6 @@ fn merit_given(family: Family, levels: [F64]) -> F64 {
 
   total / F64(daughters_in(family) + prior_daughters)
 }
-
-// How much of the uncertainty about a bull his daughters remove, in percent. It's the usual
-// approximation, which supposes that they have plenty of herdmates by other bulls.
-pub fn Estimate.reliability(self) -> Int { 100 * @daughters / (@daughters + prior_daughters) }
 
 // What the average ranked bull's daughters would give in this herd, or none if it has no records.
 // `ranking` has to be that of the same cows.

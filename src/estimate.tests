@@ -14,7 +14,6 @@ test "15 daughters earn a bull half of their lead" {
   cows = daughters(15, 0, :ashdown, 8600) + daughters(15, 1, :ashdown, 9400)
   ranking = rank_bulls(cows)
   expect merits(cows) == [(1, 200), (0, -200)]
-  expect ranking[0].reliability() == 50
   expect herd_level(cows, ranking, :ashdown) == 9000
   expect herd_level(cows, ranking, :brookside) is none
 }
