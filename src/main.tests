@@ -457,6 +457,36 @@ test "each move is listed as it was made, under its own stud" with scenarios {
   })
 }
 
+// A move's page, and its body's other fields.
+data Move { page: Text, fields: Text }
+
+const purchase = Move { page: "purchases", fields: `"bull":8` }
+const full_trial = Move { page: "trials", fields: `"bull":8,"herd":"ashdown","daughters":100` }
+
+// `year` is JSON, or none to leave it out.
+fn Class.send(self, sender: TestClient, move: Move, year: Str?) -> Reply {
+  ending = if year is some(value) { ",\"year\":{value}" } else { "" }
+  sender.post("{@path}/{move.page}", "\{{move.fields}{ending}}")
+}
+
+test "a trial that arrives after its year has ended is refused, and costs nothing" with scenarios {
+  with_server(() => {
+    class = new_class("ann")
+    class.advance_to(1)
+    expect class.send(class.first, purchase, "1").status() == 201
+    class.advance_to(2)
+
+    cash = class.cash(0)
+    for year in ["1", "3"] {
+      expect is_refused(class.send(class.first, full_trial, year), "wrong_year")
+      expect class.cash(0) == cash and class.read("/trials").json_at("trials") == "[]"
+    }
+
+    trial = class.send(class.first, full_trial, "2")
+    expect trial.status() == 201 and trial.int_at("due_year") == 5
+  })
+}
+
 test "the truth is hidden from everyone until the instructor reveals it, after ten years"
     with scenarios {
   with_server(() => {
