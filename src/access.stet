@@ -6,7 +6,7 @@ import server/private_rows { Private, Reader }
 import server/saved_state { Tx }
 import server/store
 import ./game { Game, StudId }
-import ./herdbook { Herdbook }
+import ./herdbook { Herdbook, Year }
 import ./refusal { Refusal }
 import ./state { database, Seat, State }
 import ./world { World }
@@ -87,22 +87,30 @@ pub fn show_game<R: Owned>(
   show(viewer.game(state), viewer.world(state).herdbook)
 }
 
-// Has `move` act for the caller's own stud, and saves the game unless it's refused.
+// Has `move` act for the caller's own stud, and saves the game unless it's refused. `year` is the
+// one that the move is meant for, if the trainee named one.
 pub fn make_move(
   request: Request,
   caller: SignedIn<Text>,
   game_id: Str,
+  year: Year?,
   move: pure fn(edit Game, StudId, Herdbook) -> Response fails Refusal,
 ) -> Response {
-  database.write(request, caller, (state, tx) => apply_move(edit state, tx, game_id, move))
+  database.write(request, caller, (state, tx) => apply_move(edit state, tx, game_id, year, move))
 }
 
 pub fn apply_move(
   edit state: State,
   tx: Tx,
   game_id: Str,
+  year: Year?,
   move: pure fn(edit Game, StudId, Herdbook) -> Response fails Refusal,
 ) -> Response {
+  // A move that names a year counts for that year or not at all. `State.rules` sees to it that
+  // whatever a trainee adds to a game is dated in the game's own year.
+  claim if succeeds and year is some(named) { (old state).game_at(game_id)?.year == named }
+  claim if fails { identical(state, old state) }
+
   viewer = writer_for(state, tx, game_id)
   :trainee(stud) =
     viewer.seat else fail error.forbidden("the instructor has no stud", code: "trainees_only")

@@ -487,6 +487,69 @@ test "a trial that arrives after its year has ended is refused, and costs nothin
   })
 }
 
+// All that a move can change.
+fn Class.moves_and_cash(self) -> List<Text> {
+  ["", "/catalog", "/trials", "/matings"].map(page => @read(page).body)
+}
+
+test "in every year, each kind of move counts for the year that it names or not at all"
+    with scenarios {
+  with_server(() => {
+    class = new_class("ann").in_new_game("ann", "1")
+    for now in 1..=10 {
+      class.advance_to(now)
+
+      // The studs take turns, so that neither runs out of cash.
+      trainee = if now % 2 == 0 { class.first } else { class.second }
+      bull = class.read("/catalog").int_at("lots.0.bull")
+      buying = Move { page: "purchases", fields: "\"bull\":{bull}" }
+      testing = Move {
+        page: "trials",
+        fields: "{buying.fields},\"herd\":\"ashdown\",\"daughters\":1",
+      }
+
+      mating = Move { page: "matings", fields: "\"sire\":{bull},\"dam\":0" }
+      for move in [buying, testing, mating] {
+        before = class.moves_and_cash()
+        for named in 0..=10 {
+          if named != now {
+            expect is_refused(class.send(trainee, move, "{named}"), "wrong_year")
+          }
+        }
+
+        expect class.moves_and_cash() == before
+        reply = class.send(trainee, move, "{now}")
+        if move == testing and now > 7 {
+          expect is_refused(reply, "too_late_to_test")
+        } else {
+          expect reply.status() == 201 and (move == buying or reply.int_at("year") == now)
+        }
+      }
+    }
+  })
+}
+
+test "a trial that races the end of its year counts for that year or not at all" with scenarios {
+  with_server(() => {
+    class = new_class("ann")
+    class.advance_to(1)
+    expect class.send(class.first, purchase, "1").status() == 201
+    cash = class.cash(0)
+    replies = simulate(only: [], () => tasks.map_index(2, at => {
+      if at == 0 { class.advance_from(1) } else { class.send(class.first, full_trial, "1") }
+    }))
+
+    expect replies[0].status() == 200
+    trials = class.read("/trials")
+    if replies[1].status() == 201 {
+      expect trials.int_at("trials.0.year") == 1 and class.cash(0) == cash - 6200
+    } else {
+      expect is_refused(replies[1], "wrong_year")
+      expect trials.int_at("trials.size") == 0 and class.cash(0) == cash
+    }
+  })
+}
+
 test "the truth is hidden from everyone until the instructor reveals it, after ten years"
     with scenarios {
   with_server(() => {

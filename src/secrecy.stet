@@ -50,15 +50,16 @@ pub fn truth_changes_no_move(
   secret: OtherTruth,
   tx: Tx,
   id: Str,
+  year: Year?,
   move: pure fn(edit Game, StudId, Herdbook) -> Response fails Refusal,
 ) -> ProofOnly<Bool> fails nothing {
   claim result
 
   var other = secret.swapped_into(state) else return proof_only(true)
-  first = outcome(() => access.apply_move(edit state, tx, id, move))
+  first = outcome(() => access.apply_move(edit state, tx, id, year, move))
 
   // allow(lost-edit): the copy is only compared
-  second = outcome(() => access.apply_move(edit other, tx, id, move))
+  second = outcome(() => access.apply_move(edit other, tx, id, year, move))
   proof_only(identical(first, second) and identical(state.games.row(id), other.games.row(id)))
 }
 

@@ -17,17 +17,17 @@ pub fn add_routes(edit router: http.Router<Text>) {
   router.read("GET /games/:id/matings", list_matings)
 }
 
-data Purchase is Json { bull: BullId }
+data Purchase is Json { bull: BullId, year: Year? }
 data Receipt is Json { bull: BullId, price: Int }
 
 fn buy(caller: SignedIn<Text>, request: Request, id: Str, purchase: Purchase) -> Response {
-  access.make_move(request, caller, id, (game, stud, _) => {
+  access.make_move(request, caller, id, purchase.year, (game, stud, _) => {
     lot = game.buy(stud, purchase.bull)
     http.json_of(201, Receipt { bull: lot.bull, price: lot.price })
   })
 }
 
-data NewTrial is Json { bull: BullId, herd: Herd, daughters: Daughters }
+data NewTrial is Json { bull: BullId, herd: Herd, daughters: Daughters, year: Year? }
 
 data TrialView is Json {
   stud: StudId,
@@ -47,7 +47,7 @@ fn trial_view(trial: Trial) -> TrialView {
 }
 
 fn order_trial(caller: SignedIn<Text>, request: Request, id: Str, new: NewTrial) -> Response {
-  access.make_move(request, caller, id, (game, stud, _) => {
+  access.make_move(request, caller, id, new.year, (game, stud, _) => {
     http.json_of(201, trial_view(game.order_trial(stud, new.bull, new.herd, new.daughters)))
   })
 }
@@ -69,7 +69,7 @@ fn show_kinship(caller: SignedIn<Text>, request: Request, id: Str, pair: Pair) -
   })
 }
 
-data NewMating is Json { sire: BullId, dam: CowId }
+data NewMating is Json { sire: BullId, dam: CowId, year: Year? }
 
 data MatingView {
   stud: StudId,
@@ -98,7 +98,7 @@ fn mating_view(mating: Mating) -> MatingView {
 }
 
 fn mate(caller: SignedIn<Text>, request: Request, id: Str, new: NewMating) -> Response {
-  access.make_move(request, caller, id, (game, stud, book) => {
+  access.make_move(request, caller, id, new.year, (game, stud, book) => {
     http.json_of(201, mating_view(game.mate(stud, new.sire, new.dam, book)))
   })
 }
