@@ -16,8 +16,6 @@ SPEC.md is a short brief. These are the readings that the program follows, for t
 - **Should a trainee have to accept a place, or be able to leave?** They aren't asked, and can't be
   taken out. So a mistyped name can't be undone without a new game, and a stranger's 50 games push
   a trainee's own off the first page of their list.
-- **Should a move name its year?** It doesn't, so one that arrives just after the instructor ends a
-  year counts for the new one, and a trial's records then come a year later. It could be refused.
 - **Who wins?** The stud with the most cash plus bulls, which are valued by their true merit.
 
 ## Rules that must always hold
@@ -37,6 +35,7 @@ SPEC.md is a short brief. These are the readings that the program follows, for t
     never on the milk.
 12. The reliability of a bull with n records is never below 0, or above 100 × n / (n + 15) rounded
     up.
+13. A move that names a year counts for that year or not at all.
 
 ## Other rules
 - An instructor has at most 50 games, and a game at most 30 studs. The instructor can't also play.

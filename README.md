@@ -26,9 +26,9 @@ as $ann $game/studs --json '{"trainee":"bo","name":"Bo Genetics"}'
 as $ann $game/advance --json '{"from_year":0}'
 
 as $bo $game/catalog
-as $bo $game/purchases --json '{"bull":8}'
-as $bo $game/trials --json '{"bull":8,"herd":"ashdown","daughters":20}'
-as $bo $game/trials --json '{"bull":8,"herd":"elmhurst","daughters":20}'
+as $bo $game/purchases --json '{"bull":8,"year":1}'
+as $bo $game/trials --json '{"bull":8,"herd":"ashdown","daughters":20,"year":1}'
+as $bo $game/trials --json '{"bull":8,"herd":"elmhurst","daughters":20,"year":1}'
 
 for year in 1 2 3 4 5 6 7 8 9 10; do as $ann $game/advance --json "{\"from_year\":$year}"; done
 as $bo $game/estimates
@@ -85,15 +85,20 @@ These are under /games/:id:
 | `POST /studs` | the instructor, before the start | `trainee`, and the stud's `name` |
 | `POST /advance` | the instructor | `from_year`: 0 starts the game, and 10 finishes it |
 | `POST /reveal` | the instructor, after the finish | |
-| `POST /purchases` | a trainee | `bull` |
-| `POST /trials` | a trainee | `bull`, `herd`, `daughters` |
-| `POST /matings` | a trainee | `sire`, `dam` |
+| `POST /purchases` | a trainee | `bull`, `year` |
+| `POST /trials` | a trainee | `bull`, `herd`, `daughters`, `year` |
+| `POST /matings` | a trainee | `sire`, `dam`, `year` |
 | `GET /catalog`, `/estimates`, `/trials`, `/matings` | its people | |
 | `GET /bulls` | its people | `?stud` |
 | `GET /records` | its people | `?sire`, `herd`, `from`, `limit` |
 | `GET /sales` | its people | `?year` |
 | `GET /kinship` | its people | `?sire`, `dam` |
 | `GET /debrief` | its people, after the reveal | |
+
+A move's `year` is the one that it's meant for, as a whole number from 0 to 10. If that isn't the
+current year, the move gets 409 `wrong_year`, which comes after `not_playing` and before any other
+409. If it's left out or null, the move counts for whichever year it arrives in. An accepted move
+that's retried under its idempotency key gets its first reply, even after the year has ended.
 
 ## What's proved, and what's tested
 
@@ -107,6 +112,7 @@ These are under /games/:id:
 | The herdbook is only added to | No route changes or removes a pedigree or a record, except by deleting its game. | |
 | The truth stays hidden | Until a game is revealed after its tenth year, its pages, moves and refusals are the same whatever the true values are, once its herdbook is the same. Ending a year lets them reach the game only through the new herdbook. Only the instructor can reveal it. | That each game is dealt afresh, so one reveal says nothing of another game. |
 | Money and bulls | No bull changes owner, and no stud's cash goes below 0. A move charges its price to its own stud alone, and a refused one changes nothing. Farmers share their doses by the square of the estimate, and each bull's owner is paid $20 a dose. | The number of doses that farmers want, the fees' amounts, the yearly limits and the score. |
+| A late move doesn't count | A move that names a year is saved only if that's the game's current year, and whatever it buys, tests or mates is for that year. A refused one changes nothing. | That each of the three routes passes on its `year`, the order of the refusals, and retries. |
 | Games are kept apart | A game's moves and animals are read only for someone who is in it. A trainee's change only spends their own stud's cash, and adds purchases, trials and matings for that stud. Only the instructor adds people, animals or records, moves the game on or deletes it, and they can't take a stud's cash or bulls, or add to them except by ending a year. A trainee is seated only at a stud that's made in the same change, and no change swaps a member's seat for another. | That no two trainees share a stud, and that an outsider can't tell a game from a deleted one. |
 | The debrief is fair | The animal that was passed over is shown with the higher true merit and the higher estimate, and was on offer that year: an unsold lot, one of the stud's bulls with a record, or a recorded cow that nobody mated. A mate that was passed over was within the kinship limit. | That it was the best of those, the numbers shown for both, and that no case is left out, against a plain version. That a stud which goes by the published estimates is never named. |
 

@@ -116,7 +116,10 @@ pub fn apply_move(
     viewer.seat else fail error.forbidden("the instructor has no stud", code: "trainees_only")
 
   var game = viewer.game(state)
-  response = move(edit game, stud, viewer.world(state).herdbook) catch refusal {
+  response = {
+    game.check_year(year)
+    move(edit game, stud, viewer.world(state).herdbook)
+  } catch refusal {
     fail refusal.to_error()
   }
 

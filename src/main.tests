@@ -462,6 +462,7 @@ data Move { page: Text, fields: Text }
 
 const purchase = Move { page: "purchases", fields: `"bull":8` }
 const full_trial = Move { page: "trials", fields: `"bull":8,"herd":"ashdown","daughters":100` }
+const founder_mating = Move { page: "matings", fields: `"sire":0,"dam":0` }
 
 // `year` is JSON, or none to leave it out.
 fn Class.send(self, sender: TestClient, move: Move, year: Str?) -> Reply {
@@ -484,6 +485,57 @@ test "a trial that arrives after its year has ended is refused, and costs nothin
 
     trial = class.send(class.first, full_trial, "2")
     expect trial.status() == 201 and trial.int_at("due_year") == 5
+  })
+}
+
+test "the wrong year comes before a move's own refusals, and only a year of the game can be named"
+    with scenarios {
+  with_server(() => {
+    class = new_class("ann")
+    class.advance_to(2)
+    refusals: List<(Move, Text)> = [
+      (purchase, "not_on_sale"),
+      (full_trial, "not_your_bull"),
+      (founder_mating, "not_your_bull"),
+    ]
+    for (move, code) in refusals {
+      expect is_refused(class.send(class.first, move, "1"), "wrong_year")
+      expect is_refused(class.send(class.first, move, none), code)
+      expect is_refused(class.send(class.first, move, "null"), code)
+      for year in ["11", "1.5", "-1", `"2"`] {
+        expect class.send(class.first, move, year).status() == 400
+      }
+    }
+  })
+}
+
+test "the wrong year comes after who may move, and whether the game is being played"
+    with scenarios {
+  with_server(() => {
+    (class, outsider) = (new_class("ann"), sign_up("cy"))
+    for (year, code) in [(0, "not_playing"), (2, "wrong_year"), (11, "not_playing")] {
+      class.advance_to(year)
+      for move in [purchase, full_trial, founder_mating] {
+        expect is_refused(class.send(class.first, move, "1"), code)
+        expect class.send(class.instructor, move, "1").status() == 403
+        expect class.send(outsider, move, "1").status() == 404
+      }
+    }
+  })
+}
+
+test "an accepted move's retry gets its first reply, even after its year has ended" with scenarios {
+  with_server(() => {
+    class = new_class("ann")
+    class.advance_to(1)
+    expect class.send(class.first, purchase, "1").status() == 201
+    (cash, owner) = (class.cash(0), class.first.with_header("idempotency-key", "trial"))
+    first = class.send(owner, full_trial, "1")
+    class.advance_to(2)
+
+    again = class.send(owner, full_trial, "1")
+    expect first.status() == 201 and again.status() == 201 and again.body == first.body
+    expect class.read("/trials").int_at("trials.size") == 1 and class.cash(0) == cash - 6200
   })
 }
 

@@ -10,6 +10,20 @@ const fee_per_daughter = 60
 const matings_per_year = 2
 pub const mating_fee = 4000
 
+// A move that names no year is for the current one.
+pub fn Game.check_year(self, named: Year?) {
+  claim if @phase is not :playing {
+    fails :not_playing
+  } else if named is none or named == @year {
+    succeeds
+  } else {
+    fails :wrong_year
+  }
+
+  @check_playing()
+  if named is some(year) and year != @year { fail Refusal.wrong_year }
+}
+
 pub fn Game.buy(edit self, stud: StudId, bull: BullId) -> Lot {
   claim if fails { identical(self, old self) } else { changes.is_move_by(stud, old self, self) }
   claim every book: Herdbook {
