@@ -29,7 +29,9 @@ pub spec fn is_possible(percent: Int, daughters: Int) -> Bool {
 pub proof fn only_the_counts_matter(cows: [Cow], others: [Cow]) {
   require every id: Int, herd: Herd { recorded(cows, id, herd) == recorded(others, id, herd) }
 
-  claim if of_bulls(cows) returns percents { of_bulls(others) == percents }
+  claim if of_bulls(cows) returns percents {
+    if of_bulls(others) returns other_percents { percents == other_percents }
+  }
 
   prove identical(counts_of(cows), counts_of(others))
 }
