@@ -1,5 +1,5 @@
 // Plays the largest game on the built server: 30 studs, each of which makes every move that it can
-// afford. Then it reads every page, and checks that the game survives a kill.
+// afford. Then it times the estimates, reads every page, and checks that the game survives a kill.
 import exec
 import json { Json }
 import settings
@@ -114,6 +114,10 @@ fn main() {
   records = api.get_json<Estimates>("/games/{game}/estimates").records
   if ordered < 15_000 or records != ordered + 192 + 940 { panic("the records don't add up") }
 
+  // The quickest of several tries leaves out the machine's other work.
+  times = List.filled_by(10, _ => time_estimates(instructor))
+  if times.all(time => time > 100ms) { panic("the estimates take over a tenth of a second") }
+
   before = read_pages(instructor)
   _ = exec.stop(server, :kill, 0s)
   server = start()
@@ -124,6 +128,12 @@ fn main() {
   if stopped is not :exited(0) and Process.system() is not :windows {
     panic("the server didn't stop cleanly")
   }
+}
+
+fn time_estimates(player: Player) -> Duration {
+  began = Clock.monotonic()
+  _ = player.api.get("/games/{player.game}/estimates")
+  Clock.monotonic() - began
 }
 
 fn read_pages(player: Player) -> List<List<u8>> {
