@@ -1,22 +1,7 @@
 # Notes
 
 ## Open questions
-SPEC.md is a short brief. These are the readings that the program follows, for the owner to confirm.
-
-- **Who can be misled, if the estimates already allow for the herd?** Trainees also see raw milk
-  records, and a young bull's price follows his dam's. So the reveal names the trainees who chose an
-  animal whose records looked good only because of feeding, when the estimates favored another. It
-  judges choices, and can't know why they were made.
-- **What does "closer than the kinship limit" mean?** The coefficient of kinship of sire and dam is
-  over the limit. A mating exactly at the limit is allowed. Father and daughter are 0.25.
-- **How long is a turn, and how many are "several"?** A turn is a year, and records take three.
-- **Who is an instructor?** Whoever creates a game, for that game. Anyone may sign up, so
-  a stranger with many accounts can fill the server, at up to about 70 MB each. On a public address,
-  sign-up would need an invitation or a limit on members.
-- **Should a trainee have to accept a place, or be able to leave?** They aren't asked, and can't be
-  taken out. So a mistyped name can't be undone without a new game, and a stranger's 50 games push
-  a trainee's own off the first page of their list.
-- **Who wins?** The stud with the most cash plus bulls, which are valued by their true merit.
+There are none.
 
 ## Rules that must always hold
 1. Published estimates use only records that have already arrived.
@@ -38,6 +23,16 @@ SPEC.md is a short brief. These are the readings that the program follows, for t
 13. A move that names a year counts for that year or not at all.
 
 ## Other rules
+- Anyone may sign up, and whoever creates a game is its instructor. So a stranger with many accounts
+  could fill the server, at up to about 70 MB each, and it's meant for a class's own network.
+- Trainees are enrolled without being asked, and can't leave or be taken out.
+- A turn is a year, and records take three.
+- The stud with the most cash plus bulls wins. Bulls are valued by their true merit.
+- A mating is too close if the coefficient of kinship of sire and dam is over the limit. One exactly
+  at the limit is allowed. Father and daughter are 0.25.
+- The reveal names as misled the trainees who chose an animal whose records looked good only because
+  of feeding, when the estimates favored another. It judges choices, and can't know why they were
+  made.
 - An instructor has at most 50 games, and a game at most 30 studs. The instructor can't also play.
 - A member can use 3,000 idempotency keys in a day. After that a new key gets 429, and a request
   without one still works.

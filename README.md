@@ -12,7 +12,12 @@ instructor reveals the true values, and who was misled by a well-fed herd.
     tmp/main
 
 It listens on 127.0.0.1:8080 and saves its data in data/. Set `HOST`, `PORT` or `DATA` to change
-that. Here is a short game, from another shell:
+that.
+
+The service is meant for a class's own network, and not for a public address. Anyone who can reach
+it may sign up, create games and enroll any member, who isn't asked and can't leave.
+
+Here is a short game, from another shell:
 
 ```sh
 url=127.0.0.1:8080
