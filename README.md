@@ -59,8 +59,8 @@ A stud starts with $50,000. The instructor ends each year, and until then a trai
   when more of his daughters can be compared with other bulls' daughters in the same herd, and most
   when those bulls are many and well tested themselves. So spread a trial over several herds, and
   choose herds where other bulls have records. Beside the founders alone, 100 daughters give about
-  50 in one herd, and 70 in five. Daughters in a herd that he has to himself add nothing, and how
-  much milk they give makes no difference.
+  50 in one herd, and 70 in five. Daughters in a herd that he has to himself add nothing. Only
+  the numbers of records count, and never the milk.
 - **Sales.** As each year ends, farmers buy 1,500 doses of semen for each stud in the game, at $20.
   They share them among the bulls above average, by the square of the estimate. Eight founder
   bulls, who belong to nobody, compete too.
