@@ -21,6 +21,9 @@ There are none.
 12. The reliability of a bull with n records is never below 0, or above 100 × n / (n + 15) rounded
     up.
 13. A move that names a year counts for that year or not at all.
+14. Until the hammer, nobody else can learn anything of a stud's sheet, except that it sent one.
+15. The order in which the studs' sheets arrived never changes an auction's result.
+16. An auction never takes more from a stud than its winning bids, its budget or its cash.
 
 ## Other rules
 - Anyone may sign up, and whoever creates a game is its instructor. So a stranger with many accounts
@@ -37,7 +40,13 @@ There are none.
 - A member can use 3,000 idempotency keys in a day. After that a new key gets 429, and a request
   without one still works.
 - Deleting an account deletes the games that it ran. Its studs stay in other games, and stand idle.
-- Everyone in a game sees every stud's cash and moves.
+  A sheet that one had already sent still counts.
+- Everyone in a game sees every stud's cash and moves, except for sheets that are still sealed.
+- A game sells its young bulls first come, first served, unless it was created as an auction game.
+  That never changes.
+- `has_bid` stays true after the hammer, until the next year starts. After the finish it's year 10's.
+- `GET /bids` has no sheets for year 0 or a year that's still to come, and `?year=11` gets 400.
+- A budget limits only the auction, and not what the stud buys after the hammer.
 - A year ends when the instructor says so, whether or not the trainees have moved.
 - Each game is dealt at random, and can't be replayed. A herd's feeding stays the same all game.
 - A daughter has one record. Her dam is an unrelated farm cow, so a trial never meets the kinship
@@ -53,4 +62,5 @@ There are none.
 - Kinship is shown to six places, rounded up.
 - In the debrief, the best alternative is the one with the highest record once feeding is taken out:
   among that year's unsold lots, the stud's proven bulls, or the cows that nobody mated that year.
-  A mate that the kinship limit ruled out isn't one.
+  A mate that the kinship limit ruled out isn't one. An unsold lot is one even if the stud bid for
+  him and failed, since it could have bid for him in place of the bull that it won.
