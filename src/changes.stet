@@ -1,11 +1,26 @@
 // How a trainee and an instructor may each change a saved game. `State.rules` applies these to
 // every change. They call none of the game's own code, so that a mistake there isn't here too.
 import ./game { Game, Phase, StudId }
+import ./sheets { Sheet }
 
 // A trainee spends their own stud's cash, on lots, trials and matings for that stud in this year.
+// While bidding is open they buy nothing, and may replace that stud's sheet.
 pub fn is_move_by(stud: StudId, before: Game, after: Game) -> Bool {
   // A new field won't compile until it's listed here.
-  Game { title, kinship_limit, phase, year, studs, lots, owners, trials, matings, sales } = after
+  Game {
+    title,
+    kinship_limit,
+    phase,
+    year,
+    studs,
+    lots,
+    owners,
+    trials,
+    matings,
+    sales,
+    sale,
+    sealed,
+  } = after
 
   keeps_the_rest = title == before.title
     and kinship_limit == before.kinship_limit
@@ -13,6 +28,7 @@ pub fn is_move_by(stud: StudId, before: Game, after: Game) -> Bool {
     and year == before.year
     and lots == before.lots
     and sales == before.sales
+    and sale == before.sale
 
   spends_own_cash = studs.size == before.studs.size and every id, was in before.studs {
     studs[id].name == was.name
@@ -22,6 +38,13 @@ pub fn is_move_by(stud: StudId, before: Game, after: Game) -> Bool {
   buys_for_itself = keeps_owners(before, after) and every bull, owner in owners {
     before.owners.has(bull)
       or (owner == stud and lots.any(lot => lot.bull == bull and lot.year == year))
+  }
+
+  bids_for_itself = match (before.sealed, sealed) {
+    (some(was), some(now)) =>
+      differ_only_at(stud, was.open(), now.open()) and owners == before.owners
+    (none, none) => true
+    else => false
   }
 
   tests_its_own = trials.starts_with(before.trials) and trials[before.trials.size..].all(trial => {
@@ -40,8 +63,13 @@ pub fn is_move_by(stud: StudId, before: Game, after: Game) -> Bool {
     and keeps_the_rest
     and spends_own_cash
     and buys_for_itself
+    and bids_for_itself
     and tests_its_own
     and mates_its_own
+}
+
+fn differ_only_at(stud: StudId, before: [Sheet?], after: [Sheet?]) -> Bool {
+  after.size == before.size and every id, sheet in before { id == stud or after[id] == sheet }
 }
 
 // An instructor moves the game on by a step at most, and takes nothing from a stud. Only the end of

@@ -1,5 +1,5 @@
-// One game's studs and their moves. All of it may be shown to everyone in the game.
-part moves, soundness, year_end, years
+// One game's studs and their moves. All but the sealed sheets may be shown to everyone in the game.
+part auction, moves, soundness, year_end, years
 
 import json { Json }
 import random { Rng }
@@ -10,6 +10,7 @@ import ./herdbook { BullId, Cow, CowId, Herd, Herdbook, last_year, Milk, Parents
 import ./kinship { Coefficient }
 import ./market
 import ./refusal { Refusal }
+import ./sheets { Bid, SealedBox, Sheet }
 import ./textbook
 import ./world { World }
 
@@ -27,7 +28,11 @@ pub data Stud { name: Name, cash: Int = starting_cash }
 pub type Phase = enrolling | playing | finished | revealed
 pub Phase is Json
 
-// A young bull who is on sale for one year.
+// How the young bulls are sold.
+pub type SaleMethod = first_come | auction
+pub SaleMethod is Json
+
+// A young bull who is on sale for one year, and his asking price.
 pub data Lot { bull: BullId, year: Year, price: Int }
 
 // A bull's test in one herd, which was ordered in `year`.
@@ -66,6 +71,10 @@ pub type Game {
   pub readonly trials: List<Trial> = [],
   pub readonly matings: List<Mating> = [],
   pub readonly sales: List<Sale> = [],
+  pub readonly sale: SaleMethod = :first_come,
+
+  // This year's sheets, for as long as bidding is open.
+  pub readonly sealed: SealedBox? = none,
 }
   claim every stud in @studs { stud.cash >= 0 }
   claim every method except [advance] { @year == old @year }
@@ -83,7 +92,9 @@ pub type Game {
 pub Game is store.Row
 pub Game is Equal
 
-pub fn Game.new(title: Name, kinship_limit: Coefficient) -> Game { Game { title, kinship_limit } }
+pub fn Game.new(title: Name, kinship_limit: Coefficient, sale: SaleMethod = :first_come) -> Game {
+  Game { title, kinship_limit, sale }
+}
 
 pub fn Game.add_stud(edit self, name: Name) -> StudId {
   // A new trainee never gets a stud that's someone else's.

@@ -4,8 +4,13 @@ import ./kinship
 // A game with its world.
 type Table { game: Game, world: World, rng: Rng }
 
-fn enrolled(studs: Size, seed: Int = 1, kinship_limit: Coefficient = 0.0625) -> Table {
-  var game = Game("Spring class", kinship_limit), rng = random.new(seed)
+fn enrolled(
+  studs: Size,
+  seed: Int = 1,
+  kinship_limit: Coefficient = 0.0625,
+  sale: SaleMethod = :first_come,
+) -> Table {
+  var game = Game("Spring class", kinship_limit, sale), rng = random.new(seed)
   for i in 0..studs {
     _ = game.add_stud("Stud {i}") catch _ { panic("there's room") }
   }

@@ -40,6 +40,8 @@ pub fn Game.buy(edit self, stud: StudId, bull: BullId) -> Lot {
   }
 
   @check_playing()
+  if @is_bidding() { fail Refusal.bidding_open }
+
   lot = @lots.first_where(lot => lot.bull == bull and lot.year == @year)
     else fail Refusal.not_on_sale
   if @owners.has(bull) { fail Refusal.already_sold }

@@ -11,7 +11,10 @@ pub table Refusal     | message: Literal {
   not_playing         | "the game hasn't started, or is over"
   not_finished        | "the ten years aren't over yet"
   not_revealed        | "the instructor hasn't revealed the true values yet"
+  bidding_open        | "no bull can be bought until the hammer"
+  bidding_closed      | "bidding isn't open"
   not_on_sale         | "that bull isn't in this year's catalog"
+  bid_too_low         | "a bid is under its bull's asking price"
   already_sold        | "that bull has been sold"
   too_many_purchases  | "your stud has bought all the bulls that it may this year"
   not_enough_cash     | "your stud can't afford that"

@@ -72,10 +72,12 @@ pub fn Game.advance(edit self, from_year: Int, edit world: World, edit rng: Rng)
 
   if @year == last_year {
     @phase = :finished
+    @sealed = none
   } else {
     @year += 1
     deliver_records(@trials, @year, edit world, edit rng)
     @lots += new_lots(spare_lots + purchases_per_year * @studs.size, @year, edit world, edit rng)
+    if @sale is :auction { @sealed = SealedBox(@studs.size) }
   }
 
   prove are_accounted_for(old world.herdbook, world.herdbook, old @matings)

@@ -1,0 +1,26 @@
+// The sheets on which studs bid for a year's young bulls, and the box that keeps them secret.
+import server/store
+import ./game { StudId }
+import ./herdbook { BullId }
+
+pub type Dollars = Int where 0 <= it <= 10_000_000
+
+pub data Bid { bull: BullId, amount: Dollars }
+
+// `budget` is the most that the stud will spend in this auction.
+pub data Sheet { budget: Dollars?, bids: List<Bid> }
+
+// Each stud has its own slot, so the box doesn't record the order in which the sheets came.
+pub type SealedBox { slots: List<Sheet?> }
+
+pub SealedBox is store.Row
+pub SealedBox is Equal
+
+pub fn SealedBox.new(studs: Size) -> SealedBox { SealedBox { slots: List.filled(studs, none) } }
+
+pub fn SealedBox.put(edit self, stud: StudId, take sheet: Sheet) { @slots[stud] = sheet }
+
+pub fn SealedBox.has_sheet(self, stud: StudId) -> Bool { @slots[stud] is not none }
+
+// Each stud's sheet, if it sent one. This is the only way to read them.
+pub fn SealedBox.open(self) -> [Sheet?] { @slots }
