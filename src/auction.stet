@@ -3,7 +3,16 @@ part of game
 
 pub fn Game.is_bidding(self) -> Bool { @sealed is not none }
 
-pub fn Game.has_bid(self, stud: StudId) -> Bool { @sealed is some(box) and box.has_sheet(stud) }
+// It's none until that year's hammer.
+pub fn Game.auction_in(self, year: Year) -> read Auction? {
+  @auctions.first_where(auction => auction.year == year)
+}
+
+// Whether the stud has sent a sheet this year.
+pub fn Game.has_bid(self, stud: StudId) -> Bool {
+  if @sealed is some(box) { return box.has_sheet(stud) }
+  @auction_in(@year) is some(auction) and auction.sheets[stud] is not none
+}
 
 // Replaces any sheet that the stud has sent this year.
 pub fn Game.bid(edit self, stud: StudId, sheet: Sheet) {
@@ -18,4 +27,58 @@ pub fn Game.bid(edit self, stud: StudId, sheet: Sheet) {
 fn premium(bid: Bid, lots: [Lot], year: Year) -> Int? {
   lot = try lots.last_where(lot => lot.bull == bid.bull and lot.year == year)
   bid.amount - lot.price
+}
+
+pub fn Game.hammer(edit self, year: Year) {
+  @check_year(year)
+  if not @is_bidding() { fail Refusal.bidding_closed }
+  self = @settled()
+}
+
+// The game as it is once any open auction has been settled.
+pub fn Game.settled(self) -> Game {
+  box = @sealed else return self
+  var game = copy self, opened = copy box.open()
+  for Turn { stud, at, .. } in turns(opened, @lots, @year) {
+    edit sheet = opened[stud] else panic("a turn is for a bid on a sheet")
+    bid = sheet.bids[at]
+    if bid.outcome is not none { panic("each bid has one turn") }
+
+    outcome = outcome_of(bid, sheet, game.studs[stud].cash, game.owners.has(bid.bull))
+    sheet.bids[at].outcome = outcome
+    if outcome is :won {
+      game.studs[stud].cash -= bid.amount
+      game.owners[bid.bull] = stud
+    }
+  }
+
+  game.sealed = none
+  game.auctions.push(Auction { year: @year, sheets: opened })
+  game
+}
+
+// `at` is the bid's position on its stud's sheet.
+data Turn { stud: StudId, at: Size, premium: Int }
+
+// The order in which the bids are taken. Each year, the next stud comes first among equal premiums.
+fn turns(opened: [Sheet?], lots: [Lot], year: Year) -> List<Turn> {
+  var all = List<Turn>()
+  for stud, slot in opened {
+    sheet = slot else continue
+    for at, bid in sheet.bids {
+      over = premium(bid, lots, year) else panic("a sheet names only its year's lots")
+      all.push(Turn { stud, at, premium: over })
+    }
+  }
+
+  all.sorted_by(turn => (-turn.premium, (turn.stud - (year - 1)).floor_mod(opened.size), turn.at))
+}
+
+// `sheet` has the outcomes of the stud's bids that have had their turns.
+fn outcome_of(bid: Bid, sheet: Sheet, cash: Int, is_sold: Bool) -> Outcome {
+  if is_sold { return :outbid }
+  if sheet.wins() >= purchases_per_year { return :limit_reached }
+  if sheet.budget is some(budget) and bid.amount > budget - sheet.spent() { return :over_budget }
+  if bid.amount > cash { return :not_enough_cash }
+  :won
 }

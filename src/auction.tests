@@ -68,6 +68,106 @@ test "bidding opens afresh in each year of an auction game, and never in a first
   expect play.bid(bo, []) fails :not_playing
 }
 
+fn Table.hammer(edit self) { @game.hammer(@game.year) }
+
+fn Table.outcomes(self, stud: StudId, year: Year = 1) -> List<Outcome> {
+  auction = @game.auction_in(year) else panic("it's settled")
+  (auction.sheets[stud] else panic("it has bid")).bids.filter_map(bid => bid.outcome)
+}
+
+fn Table.bulls_of(self, stud: StudId) -> List<Int> {
+  @game.owners.filter_map((bull, owner) => if owner == stud { Int(bull) } else { none }).sorted()
+}
+
+test "the highest bid wins, and after the hammer the other lots sell at their asking price" {
+  var play = at_auction()
+  play.bid(bo, [(8, 2000)])
+  play.bid(cy, [(8, 2500), (9, 1000)])
+  play.hammer()
+  expect play.outcomes(bo) == [:outbid] and play.bulls_of(cy) == [8, 9]
+  expect play.who_has_bid() == [true, true, false]
+
+  _ = play.game.buy(di, BullId(10))
+  expect play.game.buy(di, BullId(8)) fails :already_sold
+  expect play.cash() == [50_000, 46_500, 47_000]
+  _ = play.game.order_trial(cy, BullId(8), :ashdown, 1)
+  expect play.bid(di, []) fails :bidding_closed
+  expect play.hammer() fails :bidding_closed
+}
+
+test "bids are taken by premium, and three wins are all of a year's purchases" {
+  var play = at_auction()
+  play.bid(bo, [(11, 5100), (10, 3200), (9, 1300), (8, 900)])
+  play.bid(cy, [(11, 5000)])
+  play.hammer()
+  expect play.outcomes(bo) == [:limit_reached, :won, :won, :won]
+  expect play.bulls_of(bo) == [8, 9, 10] and play.bulls_of(cy) == [11]
+  expect play.cash() == [44_600, 45_000, 50_000]
+  expect play.game.buy(bo, BullId(12)) fails :too_many_purchases
+}
+
+test "a budget skips the bids that don't fit, and doesn't outlast the auction" {
+  var play = at_auction()
+  play.bid(bo, [(10, 4000), (9, 1500), (8, 1000)], budget: 5000)
+  play.hammer()
+  expect play.outcomes(bo) == [:won, :over_budget, :won] and play.cash()[bo] == 45_000
+  _ = play.game.buy(bo, BullId(9))
+  expect play.cash()[bo] == 44_000
+}
+
+test "equal premiums go to a different stud each year, in whatever order the sheets came" {
+  var play = at_auction()
+  for stud in each([0, 1, 2], [0, 2, 1], [1, 0, 2], [1, 2, 0], [2, 0, 1], [2, 1, 0]) {
+    play.bid(stud, [(8, 700)])
+  }
+
+  play.hammer()
+  expect play.bulls_of(bo) == [8]
+  for (bidders, winner) in [(3, cy), (2, bo)] {
+    play.advance()
+    lot = play.game.lots_on_sale()[0]
+    for stud in 0..bidders { play.bid(stud, [(Int(lot.bull), lot.price)]) }
+    play.hammer()
+    expect play.game.owners.get(lot.bull) == winner
+  }
+}
+
+test "one stud's equal premiums go in its sheet's order" {
+  var play = at_auction()
+  play.bid(bo, [(10, 3000), (8, 500), (11, 5000), (9, 1000)])
+  play.hammer()
+  expect play.outcomes(bo) == [:won, :won, :won, :limit_reached]
+}
+
+test "ending a year settles its auction, by the cash that each stud has then" {
+  var play = at_auction()
+  play.bid(bo, [(8, 48_000), (9, 3000)])
+  play.bid(cy, [(9, 1000)])
+  play.advance()
+  expect play.outcomes(bo) == [:won, :not_enough_cash] and play.cash()[bo] == 2000
+  expect play.bulls_of(bo) == [8] and play.bulls_of(cy) == [9]
+  expect play.game.is_bidding() and play.who_has_bid() == [false, false, false]
+
+  lot = play.game.lots_on_sale().first_where(lot => lot.price <= 2000) else panic("one is cheap")
+  play.bid(bo, [(Int(lot.bull), 2000)])
+  expect play.game.order_trial(bo, BullId(8), :ashdown, 1).fee() == 260
+  play.hammer()
+  expect play.outcomes(bo, year: 2) == [:not_enough_cash]
+}
+
+test "what farmers pay as a year ends comes too late for that year's bids" {
+  var play = at_auction(studs: 1)
+  play.bid(bo, [(8, 500), (9, 1000), (10, 3000)])
+  play.hammer()
+  for bull in 8..=10 { _ = play.game.order_trial(bo, BullId(bull), :ashdown, 30) }
+  play.advance(3)
+
+  cash = play.cash()[bo]
+  play.bid(bo, [(Int(play.game.lots_on_sale()[0].bull), cash + 1)])
+  play.advance()
+  expect play.outcomes(bo, year: 4) == [:not_enough_cash] and play.cash()[bo] > cash
+}
+
 // Whether a rule of changes.stet allows an edit, once Bo and Cy have bid for bull 8.
 fn passes_in_auction(rule: fn(Game, Game) -> Bool, make_edit: fn(edit Game)) -> Bool {
   var play = at_auction()
@@ -88,4 +188,31 @@ test "a trainee's change can't touch another's sheet, close the bidding or buy w
   expect not bo_may(game => game.sealed = none)
   expect not bo_may(game => game.sale = :first_come)
   expect not bo_may(game => game.owners[BullId(9)] = bo)
+  expect not bo_may(game => game.auctions.push(Auction { year: 1, sheets: [] }))
+}
+
+// The edit follows a hammer at which Bo was over his budget, and Cy won.
+fn hammer_may(make_edit: fn(edit Game)) -> Bool {
+  passes_in_auction(changes.is_instructors_step, game => {
+    game.hammer(1)
+    make_edit(edit game)
+  })
+}
+
+test "an instructor's hammer takes just the winning bids, and gives just those bulls" {
+  expect hammer_may(_ => {})
+  expect not hammer_may(game => game.studs[each(bo, cy)].cash += each(-1, 1))
+  expect not hammer_may(game => game.owners[BullId(each(8, 9))] = bo)
+  expect not hammer_may(game => game.sale = :first_come)
+}
+
+test "an instructor's change can't alter or drop a sheet, or open the bidding again" {
+  expect not hammer_may(game => game.auctions[0].sheets[bo] = none)
+  expect not hammer_may(game => game.auctions[0].sheets[each(bo, di)] = sheet_of([(8, 2000)]))
+  expect not hammer_may(game => game.auctions[0].sheets[bo] = sheet_of([(8, 2001)], 1999))
+  expect not hammer_may(game => game.auctions[0].year = 2)
+  expect not hammer_may(game => game.sealed = SealedBox(3))
+  expect not passes_in_auction(changes.is_instructors_step, game => game.sealed = none)
+  expect not passes_in_auction(changes.is_instructors_step, game => game.bid(di, sheet_of([])))
+  expect not passes_in_auction(changes.is_instructors_step, game => game.year = 2)
 }

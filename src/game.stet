@@ -10,7 +10,7 @@ import ./herdbook { BullId, Cow, CowId, Herd, Herdbook, last_year, Milk, Parents
 import ./kinship { Coefficient }
 import ./market
 import ./refusal { Refusal }
-import ./sheets { Bid, SealedBox, Sheet }
+import ./sheets { Bid, Outcome, SealedBox, Sheet }
 import ./textbook
 import ./world { World }
 
@@ -34,6 +34,9 @@ pub SaleMethod is Json
 
 // A young bull who is on sale for one year, and his asking price.
 pub data Lot { bull: BullId, year: Year, price: Int }
+
+// A year's sheets after the hammer, in order of stud. A stud that sent nothing has none.
+pub data Auction { year: Year, sheets: List<Sheet?> }
 
 // A bull's test in one herd, which was ordered in `year`.
 pub data Trial { stud: StudId, bull: BullId, herd: Herd, daughters: Daughters, year: Year }
@@ -75,6 +78,7 @@ pub type Game {
 
   // This year's sheets, for as long as bidding is open.
   pub readonly sealed: SealedBox? = none,
+  pub readonly auctions: List<Auction> = [],
 }
   claim every stud in @studs { stud.cash >= 0 }
   claim every method except [advance] { @year == old @year }

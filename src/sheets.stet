@@ -1,14 +1,25 @@
 // The sheets on which studs bid for a year's young bulls, and the box that keeps them secret.
+import json { Json }
 import server/store
 import ./game { StudId }
 import ./herdbook { BullId }
 
 pub type Dollars = Int where 0 <= it <= 10_000_000
 
-pub data Bid { bull: BullId, amount: Dollars }
+pub type Outcome = outbid | limit_reached | over_budget | not_enough_cash | won
+pub Outcome is Json
+
+// It has no outcome until the hammer.
+pub data Bid { bull: BullId, amount: Dollars, outcome: Outcome? = none }
 
 // `budget` is the most that the stud will spend in this auction.
 pub data Sheet { budget: Dollars?, bids: List<Bid> }
+
+pub fn Sheet.wins(self) -> Int { @bids.count(bid => bid.outcome == :won) }
+
+pub fn Sheet.spent(self) -> Int {
+  @bids.sum(bid => if bid.outcome == :won { Int(bid.amount) } else { 0 })
+}
 
 // Each stud has its own slot, so the box doesn't record the order in which the sheets came.
 pub type SealedBox { slots: List<Sheet?> }

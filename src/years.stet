@@ -64,6 +64,7 @@ pub fn Game.advance(edit self, from_year: Int, edit world: World, edit rng: Rng)
       @phase = :playing
     }
     :playing => {
+      self = @settled()
       @sell_semen(world.herdbook.cows)
       @deliver_calves(edit world, edit rng)
     }
@@ -72,7 +73,6 @@ pub fn Game.advance(edit self, from_year: Int, edit world: World, edit rng: Rng)
 
   if @year == last_year {
     @phase = :finished
-    @sealed = none
   } else {
     @year += 1
     deliver_records(@trials, @year, edit world, edit rng)
