@@ -216,3 +216,78 @@ test "an instructor's change can't alter or drop a sheet, or open the bidding ag
   expect not passes_in_auction(changes.is_instructors_step, game => game.bid(di, sheet_of([])))
   expect not passes_in_auction(changes.is_instructors_step, game => game.year = 2)
 }
+
+// One bid, for the plain auctioneer below.
+data Offer { stud: Int, bull: Int, amount: Int, asked: Int, outcome: Outcome? = none }
+
+// The ticket's rules, done slowly and without a sort. Each stud's offers are in its sheet's order.
+fn settle_plainly(edit offers: List<Offer>, budgets: [Dollars?], cash: [Int], year: Int) {
+  while next_offer(offers, cash.size, year) is some(at) {
+    Offer { stud, bull, amount, .. } = offers[at]
+    won = offers.filter(offer => offer.outcome == :won)
+    paid = won.filter(offer => offer.stud == stud).map(offer => offer.amount)
+    offers[at].outcome = if won.any(offer => offer.bull == bull) {
+      :outbid
+    } else if paid.size == 3 {
+      :limit_reached
+    } else if budgets[stud] is some(budget) and paid.sum() + amount > budget {
+      :over_budget
+    } else if paid.sum() + amount > cash[stud] {
+      :not_enough_cash
+    } else {
+      :won
+    }
+  }
+}
+
+fn next_offer(offers: [Offer], studs: Int, year: Int) -> Int? {
+  waiting = offers.filter(offer => offer.outcome is none)
+  largest = try waiting.map(offer => offer.amount - offer.asked).max()
+  for step in 0..studs {
+    found = offers.find_where(offer => {
+      offer.outcome is none
+        and offer.amount - offer.asked == largest
+        and offer.stud == (year - 1 + step) % studs
+    })
+
+    if found is not none { return found }
+  }
+
+  none
+}
+
+// Few lots and round numbers make for many ties, and many bids that only just fit.
+test "an auction ends as a plain one does, in whatever order its sheets came" (seed: u16) {
+  var rng = random.new(seed), play = at_auction(studs: rng.between(1, 5))
+  play.advance(rng.below(10))
+  for edit lot in play.game.lots { lot.price = 500 * rng.between(1, 3) }
+  for edit stud in play.game.studs { stud.cash = 500 * rng.below(15) }
+
+  (year, cash) = (play.game.year, play.cash())
+  var offers = List<Offer>(), budgets = List<Dollars?>()
+  for stud in 0..cash.size {
+    budgets.push(if rng.below(2) == 0 { none } else { 500 * rng.below(12) })
+    for Lot { bull, price, .. } in play.game.lots_on_sale()[..7] {
+      if rng.below(3) == 0 { continue }
+      offers.push(Offer { stud, bull: Int(bull), amount: price + 500 * rng.below(3), asked: price })
+    }
+  }
+
+  var arrivals = List.filled_by(cash.size, stud => stud)
+  rng.shuffle(edit arrivals)
+  rng.shuffle(edit offers)
+  for stud in arrivals {
+    own = offers.filter(offer => offer.stud == stud)
+    play.bid(stud, own.map(offer => (offer.bull, offer.amount)), budgets[stud])
+  }
+
+  play.hammer()
+  settle_plainly(edit offers, budgets, cash, year)
+  for stud in arrivals {
+    own = offers.filter(offer => offer.stud == stud)
+    won = own.filter(offer => offer.outcome == :won)
+    expect play.outcomes(stud, year) == own.filter_map(offer => offer.outcome)
+    expect play.bulls_of(stud) == won.map(offer => offer.bull).sorted()
+    expect play.cash()[stud] == cash[stud] - won.sum(offer => offer.amount)
+  }
+}
