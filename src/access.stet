@@ -8,6 +8,7 @@ import server/store
 import ./game { Game, StudId }
 import ./herdbook { Herdbook, Year }
 import ./refusal { Refusal }
+import ./sheets { Sheet }
 import ./state { database, Seat, State }
 import ./world { World }
 
@@ -65,6 +66,15 @@ pub fn Viewer.save_game(self, edit state: State, take game: Game) {
 fn Viewer.row_in<T: Copy + Owned>(self, rows: store.Table<Text, Private<T>>) -> T {
   stored = rows.get(@reader.owner) else panic("a seat's game has all of its rows")
   stored.read(@reader) else panic("a row belongs to its game")
+}
+
+// A stud's sheet for a year, if it sent one and whoever has this seat may see it.
+pub fn sheet_for(seat: Seat, game: Game, year: Year, stud: StudId) -> Sheet? {
+  if year == game.year and game.sealed is some(box) {
+    return if seat == :trainee(stud) { box.open()[stud] } else { none }
+  }
+
+  (try game.auction_in(year)).sheets[stud]
 }
 
 // Gives `show` what everyone in a game may know.

@@ -8,7 +8,7 @@ import server/verbs { Verbs }
 import ./access
 import ./changes
 import ./debrief { Debrief }
-import ./game { follows_from, Game, Name, Phase, Stud, StudId }
+import ./game { follows_from, Game, Name, Phase, SaleMethod, StudId }
 import ./herdbook { Year }
 import ./kinship { Coefficient }
 import ./refusal { Refusal }
@@ -26,26 +26,28 @@ pub fn add_routes(edit router: http.Router<Text>) {
   router.read("GET /games/:id/debrief", show_debrief)
 }
 
-data StudView is Json { id: StudId, name: Text, cash: Int }
+data StudView is Json { id: StudId, name: Text, cash: Int, has_bid: Bool }
 
 data GameView {
   id: Text,
   title: Text,
   kinship_limit: Coefficient,
+  sale: SaleMethod,
   phase: Phase,
   year: Year,
+  is_bidding: Bool,
   your_stud: StudId?,  // The instructor has none.
   studs: List<StudView>,
 }
 
 GameView is Json { writes_null = true }
 
-fn stud_view(studs: [Stud], id: StudId) -> StudView {
-  StudView { id, name: studs[id].name, cash: studs[id].cash }
+fn stud_view(game: Game, id: StudId) -> StudView {
+  StudView { id, name: game.studs[id].name, cash: game.studs[id].cash, has_bid: game.has_bid(id) }
 }
 
-fn stud_views(studs: [Stud]) -> List<StudView> {
-  List.filled_by(studs.size, id => stud_view(studs, id))
+fn stud_views(game: Game) -> List<StudView> {
+  List.filled_by(game.studs.size, id => stud_view(game, id))
 }
 
 fn game_view(id: Str, game: Game, seat: Seat) -> GameView {
@@ -53,19 +55,21 @@ fn game_view(id: Str, game: Game, seat: Seat) -> GameView {
     id,
     title: game.title,
     kinship_limit: game.kinship_limit,
+    sale: game.sale,
     phase: game.phase,
     year: game.year,
+    is_bidding: game.is_bidding(),
     your_stud: if seat is :trainee(stud) { stud } else { none },
-    studs: stud_views(game.studs),
+    studs: stud_views(game),
   }
 }
 
-data NewGame is Json { title: Name, kinship_limit: Coefficient }
+data NewGame is Json { title: Name, kinship_limit: Coefficient, sale: SaleMethod? }
 
 fn create(caller: SignedIn<Text>, request: Request, new: NewGame) -> Response {
   database.write(request, caller, (state, tx) => {
     id = tx.new_id()
-    game = Game(new.title, new.kinship_limit)
+    game = Game(new.title, new.kinship_limit, new.sale else :first_come)
     var rng = fresh_rng()
     state.seats.insert((tx.user_id, id), :instructor)
     state.games.insert(id, Private(id, game))
@@ -118,7 +122,7 @@ fn enroll(caller: SignedIn<Text>, request: Request, id: Str, new: NewStud) -> Re
     stud = game.add_stud(new.name) catch refusal { fail refusal.to_error() }
     state.seats.insert((trainee.id, id), :trainee(stud))
     instructor.save_game(edit state, game)
-    Created(stud_view(game.studs, stud)).respond()
+    Created(stud_view(game, stud)).respond()
   })
 }
 

@@ -12,6 +12,7 @@ import server/private_rows
 import server/saved_state
 import ./access
 import ./accounts
+import ./bidding
 import ./bureau
 import ./classroom
 import ./debrief
@@ -52,6 +53,7 @@ fn add_routes(edit router: http.Router<Text>) {
   classroom.add_routes(edit router)
   bureau.add_routes(edit router)
   trainees.add_routes(edit router)
+  bidding.add_routes(edit router)
   router.health("/healthz", () => true)
 }
 

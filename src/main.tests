@@ -32,17 +32,17 @@ test "a game needs a title, and a kinship limit from 0 to 1" with scenarios {
 // A game's path, its instructor and its two trainees, whose studs are 0 and 1.
 data Class { path: Text, instructor: TestClient, first: TestClient, second: TestClient }
 
-fn new_class(name: Str) -> Class {
+fn new_class(name: Str, more_fields: Str = "") -> Class {
   Class {
     path: "",
     instructor: sign_up(name),
     first: sign_up("{name}1"),
     second: sign_up("{name}2"),
-  }.in_new_game(name)
+  }.in_new_game(name, more_fields: more_fields)
 }
 
-fn Class.in_new_game(self, name: Str, limit: Str = "0.0625") -> Class {
-  body = "\{\"title\":\"{name}\",\"kinship_limit\":{limit}}"
+fn Class.in_new_game(self, name: Str, limit: Str = "0.0625", more_fields: Str = "") -> Class {
+  body = "\{\"title\":\"{name}\",\"kinship_limit\":{limit}{more_fields}}"
   id = @instructor.post("/games", body).text_at("id")
   class = Class { ..self, path: "/games/{id}" }
   for trainee in ["{name}1", "{name}2"] { expect class.enroll(trainee).status() == 201 }
@@ -693,7 +693,7 @@ test "no page of a game is shown to an outsider" with scenarios {
     (class, other) = (new_class("ann"), new_class("bo"))
     class.advance_to(1)
     for page in [
-      "catalog", "bulls", "records", "estimates", "sales", "trials", "matings",
+      "catalog", "bulls", "records", "estimates", "sales", "trials", "matings", "bids",
       "kinship?sire=0&dam=0",
     ] {
       path = "{class.path}/{page}"
@@ -718,6 +718,9 @@ test "an outsider's requests change nothing, and get what they would for a delet
       ("POST", "/purchases", `{"bull":9}`),
       ("POST", "/trials", `{"bull":8,"herd":"ashdown","daughters":5}`),
       ("POST", "/matings", `{"sire":8,"dam":0}`),
+      ("GET", "/bids", ""),
+      ("POST", "/bids", `{"bids":[]}`),
+      ("POST", "/hammer", `{"year":1}`),
       ("POST", "/studs", `{"trainee":"bo1","name":"Intruder"}`),
       ("POST", "/advance", `{"from_year":1}`),
       ("POST", "/reveal", ""),
@@ -758,8 +761,13 @@ fn set_up_customer(name: Str) -> Customer {
 test "each route keeps classes apart" with scenarios {
   set_time_limit(5m)
 
-  // Members' names are public, and one person may be in several instructors' games.
-  access_test.run(with_server, set_up_customer, [:shared_input("POST /games/:id/studs", "trainee")])
+  // Members' names are public, and one person may be in several instructors' games. A first-come
+  // game refuses every sheet and hammer, so those have a test of their own below.
+  access_test.run(with_server, set_up_customer, [
+    :shared_input("POST /games/:id/studs", "trainee"),
+    :untested("/games/:id/bids"),
+    :untested("/games/:id/hammer"),
+  ])
 }
 
 test "no sequence of requests breaks a rule" (seed: request_search.Seed) with scenarios {
@@ -792,4 +800,116 @@ test "a deleted account's games go, and its studs stay out of reach of whoever t
     wait(1m)
     expect class.read("").status() == 404 and class.second.get("/games").int_at("games.size") == 0
   })
+}
+
+const by_auction = `,"sale":"auction"`
+
+// Year 1 of an auction game. No lot asks as much as $10,000.
+fn at_auction(name: Str = "ann") -> Class {
+  class = new_class(name, by_auction)
+  class.advance_to(1)
+  class
+}
+
+fn Class.send_sheet(self, sender: TestClient, body: Str) -> Reply {
+  sender.post("{@path}/bids", body)
+}
+
+data Offer is json.Json { bull: Int, amount: Int }
+
+// Each bid is a bull and an amount.
+fn Class.bid(self, sender: TestClient, bids: [(Int, Int)]) -> Reply {
+  offers = bids.map(((bull, amount)) => Offer { bull, amount })
+  @send_sheet(sender, json.object().put("bids", offers).finish())
+}
+
+fn Class.hammer(self, year: Int) -> Reply {
+  @instructor.post("{@path}/hammer", json.object().put("year", year).finish())
+}
+
+fn Class.sheets_for(self, reader: TestClient, search: Str = "") -> Text {
+  reader.get("{@path}/bids{search}").json_at("sheets")
+}
+
+fn Class.is_bidding(self) -> Bool { json.decode<Bool>(@read("").json_at("is_bidding")) }
+
+fn Class.who_has_bid(self) -> List<Bool> {
+  shown = @read("")
+  List.filled_by(shown.int_at("studs.size"), stud => {
+    json.decode<Bool>(shown.json_at("studs.{stud}.has_bid"))
+  })
+}
+
+test "a sheet is shown only to its own stud until the hammer, and then to everyone" with scenarios {
+  with_server(() => {
+    (class, di) = (new_class("ann", by_auction), sign_up("di"))
+    expect class.enroll("di").status() == 201 and class.read("").text_at("sale") == "auction"
+    class.advance_to(1)
+    second = class.bid(class.second, [(9, 10_000), (8, 12_500)])
+    first = class.send_sheet(class.first, `{"bids":[{"bull":8,"amount":12000}],"budget":15000}`)
+    expect first.status() == 201
+    expect first.body
+      == `{"stud":0,"budget":15000,"bids":[{"bull":8,"amount":12000,"outcome":null}]}`
+    expect class.is_bidding() and class.who_has_bid() == [true, true, false]
+    expect class.cash(0) == 50_000 and class.cash(1) == 50_000
+    expect class.sheets_for(class.first) == "[{first.body}]"
+    expect class.sheets_for(di) == "[]" and class.sheets_for(class.instructor, "?year=1") == "[]"
+    expect is_refused(class.send(di, purchase, "2"), "wrong_year")
+    expect is_refused(class.buy(di, 10), "bidding_open")
+
+    hammer = class.hammer(1)
+    expect hammer.status() == 200 and hammer.body == di.get("{class.path}/bids").body
+    (lost, won) = (first.body.replace("null}", `"outbid"}`), second.body.replace("null}", `"won"}`))
+    expect hammer.int_at("year") == 1 and hammer.json_at("sheets") == "[{lost},{won}]"
+    expect hammer.json_at("sheets.1.budget") == "null"
+    expect not class.is_bidding() and class.who_has_bid() == [true, true, false]
+    expect class.cash(0) == 50_000 and class.cash(1) == 27_500
+    expect class.buy(di, 10).status() == 201 and is_refused(class.buy(di, 8), "already_sold")
+    expect class.order_trial(class.second, 8, :ashdown, 1).status() == 201
+  })
+}
+
+test "a game sells first come, first served unless it's told otherwise" with scenarios {
+  with_server(() => {
+    class = new_class("ann", each("", `,"sale":null`, `,"sale":"first_come"`))
+    class.advance_to(1)
+    expect class.read("").text_at("sale") == "first_come" and not class.is_bidding()
+    expect class.buy(class.first, 8).status() == 201
+    expect is_refused(class.bid(class.first, []), "bidding_closed")
+    expect is_refused(class.hammer(1), "bidding_closed")
+    expect class.read("/bids").body == `{"year":1,"sheets":[]}`
+
+    raffle = `{"title":"Spring","kinship_limit":0,"sale":"raffle"}`
+    expect class.instructor.post("/games", raffle).status() == 400
+  })
+}
+
+fn set_up_bidders(name: Str) -> Customer {
+  class = at_auction(name)
+  expect class.bid(class.first, [(8, 10_000)]).status() == 201
+  expect class.hammer(1).status() == 200 and class.buy(class.second, 9).status() == 201
+  expect class.order_trial(class.first, 8, :ashdown, 2).status() == 201
+  expect class.mate(class.first, 8, class.unrelated_cow(8)).status() == 201
+  class.advance_to(2)
+  lot = class.read("/catalog").int_at("lots.0.bull")
+  expect class.bid(class.second, [(lot, 10_000)]).status() == 201
+  Customer { people: [class.instructor, class.first, class.second] }
+}
+
+test "each route keeps auctions apart" with scenarios {
+  set_time_limit(5m)
+
+  // Each game numbers its own bulls, so two catalogs have the same numbers.
+  access_test.run(with_server, set_up_bidders, [
+    :shared_input("POST /games/:id/bids", "bull"),
+    :shared_input("POST /games/:id/studs", "trainee"),
+    :untested("/games/:id/reveal"),
+    :untested("/games/:id/debrief"),
+  ])
+}
+
+test "no sequence of requests breaks a rule of an auction" (seed: request_search.Seed)
+    with scenarios {
+  set_time_limit(5m)
+  request_search.run(with_server, seed, set_up_bidders)
 }
