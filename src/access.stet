@@ -74,7 +74,7 @@ pub fn sheet_for(seat: Seat, game: Game, year: Year, stud: StudId) -> Sheet? {
     return if seat == :trainee(stud) { box.open()[stud] } else { none }
   }
 
-  (try game.auction_in(year)).sheets[stud]
+  game.published_sheet(year, stud)
 }
 
 // Gives `show` what everyone in a game may know.

@@ -3,15 +3,27 @@ part of game
 
 pub fn Game.is_bidding(self) -> Bool { @sealed is not none }
 
-// It's none until that year's hammer.
-pub fn Game.auction_in(self, year: Year) -> read Auction? {
-  @auctions.first_where(auction => auction.year == year)
+// It's none until that year's hammer, or if the stud sent nothing.
+pub fn Game.published_sheet(self, year: Year, stud: StudId) -> Sheet? {
+  auction = try @auctions.first_where(auction => auction.year == year)
+  auction.sheets[stud]
 }
 
 // Whether the stud has sent a sheet this year.
 pub fn Game.has_bid(self, stud: StudId) -> Bool {
   if @sealed is some(box) { return box.has_sheet(stud) }
-  @auction_in(@year) is some(auction) and auction.sheets[stud] is not none
+  @published_sheet(@year, stud) is not none
+}
+
+// What a lot's buyer paid: the winning bid, or else the asking price. It's none if he's unsold.
+pub fn Game.paid_for(self, lot: Lot) -> Int? {
+  buyer = try @owners.get(lot.bull)
+  @winning_bid(buyer, lot) else lot.price
+}
+
+fn Game.winning_bid(self, stud: StudId, lot: Lot) -> Int? {
+  sheet = try @published_sheet(lot.year, stud)
+  (try sheet.bids.first_where(bid => bid.bull == lot.bull and bid.outcome == :won)).amount
 }
 
 // Replaces any sheet that the stud has sent this year.

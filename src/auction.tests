@@ -71,8 +71,8 @@ test "bidding opens afresh in each year of an auction game, and never in a first
 fn Table.hammer(edit self) { @game.hammer(@game.year) }
 
 fn Table.outcomes(self, stud: StudId, year: Year = 1) -> List<Outcome> {
-  auction = @game.auction_in(year) else panic("it's settled")
-  (auction.sheets[stud] else panic("it has bid")).bids.filter_map(bid => bid.outcome)
+  sheet = @game.published_sheet(year, stud) else panic("its sheet is published")
+  sheet.bids.filter_map(bid => bid.outcome)
 }
 
 fn Table.bulls_of(self, stud: StudId) -> List<Int> {
@@ -113,6 +113,7 @@ test "a budget skips the bids that don't fit, and doesn't outlast the auction" {
   expect play.outcomes(bo) == [:won, :over_budget, :won] and play.cash()[bo] == 45_000
   _ = play.game.buy(bo, BullId(9))
   expect play.cash()[bo] == 44_000
+  expect play.game.lots[..4].map(lot => play.game.paid_for(lot)) == [1000, 1000, 4000, none]
 }
 
 test "equal premiums go to a different stud each year, in whatever order the sheets came" {

@@ -23,7 +23,15 @@ fn record_view(book: Herdbook, id: CowId) -> RecordView {
   RecordView { cow: id, sire: cow.sire, herd: cow.herd, milk: cow.milk, recorded: cow.recorded }
 }
 
-data LotView { bull: BullId, price: Int, sire: BullId, dam: RecordView, sold_to: StudId? }
+data LotView {
+  bull: BullId,
+  price: Int,
+  paid: Int?,
+  sire: BullId,
+  dam: RecordView,
+  sold_to: StudId?,
+}
+
 LotView is Json { writes_null = true }
 
 data Catalog is Json { year: Year, lots: List<LotView> }
@@ -35,6 +43,7 @@ fn catalog(caller: SignedIn<Text>, request: Request, id: Str) -> Catalog {
       LotView {
         bull: lot.bull,
         price: lot.price,
+        paid: game.paid_for(lot),
         sire: parents.sire,
         dam: record_view(book, parents.dam),
         sold_to: game.owners.get(lot.bull),

@@ -874,13 +874,28 @@ test "a game sells first come, first served unless it's told otherwise" with sce
     class = new_class("ann", each("", `,"sale":null`, `,"sale":"first_come"`))
     class.advance_to(1)
     expect class.read("").text_at("sale") == "first_come" and not class.is_bidding()
-    expect class.buy(class.first, 8).status() == 201
+    expect class.buy(class.first, 8).int_at("price") == class.read("/catalog").int_at("lots.0.paid")
     expect is_refused(class.bid(class.first, []), "bidding_closed")
     expect is_refused(class.hammer(1), "bidding_closed")
     expect class.read("/bids").body == `{"year":1,"sheets":[]}`
 
     raffle = `{"title":"Spring","kinship_limit":0,"sale":"raffle"}`
     expect class.instructor.post("/games", raffle).status() == 400
+  })
+}
+
+test "the catalog shows what was paid beside the asking price" with scenarios {
+  with_server(() => {
+    class = at_auction()
+    expect class.bid(class.first, [(8, 12_500)]).status() == 201
+    before = class.read("/catalog")
+    expect before.json_at("lots.0.paid") == "null"
+    expect class.hammer(1).status() == 200 and class.buy(class.first, 9).status() == 201
+
+    after = class.read("/catalog")
+    expect after.int_at("lots.0.price") == before.int_at("lots.0.price")
+    expect List.filled_by(3, at => after.json_at("lots.{at}.paid"))
+      == ["12500", before.json_at("lots.1.price"), "null"]
   })
 }
 
