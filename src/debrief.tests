@@ -1,8 +1,14 @@
 import random
+import ./game { Lot, SaleMethod }
+import ./sheets { Bid, Sheet }
 
 // Plays ten years with three studs. `play_year` makes each year's moves.
-fn played(seed: Int, play_year: fn(edit Game, World)) -> (Game, World) {
-  var game = Game("Spring class", 0.0625), rng = random.new(seed), world = World(edit rng)
+fn played(
+  seed: Int,
+  play_year: fn(edit Game, World),
+  sale: SaleMethod = :first_come,
+) -> (Game, World) {
+  var game = Game("Spring class", 0.0625, sale), rng = random.new(seed), world = World(edit rng)
   for name in ["A", "B", "C"] { _ = game.add_stud(name) }
   for year in 0..=10 {
     if year > 0 { play_year(edit game, world) }
@@ -61,6 +67,23 @@ test "the standings count each stud's misled choices" {
       bull => Int(bull.bull) == case.chosen.id and bull.true_merit == case.chosen.true_merit
     )
   }
+}
+
+test "a bull who was won is judged as if he'd been bought" {
+  debriefs = SaleMethod.all.map(sale => {
+    (game, world) = played(1, (game, _) => {
+      if game.year > 6 { return }
+      Lot { bull, price, .. } = game.lots_on_sale().sorted_by(lot => -lot.price)[0]
+      match sale {
+        :first_come => { _ = game.buy(2, bull) }
+        :auction => game.bid(2, Sheet { budget: none, bids: [Bid { bull, amount: price }] })
+      }
+    }, sale)
+
+    revealed(game, world)
+  })
+
+  expect not debriefs[0].misled.is_empty() and debriefs[0] == debriefs[1]
 }
 
 test "the debrief shows the final estimates beside the truth, with each daughter once" {

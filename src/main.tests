@@ -899,6 +899,109 @@ test "the catalog shows what was paid beside the asking price" with scenarios {
   })
 }
 
+test "a refused sheet leaves the earlier one standing, and an empty one is a pass" with scenarios {
+  with_server(() => {
+    class = at_auction()
+    standing = class.bid(class.first, [(8, 10_000)]).body
+    too_low = (9, class.read("/catalog").int_at("lots.1.price") - 1)
+    expect is_refused(class.bid(class.first, [too_low]), "bid_too_low")
+    expect is_refused(class.bid(class.first, [(9, 0)]), "bid_too_low")
+    expect is_refused(class.bid(class.first, [too_low, (0, 600)]), "not_on_sale")
+    expect is_refused(class.send_sheet(class.first, `{"bids":[],"year":2}`), "wrong_year")
+
+    expect class.bid(class.first, [(8, 10_000), too_low, (8, 11_000)]).status() == 400
+    for body in [`{}`, `{"bids":null}`, `{"bids":[{"bull":8,"amount":10000,"outcome":"won"}]}`] {
+      expect class.send_sheet(class.first, body).status() == 400
+    }
+
+    for number in ["-1", "10000001", "10000.5", `"10000"`] {
+      for fields in ["[],\"budget\":{number}", "[\{\"bull\":8,\"amount\":{number}}]"] {
+        expect class.send_sheet(class.first, "\{\"bids\":{fields}}").status() == 400
+      }
+    }
+
+    kill()
+    start([])
+    expect class.sheets_for(class.first) == "[{standing}]"
+    expect class.send_sheet(class.first, `{"bids":[],"budget":null,"year":1}`).status() == 201
+    expect class.who_has_bid() == [true, false]
+    expect class.hammer(1).json_at("sheets") == `[{"stud":0,"budget":null,"bids":[]}]`
+    expect class.cash(0) == 50_000 and class.read("/bulls?stud=0").int_at("bulls.size") == 0
+  })
+}
+
+const founder_bid = Move { page: "bids", fields: `"bids":[{"bull":0,"amount":0}]` }
+
+fn Class.refuses_sheet_and_hammer(self, year: Int, code: Str) -> Bool {
+  is_refused(@send(@first, founder_bid, "{year}"), code) and is_refused(@hammer(year), code)
+}
+
+test "a sheet and a hammer need the right person, a game in play, its year and open bidding"
+    with scenarios {
+  with_server(() => {
+    (class, outsider) = (new_class("ann", by_auction), sign_up("cy"))
+    hammer_path = "{class.path}/hammer"
+    expect not class.is_bidding() and class.refuses_sheet_and_hammer(1, "not_playing")
+
+    class.advance_to(1)
+    expect class.first.post(hammer_path, `{"year":1}`).status() == 403
+    expect class.bid(class.instructor, []).status() == 403
+    expect outsider.post(hammer_path, `{"year":1}`).status() == 404
+    expect class.bid(outsider, []).status() == 404
+    expect outsider.get("{class.path}/bids").status() == 404
+    for body in [`{}`, `{"year":null}`] {
+      expect class.instructor.post(hammer_path, body).status() == 400
+    }
+
+    expect class.refuses_sheet_and_hammer(2, "wrong_year")
+    expect is_refused(class.advance_from(2), "wrong_year") and class.is_bidding()
+    expect class.hammer(1).status() == 200
+    expect class.refuses_sheet_and_hammer(2, "wrong_year")
+    expect class.refuses_sheet_and_hammer(1, "bidding_closed")
+
+    class.advance_to(11)
+    expect not class.is_bidding() and class.refuses_sheet_and_hammer(1, "not_playing")
+  })
+}
+
+test "a year that ends with no hammer has its sheets published, and the next starts with none"
+    with scenarios {
+  with_server(() => {
+    class = at_auction()
+    expect class.bid(class.first, [(8, 48_000), (9, 11_000)]).status() == 201
+    expect class.bid(class.second, [(9, 10_000)]).status() == 201
+    expect class.advance_from(1).body == class.instructor.get(class.path).body
+    expect class.is_bidding() and class.who_has_bid() == [false, false] and class.cash(0) == 2000
+
+    for person in [class.instructor, class.first, class.second] {
+      expect ["", "?year=0", "?year=3"].all(search => class.sheets_for(person, search) == "[]")
+      past = person.get("{class.path}/bids?year=1")
+      expect past.int_at("year") == 1 and past.text_at("sheets.1.bids.0.outcome") == "won"
+      expect past.text_at("sheets.0.bids.1.outcome") == "not_enough_cash"
+    }
+
+    expect class.read("/bids?year=11").status() == 400
+  })
+}
+
+test "a bull who is won as year 10 ends counts in his stud's score" with scenarios {
+  with_server(() => {
+    class = at_auction()
+    class.advance_to(10)
+    bulls = List.filled_by(3, at => class.read("/catalog").int_at("lots.{at}.bull"))
+    expect class.bid(class.first, bulls.map(bull => (bull, 16_000))).status() == 201
+    class.advance_to(11)
+    expect class.instructor.post("{class.path}/reveal", "").status() == 200
+    expect class.who_has_bid() == [true, false]
+
+    debrief = class.read("/debrief")
+    won = json.decode<List<BullTruth>>(debrief.json_at("bulls")).filter(row => bulls.has(row.bull))
+    worth = 15 * won.sum(row => max(row.true_merit, 0))
+    expect worth > 0 and debrief.int_at("standings.1.stud") == 0
+    expect debrief.int_at("standings.1.score") == 2000 + worth
+  })
+}
+
 fn set_up_bidders(name: Str) -> Customer {
   class = at_auction(name)
   expect class.bid(class.first, [(8, 10_000)]).status() == 201
