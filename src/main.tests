@@ -1002,6 +1002,74 @@ test "a bull who is won as year 10 ends counts in his stud's score" with scenari
   })
 }
 
+test "until the hammer, nobody else can tell a stud's bids from a pass" with scenarios {
+  with_server(() => {
+    class = at_auction()
+    pages: List<Text> = [
+      "", "/bids", "/bids?year=0", "/bids?year=1", "/bids?year=2", "/catalog", "/bulls", "/records",
+      "/estimates", "/sales", "/trials", "/matings", "/kinship?sire=8&dam=0", "/debrief",
+    ]
+    moves: List<(Text, Text, Text)> = [
+      ("POST", "/bids", `{"bids":[{"bull":8,"amount":10000}]}`),
+      ("POST", "/purchases", `{"bull":8}`),
+      ("POST", "/trials", `{"bull":8,"herd":"ashdown","daughters":5}`),
+      ("POST", "/matings", `{"sire":8,"dam":0}`),
+      ("POST", "/hammer", `{"year":2}`),
+      ("POST", "/advance", `{"from_year":2}`),
+      ("POST", "/reveal", ""),
+    ]
+
+    requests = moves + pages.map(page => (Text("GET"), page, Text("")))
+    seen = [`{"bids":[]}`, `{"bids":[{"bull":8,"amount":48000}],"budget":49000}`].map(sheet => {
+      expect class.send_sheet(class.first, sheet).status() == 201
+      [class.second, class.instructor].map(other => {
+        (replies_to(other, class.path, requests), other.get("/games").body)
+      })
+    })
+
+    expect seen[0] == seen[1]
+  })
+}
+
+test "a sheet that races the hammer is settled if it was accepted, and otherwise leaves no trace"
+    with scenarios {
+  with_server(() => {
+    class = at_auction()
+    trainees = [class.first, class.second]
+    replies = simulate(only: [], () => tasks.map_index(3, at => {
+      if at == 2 { class.hammer(1) } else { class.bid(trainees[at], [(8, 10_000)]) }
+    }))
+
+    accepted = replies[..2].map(reply => reply.status() == 201)
+    expect replies[2].body == class.read("/bids").body and class.who_has_bid() == accepted
+    for stud in 0..2 {
+      expect accepted[stud] or is_refused(replies[stud], "bidding_closed")
+      expect class.cash(stud) == if accepted.find(true) == stud { 40_000 } else { 50_000 }
+    }
+  })
+}
+
+test "whatever fails, an accepted sheet is kept and its winning bid is paid once" with scenarios {
+  set_time_limit(5m)
+  with_server(() => {
+    people = at_auction()
+    class = Class {
+      ..people,
+      instructor: people.instructor.with_header("idempotency-key", "hammer"),
+    }
+
+    expect class.bid(class.first, [(8, 10_000)]).status() == 201
+    (sheet, hammer) = simulate(() => (class.bid(class.first, [(8, 12_000)]), class.hammer(1)))
+
+    retry = class.hammer(1)
+    paid = retry.int_at("sheets.0.bids.0.amount")
+    if sheet.end is :status(201) { expect paid == 12_000 }
+    if hammer.end is :status(200) { expect retry.body == hammer.body }
+    people.advance_to(2)
+    expect class.cash(0) == 50_000 - paid
+  })
+}
+
 fn set_up_bidders(name: Str) -> Customer {
   class = at_auction(name)
   expect class.bid(class.first, [(8, 10_000)]).status() == 201
