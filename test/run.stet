@@ -1,5 +1,6 @@
 // Plays the largest game on the built server: 30 studs, each of which makes every move that it can
 // afford. Then it times the estimates, reads every page, and checks that the game survives a kill.
+// The same class also plays the largest auction game, whose routes are timed too.
 import exec
 import json { Json }
 import settings
@@ -20,6 +21,9 @@ data Catalog is Json { lots: List<Lot> }
 data Bull is Json { bull: Int }
 data Bulls is Json { bulls: List<Bull> }
 data Estimates is Json { records: Int }
+data Bid is Json { bull: Int, amount: Int }
+data Sheet is Json { bids: List<Bid> }
+data Sheets is Json { sheets: List<Sheet> }
 data Refused is Json { error: Text }
 
 // Starts the server, and waits until it says that it's ready.
@@ -86,6 +90,39 @@ fn Player.play_year(self, stud: Int, year: Int, lots: [Lot]) -> Int {
   ordered
 }
 
+fn Player.enroll(self, stud: Int) {
+  @post("studs", json.object().put("trainee", "trainee{stud}").put("name", "Stud {stud}").finish())
+}
+
+// Every stud bids on every lot for ten years. It returns the instructor.
+fn play_auctions(api: web.Client, trainees: [Player]) -> Player {
+  settings_json = `{"title":"Full ring","kinship_limit":0.0625,"sale":"auction"}`
+  game = api.post_json<Created>("/games", settings_json).id
+  instructor = Player { api: copy api, game }
+  for stud in 0..studs { instructor.enroll(stud) }
+
+  var hammer_times = List<Duration>()
+  for year in 1..=10 {
+    instructor.post("advance", json.object().put("from_year", year - 1).finish())
+    lots = api.get_json<Catalog>("/games/{game}/catalog").lots
+    sheet_times = List.filled_by(studs, stud => {
+      bids = lots.map(lot => Bid { bull: lot.bull, amount: lot.price + stud * lot.bull % 97 })
+      bidder = Player { api: copy trainees[stud].api, game }
+      timed(() => bidder.post("bids", json.encode(Sheet { bids })))
+    })
+
+    if is_slow(sheet_times) { panic("a sheet takes over a tenth of a second") }
+    body = json.object().put("year", year).finish()
+    hammer_times.push(timed(() => instructor.post("hammer", body)))
+    sheets = api.get_json<Sheets>("/games/{game}/bids").sheets
+    if sheets.sum(sheet => sheet.bids.size) != studs * 94 { panic("the bids don't add up") }
+  }
+
+  if is_slow(hammer_times.last_items(4)) { panic("the hammer takes over a tenth of a second") }
+  if is_slow(instructor.time_page("bids")) { panic("the bids take over a tenth of a second") }
+  instructor
+}
+
 fn main() {
   var server = start()
   api = sign_up("instructor")
@@ -94,10 +131,7 @@ fn main() {
   var trainees = List<Player>()
   for stud in 0..studs {
     trainees.push(Player { api: sign_up("trainee{stud}"), game })
-    instructor.post(
-      "studs",
-      json.object().put("trainee", "trainee{stud}").put("name", "Stud {stud}").finish(),
-    )
+    instructor.enroll(stud)
   }
 
   var ordered = 0
@@ -114,14 +148,17 @@ fn main() {
   records = api.get_json<Estimates>("/games/{game}/estimates").records
   if ordered < 15_000 or records != ordered + 192 + 940 { panic("the records don't add up") }
 
-  // The quickest of several tries leaves out the machine's other work.
-  times = List.filled_by(10, _ => time_estimates(instructor))
-  if times.all(time => time > 100ms) { panic("the estimates take over a tenth of a second") }
+  if is_slow(instructor.time_page("estimates")) {
+    panic("the estimates take over a tenth of a second")
+  }
 
-  before = read_pages(instructor)
+  auctioneer = play_auctions(api, trainees)
+  before = read_pages(instructor) + read_auctions(auctioneer)
   _ = exec.stop(server, :kill, 0s)
   server = start()
-  if read_pages(instructor) != before { panic("the game changed in a restart") }
+  if read_pages(instructor) + read_auctions(auctioneer) != before {
+    panic("the game changed in a restart")
+  }
 
   // On Windows, :term is a kill.
   stopped = exec.stop(server, :term, 10s)
@@ -130,9 +167,16 @@ fn main() {
   }
 }
 
-fn time_estimates(player: Player) -> Duration {
+// The quickest of several tries leaves out the machine's other work.
+fn is_slow(times: [Duration]) -> Bool { times.all(time => time > 100ms) }
+
+fn Player.time_page(self, page: Str) -> List<Duration> {
+  List.filled_by(10, _ => timed(() => { _ = @api.get("/games/{@game}/{page}") }))
+}
+
+fn timed<E>(request: fn() fails E) -> Duration {
   began = Clock.monotonic()
-  _ = player.api.get("/games/{player.game}/estimates")
+  request()
   Clock.monotonic() - began
 }
 
@@ -144,4 +188,8 @@ fn read_pages(player: Player) -> List<List<u8>> {
   bodies.push(api.get("/games/{game}/kinship?sire=900&dam=15000").body)
   bodies.push(api.get("/games").body)
   bodies
+}
+
+fn read_auctions(player: Player) -> List<List<u8>> {
+  List.filled_by(10, at => player.api.get("/games/{player.game}/bids?year={at + 1}").body)
 }
