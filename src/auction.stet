@@ -28,6 +28,16 @@ fn Game.winning_bid(self, stud: StudId, lot: Lot) -> Int? {
 
 // Replaces any sheet that the stud has sent this year.
 pub fn Game.bid(edit self, stud: StudId, sheet: Sheet) {
+  require sheet.is_unsettled()
+  claim if fails { identical(self, old self) } else { changes.is_move_by(stud, old self, self) }
+  claim every book: Herdbook {
+    if (old self).is_sound(book) { @is_sound(book) }
+  }
+
+  // Nothing of the sheet goes anywhere but in the box, so it costs nothing.
+  claim identical(self, Game { ..old self, sealed: @sealed })
+  claim if succeeds { @sealed is some(box) and box.open()[stud] == sheet }
+
   @check_playing()
   edit box = @sealed else fail Refusal.bidding_closed
   premiums = sheet.bids.map(bid => premium(bid, @lots, @year) else fail Refusal.not_on_sale)
@@ -42,6 +52,17 @@ fn premium(bid: Bid, lots: [Lot], year: Year) -> Int? {
 }
 
 pub fn Game.hammer(edit self, year: Year) {
+  claim if fails {
+    identical(self, old self)
+  } else {
+    year == @year and identical(self, (old self).settled())
+  }
+
+  claim changes.is_instructors_step(old self, self)
+  claim every book: Herdbook {
+    if (old self).is_sound(book) { @is_sound(book) }
+  }
+
   @check_year(year)
   if not @is_bidding() { fail Refusal.bidding_closed }
   self = @settled()
@@ -49,24 +70,81 @@ pub fn Game.hammer(edit self, year: Year) {
 
 // The game as it is once any open auction has been settled.
 pub fn Game.settled(self) -> Game {
+  claim identical(result, Game {
+    ..self,
+    studs: result.studs,
+    owners: result.owners,
+    sealed: none,
+    auctions: result.auctions,
+  })
+
+  claim changes.is_instructors_step(self, result)
+  claim if @sealed is some(box) {
+    result.auctions.last() is some(auction)
+      and result.auctions == @auctions + [auction]
+      and auction.year == @year
+      and changes.are_as_sent(auction.sheets, box.open())
+      and are_charged(@studs, result.studs, auction.sheets)
+      and are_handed_over(@owners, result.owners, auction.sheets)
+  } else {
+    identical(result, self)
+  }
+
   box = @sealed else return self
-  var game = copy self, opened = copy box.open()
+  var studs = copy @studs, owners = copy @owners, opened = copy box.open()
   for Turn { stud, at, .. } in turns(opened, @lots, @year) {
+    invariant changes.are_as_sent(opened, box.open())
+    invariant are_charged(@studs, studs, opened)
+    invariant are_handed_over(@owners, owners, opened)
+
     edit sheet = opened[stud] else panic("a turn is for a bid on a sheet")
     bid = sheet.bids[at]
     if bid.outcome is not none { panic("each bid has one turn") }
 
-    outcome = outcome_of(bid, sheet, game.studs[stud].cash, game.owners.has(bid.bull))
+    outcome = outcome_of(bid, sheet, studs[stud].cash, owners.has(bid.bull))
     sheet.bids[at].outcome = outcome
     if outcome is :won {
-      game.studs[stud].cash -= bid.amount
-      game.owners[bid.bull] = stud
+      studs[stud].cash -= bid.amount
+      owners[bid.bull] = stud
     }
   }
 
-  game.sealed = none
-  game.auctions.push(Auction { year: @year, sheets: opened })
-  game
+  prove every bull, owner in owners { @owners.has(bull) or is_won_by(owner, bull, opened) }
+  auctions = copy @auctions + [Auction { year: @year, sheets: opened }]
+  Game { ..copy self, studs, owners, sealed: none, auctions }
+}
+
+// Each stud pays just its winning bids. There are three at most, and they're within its budget and
+// its cash.
+spec fn are_charged(before: [Stud], after: [Stud], opened: [Sheet?]) -> Bool {
+  after.size == before.size and opened.size == before.size and every id, was in before {
+    after[id].name == was.name and 0 <= after[id].cash and match opened[id] {
+      some(sheet) => was.cash - after[id].cash == winning_total(sheet.bids)
+        and sheet.bids.count(bid => bid.outcome == :won) <= 3
+        and if sheet.budget is some(budget) { was.cash - after[id].cash <= budget }
+      none => after[id].cash == was.cash
+    }
+  }
+}
+
+spec fn winning_total(bids: [Bid]) -> Int {
+  bids.sum(bid => if bid.outcome == :won { Int(bid.amount) } else { 0 })
+}
+
+// A stud gains a bull if it has a winning bid for him, and only then. Nobody loses one.
+spec fn are_handed_over(
+  before: Map<BullId, StudId>,
+  after: Map<BullId, StudId>,
+  opened: [Sheet?],
+) -> Bool {
+  (every bull, owner in before { after.get(bull) == owner }) and every bull: BullId, stud: StudId {
+    is_won_by(stud, bull, opened) == (after.get(bull) == stud and not before.has(bull))
+  }
+}
+
+spec fn is_won_by(stud: StudId, bull: BullId, opened: [Sheet?]) -> Bool {
+  opened.get(stud) is some(some(sheet))
+    and any bid in sheet.bids { bid.bull == bull and bid.outcome == :won }
 }
 
 // `at` is the bid's position on its stud's sheet.

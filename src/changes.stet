@@ -106,9 +106,10 @@ pub fn is_instructors_step(before: Game, after: Game) -> Bool {
     and (after == before or keeps_sheets(before, after))
 }
 
-fn owed(settled: [Sheet?], stud: StudId) -> Int {
+// The total is an i128 so that proofs know that it can't overflow, however long the sheet.
+fn owed(settled: [Sheet?], stud: StudId) -> i128 {
   some(some(sheet)) = settled.get(stud) else return 0
-  sheet.bids.sum(bid => if bid.outcome == :won { Int(bid.amount) } else { 0 })
+  sheet.bids.sum(bid => if bid.outcome == :won { i128(bid.amount) } else { 0 })
 }
 
 fn has_won(settled: [Sheet?], stud: StudId, bull: BullId) -> Bool {

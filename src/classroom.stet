@@ -142,7 +142,8 @@ pub fn move_on(edit state: State, tx: Tx, id: Str, from_year: Year, edit rng: Rn
       and (old state).herdbook_at(id) is some(before)
       and state.game_at(id) is some(now)
       and state.herdbook_at(id) is some(after)
-      and follows_from(was, now, before, after)
+      and was.settled() returns _
+      and follows_from(was.settled(), now, before, after)
       and identical(result, http.json_of(200, game_view(id, now, :instructor)))
       and changes.is_instructors_step(was, now)
       and after.extends(before)

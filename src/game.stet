@@ -87,6 +87,9 @@ pub type Game {
   claim every method except [reveal] { (@phase is :revealed) == (old @phase is :revealed) }
   claim every mating in @matings { mating.kinship <= @kinship_limit }
   claim every method { @kinship_limit == old @kinship_limit }
+  claim if @sealed is some(box) {
+    @sale is :auction and @phase is :playing and box.size() == @studs.size
+  }
 
   // No bull is sold twice.
   claim every method {

@@ -87,12 +87,13 @@ pub fn truth_changes_no_advance(
   prove (first is :replied(_)) == (second is :replied(_))
   proof if first is :replied(_)
       and start.game_at(id) is some(was)
+      and was.settled() returns settled
       and start.herdbook_at(id) is some(before)
       and state.game_at(id) is some(a)
       and state.herdbook_at(id) is some(after_a)
       and other.game_at(id) is some(b)
       and other.herdbook_at(id) is some(after_b) {
-    game.only_one_game_follows(was, a, b, before, after_a, after_b)
+    game.only_one_game_follows(settled, a, b, before, after_a, after_b)
     prove identical(a.studs, b.studs)
   }
 

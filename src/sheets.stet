@@ -15,6 +15,8 @@ pub data Bid { bull: BullId, amount: Dollars, outcome: Outcome? = none }
 // `budget` is the most that the stud will spend in this auction.
 pub data Sheet { budget: Dollars?, bids: List<Bid> }
 
+pub fn Sheet.is_unsettled(self) -> Bool { @bids.all(bid => bid.outcome is none) }
+
 pub fn Sheet.wins(self) -> Int { @bids.count(bid => bid.outcome == :won) }
 
 pub fn Sheet.spent(self) -> Int {
@@ -23,13 +25,22 @@ pub fn Sheet.spent(self) -> Int {
 
 // Each stud has its own slot, so the box doesn't record the order in which the sheets came.
 pub type SealedBox { slots: List<Sheet?> }
+  claim every slot in @slots {
+    if slot is some(sheet) { sheet.is_unsettled() }
+  }
 
 pub SealedBox is store.Row
 pub SealedBox is Equal
 
 pub fn SealedBox.new(studs: Size) -> SealedBox { SealedBox { slots: List.filled(studs, none) } }
 
-pub fn SealedBox.put(edit self, stud: StudId, take sheet: Sheet) { @slots[stud] = sheet }
+pub fn SealedBox.put(edit self, stud: StudId, take sheet: Sheet) {
+  require sheet.is_unsettled()
+
+  @slots[stud] = sheet
+}
+
+pub fn SealedBox.size(self) -> Int { @slots.size }
 
 pub fn SealedBox.has_sheet(self, stud: StudId) -> Bool { @slots[stud] is not none }
 

@@ -1,5 +1,5 @@
 // All that the end of a year does to a game, in terms of its herdbook and never of the true values.
-// `Game.advance` is proved to do just this. Nothing here is built.
+// `Game.advance` is proved to do just this, once it has settled any auction. Nothing here is built.
 part of game
 
 pub spec fn follows_from(was: Game, now: Game, before: Herdbook, after: Herdbook) -> Bool {
@@ -7,6 +7,8 @@ pub spec fn follows_from(was: Game, now: Game, before: Herdbook, after: Herdbook
   now.title == was.title
     and now.kinship_limit == was.kinship_limit
     and now.trials == was.trials
+    and now.sale == was.sale
+    and now.auctions == was.auctions
     and has_moved_on(was, now, after)
     and if was.phase is :playing {
       has_sold_by_estimates(was, now.sales, now.studs, before.cows)
@@ -36,22 +38,31 @@ pub proof fn only_one_game_follows(
     and a.phase == b.phase
     and a.year == b.year
     and a.studs == b.studs
+    and a.sale == b.sale
+    and a.sealed == b.sealed
+    and a.auctions == b.auctions
   claim if after_a == after_b { a == b }
 
   prove a.sales == b.sales
   prove every bull: BullId { a.owners.get(bull) == b.owners.get(bull) }
 }
 
-// The next year opens with a new catalog, unless that was the last.
+// The next year opens with a new catalog, and in an auction game an empty box, unless that was the
+// last.
 spec fn has_moved_on(was: Game, now: Game, book: Herdbook) -> Bool {
   if was.year == last_year {
-    now.phase is :finished and now.year == was.year and now.lots == was.lots
+    now.phase is :finished and now.year == was.year and now.lots == was.lots and now.sealed is none
   } else {
     now.phase is :playing
       and now.year == was.year + 1
       and was.lots.is_prefix_of(now.lots)
       and now.lots.size == was.lots.size + 4 + 3 * was.studs.size
       and are_newest_bulls(now.lots[was.lots.size..], now.year, book)
+      and if was.sale is :auction {
+        now.sealed == SealedBox(was.studs.size)
+      } else {
+        now.sealed is none
+      }
   }
 }
 

@@ -27,10 +27,11 @@ pub fn Game.advance(edit self, from_year: Int, edit world: World, edit rng: Rng)
 
   claim if fails { identical(self, old self) and identical(world, old world) }
 
-  // Farmers buy by the year's estimates, and each calf gets its mating's parents. year_end.stet has
-  // the whole of it.
+  // Any open auction is settled first. Then farmers buy by the year's estimates, and each calf gets
+  // its mating's parents. year_end.stet has the whole of it.
   claim if succeeds {
-    follows_from(old self, self, old world.herdbook, world.herdbook)
+    (old self).settled() returns _
+      and follows_from((old self).settled(), self, old world.herdbook, world.herdbook)
   }
 
   // No year comes twice or is skipped, and no trial is dropped.
@@ -57,6 +58,7 @@ pub fn Game.advance(edit self, from_year: Int, edit world: World, edit rng: Rng)
 
   if from_year != @year { fail Refusal.wrong_year }
 
+  self = @settled()
   match @phase {
     :enrolling => {
       if @studs.is_empty() { fail Refusal.no_studs }
@@ -64,7 +66,6 @@ pub fn Game.advance(edit self, from_year: Int, edit world: World, edit rng: Rng)
       @phase = :playing
     }
     :playing => {
-      self = @settled()
       @sell_semen(world.herdbook.cows)
       @deliver_calves(edit world, edit rng)
     }
