@@ -70,6 +70,14 @@ fn Viewer.row_in<T: Copy + Owned>(self, rows: store.Table<Text, Private<T>>) -> 
 
 // A stud's sheet for a year, if it sent one and whoever has this seat may see it.
 pub fn sheet_for(seat: Seat, game: Game, year: Year, stud: StudId) -> Sheet? {
+  // While bidding is open, a sheet is shown only to its own stud.
+  claim if game.is_bidding() and year == game.year and seat != :trainee(stud) { result is none }
+
+  // Nor does asking for another year get anyone else a sheet that hasn't been published.
+  claim result is none
+    or seat == :trainee(stud)
+    or any auction in game.auctions { auction.sheets.has(result) }
+
   if year == game.year and game.sealed is some(box) {
     return if seat == :trainee(stud) { box.open()[stud] } else { none }
   }

@@ -45,6 +45,26 @@ pub fn Game.bid(edit self, stud: StudId, sheet: Sheet) {
   box.put(stud, sheet)
 }
 
+// Nothing calls this. It proves that two studs' sheets leave the very same game whichever comes
+// first, and whether or not they're refused. So no auction can depend on the order.
+pub fn order_of_sheets_changes_nothing(
+  game: Game,
+  a: (StudId, Sheet),
+  b: (StudId, Sheet),
+) -> ProofOnly<Bool> fails nothing {
+  claim result
+
+  a_first = game.after_sending(a).after_sending(b)
+  b_first = game.after_sending(b).after_sending(a)
+  proof_only(a.0 == b.0 or identical(a_first, b_first))
+}
+
+fn Game.after_sending(self, sent: (StudId, Sheet)) -> Game {
+  var game = copy self
+  game.bid(sent.0, sent.1) catch _ {}
+  game
+}
+
 // How far a bid is over the asking price. It's none if the bull isn't in that year's catalog.
 fn premium(bid: Bid, lots: [Lot], year: Year) -> Int? {
   lot = try lots.last_where(lot => lot.bull == bid.bull and lot.year == year)

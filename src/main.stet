@@ -18,6 +18,7 @@ import ./classroom
 import ./debrief
 import ./game { Game }
 import ./secrecy
+import ./sheets { SealedBox }
 import ./state { database, State }
 import ./trainees
 import ./world { World }
@@ -47,6 +48,12 @@ claim never uses access.Viewer.world except [
 claim never uses World.true_merit except [debrief.of_game]
 claim never uses World.true_feeding except [debrief.of_game]
 claim never uses World.record_daughter except [Game.advance]
+
+// A sealed sheet is read only to show it to its own stud, to settle the auction, or by the rules.
+claim never uses SealedBox.open except [access.sheet_for, Game.settled, State.rules]
+
+// Nothing works out an auction's result without closing it.
+claim never uses Game.settled except [bidding.hammer, classroom.move_on]
 
 fn add_routes(edit router: http.Router<Text>) {
   accounts.add_routes(edit router)
