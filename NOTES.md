@@ -27,7 +27,8 @@ There are none.
 
 ## Other rules
 - Anyone may sign up, and whoever creates a game is its instructor. So a stranger with many accounts
-  could fill the server, at up to about 70 MB each, and it's meant for a class's own network.
+  could fill the server, at about 70 MB each, or about 600 MB by full auctions whose hammers are sent
+  under idempotency keys. It's meant for a class's own network.
 - Trainees are enrolled without being asked, and can't leave or be taken out.
 - A turn is a year, and records take three.
 - The stud with the most cash plus bulls wins. Bulls are valued by their true merit.

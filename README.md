@@ -41,13 +41,30 @@ as $ann $game/reveal -X POST
 as $bo $game/debrief
 ```
 
+And here is an auction, in the same shell. Cy wins bull 8, Bo wins bull 9, and bull 10 is left over.
+
+```sh
+cy=$(join cy)
+game=/games/$(as $ann /games --json '{"title":"Autumn class","kinship_limit":0.0625,"sale":"auction"}' | field id)
+as $ann $game/studs --json '{"trainee":"bo","name":"Bo Genetics"}'
+as $ann $game/studs --json '{"trainee":"cy","name":"Cy Sires"}'
+as $ann $game/advance --json '{"from_year":0}'
+
+as $bo $game/bids --json '{"bids":[{"bull":8,"amount":10000},{"bull":9,"amount":10000}],"budget":20000,"year":1}'
+as $cy $game/bids --json '{"bids":[{"bull":8,"amount":11000}],"year":1}'
+as $bo $game/bids
+as $ann $game/hammer --json '{"year":1}'
+as $bo $game/purchases --json '{"bull":10,"year":1}'
+as $bo $game/catalog
+```
+
 ## The game
 
 A stud starts with $50,000. The instructor ends each year, and until then a trainee may:
 
 | Move | Limit in a year | Cost |
 |-|-|-|
-| Buy a young bull from the catalog, first come, first served | 3 | $1 for each kg that his dam gave over 6,000, and at least $500 |
+| Buy a young bull from the catalog, or win him at auction | 3 | The winning bid, or else his asking price: $1 for each kg that his dam gave over 6,000, and at least $500 |
 | Test one of the stud's bulls in a herd, up to year 7 | 100 daughters | $200 a trial, and $60 a daughter |
 | Mate one of the stud's bulls to any recorded cow, for a bull calf next year | 2 | $4,000 |
 
@@ -70,6 +87,32 @@ A stud starts with $50,000. The instructor ends each year, and until then a trai
   That year's estimates must also have favored the alternative. Each animal's `estimate` is what
   they made of it: a sire's merit, or else the cow's or dam's record less her herd's level.
 
+### Auctions
+
+A game's `sale` is `"first_come"`, unless it's created with `"auction"`. Then bidding opens as each
+year starts, and no bull can be bought until the instructor's hammer. Ending the year brings the
+hammer down too, before farmers pay. A game shows `is_bidding`, and each stud's `has_bid`.
+
+A trainee sends a sheet of bids, each for at least the asking price, and may set a budget. It costs
+nothing, and replaces their last sheet for that year. An empty one is a pass. Until the hammer
+nobody else sees it, not even the instructor, and afterward everyone in the game does.
+
+Bids are taken in turn, largest premium over the asking price first. Equal premiums go by stud,
+upward from the one whose id is (year − 1) modulo the number of studs and wrapping round, and then
+in the sheet's order. Each bid gets the first `outcome` that fits:
+
+| Outcome | When |
+|-|-|
+| `outbid` | The bull is already sold. |
+| `limit_reached` | The stud has won three. |
+| `over_budget` | The amount is more than what's left of its budget. |
+| `not_enough_cash` | The amount is more than its cash now. |
+| `won` | Otherwise. The stud pays the amount, and owns the bull. |
+
+Unsold lots can then be bought at their asking price. A bull who was won counts as a purchase, both
+toward the year's three and in the debrief. In either kind of game, the catalog's `price` is the
+asking price, and `paid` is what the buyer paid.
+
 ## Routes
 
 Bodies are JSON. A refused move gets 409, with a code from src/refusal.stet. A game that you aren't
@@ -79,7 +122,7 @@ in gets 404. Send an `idempotency-key` header to make a move safe to retry.
 |-|-|-|
 | `POST /join`, `/login` | anyone | `name`, `password` |
 | `POST /logout`, `DELETE /me` | a member | |
-| `POST /games` | a member, who becomes its instructor | `title`, `kinship_limit` from 0 to 1 |
+| `POST /games` | a member, who becomes its instructor | `title`, `kinship_limit` from 0 to 1, `sale` |
 | `GET /games` | a member | `?from`, `limit` |
 | `GET /games/:id`, `DELETE /games/:id` | its people, its instructor | |
 
@@ -90,13 +133,15 @@ These are under /games/:id:
 | `POST /studs` | the instructor, before the start | `trainee`, and the stud's `name` |
 | `POST /advance` | the instructor | `from_year`: 0 starts the game, and 10 finishes it |
 | `POST /reveal` | the instructor, after the finish | |
+| `POST /hammer` | the instructor | `year`, which is required |
+| `POST /bids` | a trainee | `bids`, a list of `bull` and `amount`; `budget`, `year` |
 | `POST /purchases` | a trainee | `bull`, `year` |
 | `POST /trials` | a trainee | `bull`, `herd`, `daughters`, `year` |
 | `POST /matings` | a trainee | `sire`, `dam`, `year` |
 | `GET /catalog`, `/estimates`, `/trials`, `/matings` | its people | |
 | `GET /bulls` | its people | `?stud` |
 | `GET /records` | its people | `?sire`, `herd`, `from`, `limit` |
-| `GET /sales` | its people | `?year` |
+| `GET /sales`, `/bids` | its people | `?year` |
 | `GET /kinship` | its people | `?sire`, `dam` |
 | `GET /debrief` | its people, after the reveal | |
 
@@ -104,6 +149,10 @@ A move's `year` is the one that it's meant for, as a whole number from 0 to 10. 
 current year, the move gets 409 `wrong_year`, which comes after `not_playing` and before any other
 409. If it's left out or null, the move counts for whichever year it arrives in. An accepted move
 that's retried under its idempotency key gets its first reply, even after the year has ended.
+
+A sheet gets 400 if it names a bull twice, or if an amount or its budget isn't a whole number from 0
+to 10,000,000. After `wrong_year`, its 409s are `bidding_closed`, `not_on_sale` and `bid_too_low`, in
+that order. A hammer's is `bidding_closed`, and a purchase's first is `bidding_open`.
 
 ## What's proved, and what's tested
 
@@ -117,8 +166,11 @@ that's retried under its idempotency key gets its first reply, even after the ye
 | The herdbook is only added to | No route changes or removes a pedigree or a record, except by deleting its game. | |
 | The truth stays hidden | Until a game is revealed after its tenth year, its pages, moves and refusals are the same whatever the true values are, once its herdbook is the same. Ending a year lets them reach the game only through the new herdbook. Only the instructor can reveal it. | That each game is dealt afresh, so one reveal says nothing of another game. |
 | Money and bulls | No bull changes owner, and no stud's cash goes below 0. A move charges its price to its own stud alone, and a refused one changes nothing. Farmers share their doses by the square of the estimate, and each bull's owner is paid $20 a dose. | The number of doses that farmers want, the fees' amounts, the yearly limits and the score. |
-| A late move doesn't count | A move that names a year is saved only if that's the game's current year, and whatever it buys, tests or mates is for that year. A refused one changes nothing. | That each of the three routes passes on its `year`, the order of the refusals, and retries. |
-| Games are kept apart | A game's moves and animals are read only for someone who is in it. A trainee's change only spends their own stud's cash, and adds purchases, trials and matings for that stud. Only the instructor adds people, animals or records, moves the game on or deletes it, and they can't take a stud's cash or bulls, or add to them except by ending a year. A trainee is seated only at a stud that's made in the same change, and no change swaps a member's seat for another. | That no two trainees share a stud, and that an outsider can't tell a game from a deleted one. |
+| Sheets stay sealed | Sending a sheet changes nothing in a game but the sealed box. A sheet is read from there only by the function that shows it, by the rules on changes, and to settle the auction, which only the hammer and ending a year do. That function gives a sheet that isn't yet published only to its own stud's seat. | That the route passes it the caller's own seat, and that every page and refusal is the same for the others whether a stud bid or passed. Timing is neither proved nor tested. |
+| The order of sheets doesn't matter | Any two studs' sheets leave the very same game whichever comes first, and the auction is settled from the game alone. | That every bid gets its turn and the right outcome, against a plain version. A race with the hammer. |
+| An auction takes no more than it should | It publishes the sheets as they were sent. Each stud pays exactly its bids that are marked `won`, which are three at most and within its budget and its cash, and gains just those bulls. | The catalog's `paid`, and a sheet's refusals. |
+| A late move doesn't count | A move that names a year is saved only if that's the game's current year, and whatever it buys, tests or mates is for that year. A refused one changes nothing. | That each of the four routes passes on its `year`, the order of the refusals, and retries. |
+| Games are kept apart | A game's moves and animals are read only for someone who is in it. A trainee's change only spends their own stud's cash, adds purchases, trials and matings for that stud, and replaces its sealed sheet. It buys nothing while bidding is open. Only the instructor adds people, animals or records, moves the game on or deletes it, and they can't take a stud's bulls, or any of its cash but its winning bids. They give it nothing but the bulls that it won, except by ending a year. A trainee is seated only at a stud that's made in the same change, and no change swaps a member's seat for another. | That no two trainees share a stud, and that an outsider can't tell a game from a deleted one. |
 | The debrief is fair | The animal that was passed over is shown with the higher true merit and the higher estimate, and was on offer that year: an unsold lot, one of the stud's bulls with a record, or a recorded cow that nobody mated. A mate that was passed over was within the kinship limit. | That it was the best of those, the numbers shown for both, and that no case is left out, against a plain version. That a stud which goes by the published estimates is never named. |
 
 The proofs stop here:
@@ -136,4 +188,4 @@ idempotency keys is only tested.
 
 The simulated genetics, races and crashes are tested too. test/run.stet plays a game of 30 studs
 and over 15,000 daughters on the built server, whose estimates have to come back within a tenth of a
-second.
+second. So do a sheet, the hammer and `GET /bids`, when 30 studs bid on every lot for ten years.

@@ -79,7 +79,8 @@ fn main() {
     logged_params: ["id"],  // The log shows each write's :id, so it mustn't be a secret.
   }
 
-  // Each key keeps a reply of up to 15 KB in memory for a day, and anyone may sign up.
+  // Each key keeps a reply in memory for a day, and anyone may sign up. A reply is up to 16 KB, or
+  // 170 KB for a hammer.
   store_options = saved_state.Options { max_idempotency_keys_per_caller: 3000 }
 
   // Check the settings first, since opening the data may upgrade it, and that can't be undone.

@@ -662,8 +662,8 @@ test "no two games are dealt the same feeding or the same bulls, even after a re
 }
 
 // A reply is kept in memory for a day under its idempotency key, and a reveal can be repeated for
-// ever. An instructor who runs 50 full games in one day makes 2,200 changes, and a trainee makes at
-// most 750 in a game.
+// ever. An instructor who runs 50 full games in one day makes 2,700 changes, and a trainee makes at
+// most 750 in a game, besides their sheets.
 test "a member can have 3,000 replies kept in a day, and no more" with scenarios {
   set_time_limit(5m)
   with_server(() => {
