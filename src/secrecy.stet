@@ -94,7 +94,6 @@ pub fn truth_changes_no_advance(
       and other.game_at(id) is some(b)
       and other.herdbook_at(id) is some(after_b) {
     game.only_one_game_follows(settled, a, b, before, after_a, after_b)
-    prove identical(a.studs, b.studs)
   }
 
   prove state.herdbook_at(id) != other.herdbook_at(id) or state.game_at(id) == other.game_at(id)
