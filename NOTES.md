@@ -1,7 +1,10 @@
 # Notes
 
 ## Open questions
-There are none.
+- Should the catalog show demand while bidding is open? The ticket for `bidders` and `top_bid` doesn't
+  say when a bid starts to count, and its auction cases all look after the hammer. Counting sealed
+  sheets would tell rivals what to beat, against rule 14. So until the hammer every lot shows 0 and
+  null to everyone, even to a stud that has bid for him. Live figures would need rule 14 changed.
 
 ## Rules that must always hold
 1. Published estimates use only records that have already arrived.
@@ -24,6 +27,8 @@ There are none.
 14. Until the hammer, nobody else can learn anything of a stud's sheet, except that it sent one.
 15. The order in which the studs' sheets arrived never changes an auction's result.
 16. An auction never takes more from a stud than its winning bids, its budget or its cash.
+17. A stud counts at most once among a lot's `bidders`, however many sheets it sends.
+18. A bull who was won at auction has at least one bidder, and a `top_bid` no lower than his `paid`.
 
 ## Other rules
 - Anyone may sign up, and whoever creates a game is its instructor. So a stranger with many accounts
