@@ -26,6 +26,16 @@ fn Game.winning_bid(self, stud: StudId, lot: Lot) -> Int? {
   (try sheet.bids.first_where(bid => bid.bull == lot.bull and bid.outcome == :won)).amount
 }
 
+// How many studs bid for a lot, and the largest amount, whatever came of their bids.
+pub data Demand { bidders: Int, top_bid: Int? }
+
+// Only published sheets count. Until the hammer, either figure would give away what's sealed.
+pub fn Game.demand_for(self, lot: Lot) -> Demand {
+  sheets: [Sheet?] = @auctions.first_where(auction => auction.year == lot.year)?.sheets else []
+  amounts = sheets.filter_map(slot => (try slot).top_bid_for(lot.bull))
+  Demand { bidders: amounts.size, top_bid: amounts.max() }
+}
+
 // Replaces any sheet that the stud has sent this year.
 pub fn Game.bid(edit self, stud: StudId, sheet: Sheet) {
   require sheet.is_unsettled()

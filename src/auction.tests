@@ -169,6 +169,79 @@ test "what farmers pay as a year ends comes too late for that year's bids" {
   expect play.outcomes(bo, year: 4) == [:not_enough_cash] and play.cash()[bo] > cash
 }
 
+// The `bidders`, `top_bid` and `paid` of a lot in this year's catalog.
+fn Table.figures(self, bull: Int) -> (Int, Int?, Int?) {
+  lot = @game.lots_on_sale().first_where(lot => Int(lot.bull) == bull) else panic("he's on sale")
+  Demand { bidders, top_bid } = @game.demand_for(lot)
+  (bidders, top_bid, @game.paid_for(lot))
+}
+
+fn Table.shows_no_demand(self) -> Bool {
+  @game.lots_on_sale().all(lot => @game.demand_for(lot) == Demand { bidders: 0, top_bid: none })
+}
+
+test "the hammer shows how many studs bid for each lot, and the top bid" {
+  var play = at_auction()
+  play.bid(bo, [(8, 2000)])
+  play.bid(cy, [(8, 2500), (9, 1000)])
+  play.bid(di, [])
+  expect play.shows_no_demand()
+
+  play.hammer()
+  expect play.figures(8) == (2, 2500, 2500)
+  expect play.figures(9) == (1, 1000, 1000)
+  expect play.figures(10) == (0, none, none)
+}
+
+test "a bid that its stud couldn't pay is still the top bid" {
+  var play = at_auction()
+  play.bid(bo, [(8, 60_000)])
+  play.bid(cy, [(8, 700)])
+  play.hammer()
+  expect play.outcomes(bo) == [:not_enough_cash] and play.bulls_of(cy) == [8]
+  expect play.figures(8) == (2, 60_000, 700)
+}
+
+test "an unsold lot may have bidders, and a purchase isn't a bid" {
+  var play = at_auction()
+  play.bid(bo, [(10, 4000), (9, 1500), (8, 1000)], budget: 5000)
+  play.hammer()
+  expect play.outcomes(bo)[1] is :over_budget and play.figures(9) == (1, 1500, none)
+
+  for bull in [9, 11] { _ = play.game.buy(di, BullId(bull)) }
+  expect play.figures(9) == (1, 1500, 1000)
+  expect play.figures(11) == (0, none, 5000)
+}
+
+test "a sheet that was replaced or refused adds no demand" {
+  var play = at_auction()
+  play.bid(bo, [(8, 9000), (9, 1200)])
+  play.bid(bo, [(8, 600)])
+  expect play.bid(bo, [(8, 7000), (9, 999)]) fails :bid_too_low
+  play.hammer()
+  expect play.figures(8) == (1, 600, 600)
+  expect play.figures(9) == (0, none, none)
+}
+
+test "equal bids each count, and only in their own year" {
+  var play = at_auction()
+  for stud in [bo, cy, di] { play.bid(stud, [(8, 700)]) }
+  play.hammer()
+  expect play.figures(8) == (3, 700, 700)
+
+  play.advance()
+  play.hammer()
+  expect play.shows_no_demand()
+}
+
+test "a first-come game's lots have no demand" {
+  var play = started(3)
+  play.game.lots[0].price = 500
+  expect play.shows_no_demand()
+  _ = play.game.buy(bo, BullId(8))
+  expect play.figures(8) == (0, none, 500)
+}
+
 // Whether a rule of changes.stet allows an edit, once Bo and Cy have bid for bull 8.
 fn passes_in_auction(rule: fn(Game, Game) -> Bool, make_edit: fn(edit Game)) -> Bool {
   var play = at_auction()
@@ -282,6 +355,7 @@ test "an auction ends as a plain one does, in whatever order its sheets came" (s
     play.bid(stud, own.map(offer => (offer.bull, offer.amount)), budgets[stud])
   }
 
+  expect play.shows_no_demand()
   play.hammer()
   settle_plainly(edit offers, budgets, cash, year)
   for stud in arrivals {
@@ -290,5 +364,15 @@ test "an auction ends as a plain one does, in whatever order its sheets came" (s
     expect play.outcomes(stud, year) == own.filter_map(offer => offer.outcome)
     expect play.bulls_of(stud) == won.map(offer => offer.bull).sorted()
     expect play.cash()[stud] == cash[stud] - won.sum(offer => offer.amount)
+  }
+
+  for lot in play.game.lots_on_sale() {
+    for_him = offers.filter(offer => offer.bull == Int(lot.bull))
+    (bidders, top_bid, paid) = play.figures(Int(lot.bull))
+    expect bidders == Set.of(for_him.map(offer => offer.stud)).size
+    expect top_bid == for_him.map(offer => offer.amount).max()
+    if paid is some(amount) {
+      expect bidders >= 1 and top_bid is some(top) and top >= amount
+    }
   }
 }

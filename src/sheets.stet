@@ -23,6 +23,10 @@ pub fn Sheet.spent(self) -> Int {
   @bids.sum(bid => if bid.outcome == :won { Int(bid.amount) } else { 0 })
 }
 
+pub fn Sheet.top_bid_for(self, bull: BullId) -> Int? {
+  @bids.filter(bid => bid.bull == bull).map(bid => Int(bid.amount)).max()
+}
+
 // Each stud has its own slot, so the box doesn't record the order in which the sheets came.
 pub type SealedBox { slots: List<Sheet?> }
   claim every slot in @slots {
