@@ -113,6 +113,17 @@ Unsold lots can then be bought at their asking price. A bull who was won counts 
 toward the year's three and in the debrief. In either kind of game, the catalog's `price` is the
 asking price, and `paid` is what the buyer paid.
 
+After the hammer, the catalog also shows the demand for each lot:
+
+- `bidders` is the number of studs that bid for him.
+- `top_bid` is the largest amount that was bid for him, or null if there's none.
+
+A bid counts whatever its outcome, so `top_bid` may be more than `paid`, and an unsold lot may have
+bidders. Only a stud's last accepted sheet for the year counts, and a purchase at the asking price
+isn't a bid. While bidding is open the sheets are sealed, so everyone sees 0 and null for every lot,
+as they always do in a first-come game. The catalog has only the current year's lots, so to show a
+class the demand, bring the hammer down before you end the year.
+
 ## Routes
 
 Bodies are JSON. A refused move gets 409, with a code from src/refusal.stet. A game that you aren't

@@ -27,6 +27,8 @@ data LotView {
   bull: BullId,
   price: Int,
   paid: Int?,
+  bidders: Int,
+  top_bid: Int?,
   sire: BullId,
   dam: RecordView,
   sold_to: StudId?,
@@ -40,10 +42,13 @@ fn catalog(caller: SignedIn<Text>, request: Request, id: Str) -> Catalog {
   access.read_game(request, caller, id, (game, book) => {
     lots = game.lots_on_sale().map(lot => {
       parents = book.parents(lot.bull)
+      demand = game.demand_for(lot)
       LotView {
         bull: lot.bull,
         price: lot.price,
         paid: game.paid_for(lot),
+        bidders: demand.bidders,
+        top_bid: demand.top_bid,
         sire: parents.sire,
         dam: record_view(book, parents.dam),
         sold_to: game.owners.get(lot.bull),

@@ -899,6 +899,93 @@ test "the catalog shows what was paid beside the asking price" with scenarios {
   })
 }
 
+// Each lot's `bidders`, `top_bid` and `paid`, as in "2 2500 null".
+fn Class.figures_for(self, reader: TestClient) -> List<Text> {
+  catalog = reader.get("{@path}/catalog")
+  fields: List<Text> = ["bidders", "top_bid", "paid"]
+  List.filled_by(catalog.int_at("lots.size"), at => {
+    fields.map(field => catalog.json_at("lots.{at}.{field}")).join(" ")
+  })
+}
+
+const unwanted = "0 null null"
+
+test "the catalog shows everyone each lot's demand, but not until the hammer" with scenarios {
+  with_server(() => {
+    (class, di) = (new_class("ann", by_auction), sign_up("di"))
+    expect class.enroll("di").status() == 201
+    class.advance_to(1)
+    people = [class.instructor, class.first, class.second, di]
+    before = class.read("/catalog").body
+    expect class.bid(class.first, [(8, 12_000)]).status() == 201
+    expect class.bid(class.second, [(8, 12_500), (9, 11_000)]).status() == 201
+    expect class.bid(di, []).status() == 201
+    for person in people {
+      expect person.get("{class.path}/catalog").body == before
+      expect class.figures_for(person).all(figures => figures == unwanted)
+    }
+
+    expect class.hammer(1).status() == 200
+    shown = class.figures_for(di)
+    expect shown[..3] == ["2 12500 12500", "1 11000 11000", unwanted]
+    expect people.all(person => class.figures_for(person) == shown)
+
+    kill()
+    start([])
+    expect people.all(person => class.figures_for(person) == shown)
+  })
+}
+
+test "the catalog counts failed bids, but no purchase and no sheet that was replaced or refused"
+    with scenarios {
+  with_server(() => {
+    class = at_auction()
+    prices = List.filled_by(4, at => class.read("/catalog").int_at("lots.{at}.price"))
+    expect class.bid(class.first, [(8, 90_000), (10, 12_000)]).status() == 201
+    expect class.bid(class.first, [(8, 60_000), (9, 55_000)]).status() == 201
+    expect is_refused(class.bid(class.first, [(8, 70_000), (10, prices[2] - 1)]), "bid_too_low")
+    expect class.bid(class.second, [(8, 10_000)]).status() == 201
+    expect class.hammer(1).status() == 200
+    expect class.figures_for(class.first)[..3] == ["2 60000 10000", "1 55000 null", unwanted]
+
+    for bull in [9, 11] { expect class.buy(class.second, bull).status() == 201 }
+    expect class.figures_for(class.first)[1..4]
+      == ["1 55000 {prices[1]}", unwanted, "0 null {prices[3]}"]
+
+    class.advance_to(2)
+    expect class.hammer(2).status() == 200
+    expect class.figures_for(class.first).all(figures => figures == unwanted)
+  })
+}
+
+test "a first-come game's catalog shows no demand" with scenarios {
+  with_server(() => {
+    class = new_class("ann")
+    class.advance_to(1)
+    expect class.figures_for(class.first).all(figures => figures == unwanted)
+    price = class.buy(class.first, 8).int_at("price")
+    expect class.figures_for(class.first)[0] == "0 null {price}"
+  })
+}
+
+test "a catalog that races a sheet and the hammer shows the whole result or none of it"
+    with scenarios {
+  with_server(() => {
+    class = at_auction()
+    expect class.bid(class.first, [(8, 10_000)]).status() == 201
+    before = class.read("/catalog").body
+    replies = simulate(only: [], () => tasks.map_index(3, at => match at {
+      0 => class.bid(class.first, [(8, 12_000), (9, 11_000)])
+      1 => class.hammer(1)
+      else => class.read("/catalog")
+    }))
+
+    expect replies[2].body == before or replies[2].body == class.read("/catalog").body
+    amount = if replies[0].status() == 201 { 12_000 } else { 10_000 }
+    expect class.figures_for(class.second)[0] == "1 {amount} {amount}"
+  })
+}
+
 test "a refused sheet leaves the earlier one standing, and an empty one is a pass" with scenarios {
   with_server(() => {
     class = at_auction()
