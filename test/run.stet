@@ -16,7 +16,7 @@ const herds: List<Text> = [
 
 data Joined is Json { token: Text }
 data Created is Json { id: Text }
-data Lot is Json { bull: Int, price: Int }
+data Lot is Json { bull: Int, price: Int, bidders: Int, top_bid: Int? }
 data Catalog is Json { lots: List<Lot> }
 data Bull is Json { bull: Int }
 data Bulls is Json { bulls: List<Bull> }
@@ -116,11 +116,25 @@ fn play_auctions(api: web.Client, trainees: [Player]) -> Player {
     hammer_times.push(timed(() => instructor.post("hammer", body)))
     sheets = api.get_json<Sheets>("/games/{game}/bids").sheets
     if sheets.sum(sheet => sheet.bids.size) != studs * 94 { panic("the bids don't add up") }
+    check_demand(api.get_json<Catalog>("/games/{game}/catalog").lots, sheets)
   }
 
   if is_slow(hammer_times.last_items(4)) { panic("the hammer takes over a tenth of a second") }
   if is_slow(instructor.time_page("bids")) { panic("the bids take over a tenth of a second") }
+  if is_slow(instructor.time_page("catalog")) {
+    panic("the catalog takes over a tenth of a second")
+  }
+
   instructor
+}
+
+// The catalog has to agree with the sheets, when they're added up by hand.
+fn check_demand(lots: [Lot], sheets: [Sheet]) {
+  bids = sheets.flat_map(sheet => sheet.bids)
+  for lot in lots {
+    top_bid = bids.filter(bid => bid.bull == lot.bull).map(bid => bid.amount).max()
+    if lot.bidders != studs or lot.top_bid != top_bid { panic("a lot's demand doesn't add up") }
+  }
 }
 
 fn main() {
