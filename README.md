@@ -180,6 +180,7 @@ that order. A hammer's is `bidding_closed`, and a purchase's first is `bidding_o
 | Sheets stay sealed | Sending a sheet changes nothing in a game but the sealed box. A sheet is read from there only by the function that shows it, by the rules on changes, and to settle the auction, which only the hammer and ending a year do. That function gives a sheet that isn't yet published only to its own stud's seat. | That the route passes it the caller's own seat, and that every page and refusal is the same for the others whether a stud bid or passed. Timing is neither proved nor tested. |
 | The order of sheets doesn't matter | Any two studs' sheets leave the very same game whichever comes first, and the auction is settled from the game alone. | That every bid gets its turn and the right outcome, against a plain version. A race with the hammer. |
 | An auction takes no more than it should | It publishes the sheets as they were sent. Each stud pays exactly its bids that are marked `won`, which are three at most and within its budget and its cash, and gains just those bulls. | The catalog's `paid`, and a sheet's refusals. |
+| A lot's demand is what was bid | It's worked out from his year's published sheets alone, and never from a sealed one. `bidders` is the number of those that name him, one at most for each stud, and `top_bid` is their largest amount for him. If his owner's bid there is marked `won`, he has a bidder, and a `top_bid` no lower than his `paid`. | That the catalog sends those figures, and that they're 0 and null until the hammer and in a first-come game. |
 | A late move doesn't count | A move that names a year is saved only if that's the game's current year, and whatever it buys, tests or mates is for that year. A refused one changes nothing. | That each of the four routes passes on its `year`, the order of the refusals, and retries. |
 | Games are kept apart | A game's moves and animals are read only for someone who is in it. A trainee's change only spends their own stud's cash, adds purchases, trials and matings for that stud, and replaces its sealed sheet. It buys nothing while bidding is open. Only the instructor adds people, animals or records, moves the game on or deletes it, and they can't take a stud's bulls, or any of its cash but its winning bids. They give it nothing but the bulls that it won, except by ending a year. A trainee is seated only at a stud that's made in the same change, and no change swaps a member's seat for another. | That no two trainees share a stud, and that an outsider can't tell a game from a deleted one. |
 | The debrief is fair | The animal that was passed over is shown with the higher true merit and the higher estimate, and was on offer that year: an unsold lot, one of the stud's bulls with a record, or a recorded cow that nobody mated. A mate that was passed over was within the kinship limit. | That it was the best of those, the numbers shown for both, and that no case is left out, against a plain version. That a stud which goes by the published estimates is never named. |

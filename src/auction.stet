@@ -31,9 +31,42 @@ pub data Demand { bidders: Int, top_bid: Int? }
 
 // Only published sheets count. Until the hammer, either figure would give away what's sealed.
 pub fn Game.demand_for(self, lot: Lot) -> Demand {
+  spec published = @sheets_published_in(lot.year)
+
+  // Each stud has one slot, so it counts once at most.
+  claim result.bidders == published.count(slot => {
+    slot is some(sheet) and sheet.bids.any(bid => bid.bull == lot.bull)
+  })
+
+  // The top bid is one that was made for him, and none was higher.
+  claim if result.top_bid is some(top) { is_offered(published, lot.bull, top) }
+  claim every amount: Int {
+    if is_offered(published, lot.bull, amount) { result.top_bid is some(top) and top >= amount }
+  }
+
+  // A bull who was won never looks unwanted, or as if he sold for more than anyone bid.
+  claim if @owners.get(lot.bull) is some(buyer) and is_won_by(buyer, lot.bull, published) {
+    result.bidders >= 1
+      and result.top_bid is some(top)
+      and @paid_for(lot) is some(paid)
+      and top >= paid
+  }
+
   sheets: [Sheet?] = @auctions.first_where(auction => auction.year == lot.year)?.sheets else []
   amounts = sheets.filter_map(slot => (try slot).top_bid_for(lot.bull))
+  prove every amount in amounts { is_offered(sheets, lot.bull, amount) }
   Demand { bidders: amounts.size, top_bid: amounts.max() }
+}
+
+spec fn Game.sheets_published_in(self, year: Year) -> [Sheet?] {
+  at = @auctions.find_where(auction => auction.year == year) else return []
+  @auctions[at].sheets
+}
+
+spec fn is_offered(sheets: [Sheet?], bull: BullId, amount: Int) -> Bool {
+  any slot in sheets {
+    slot is some(sheet) and any bid in sheet.bids { bid.bull == bull and bid.amount == amount }
+  }
 }
 
 // Replaces any sheet that the stud has sent this year.

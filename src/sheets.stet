@@ -24,6 +24,12 @@ pub fn Sheet.spent(self) -> Int {
 }
 
 pub fn Sheet.top_bid_for(self, bull: BullId) -> Int? {
+  claim match result {
+    some(top) => (any bid in @bids { bid.bull == bull and bid.amount == top })
+      and every bid in @bids { bid.bull != bull or bid.amount <= top }
+    none => every bid in @bids { bid.bull != bull }
+  }
+
   @bids.filter(bid => bid.bull == bull).map(bid => Int(bid.amount)).max()
 }
 
