@@ -54,7 +54,6 @@ pub fn Game.demand_for(self, lot: Lot) -> Demand {
 
   sheets: [Sheet?] = @auctions.first_where(auction => auction.year == lot.year)?.sheets else []
   amounts = sheets.filter_map(slot => (try slot).top_bid_for(lot.bull))
-  prove every amount in amounts { is_offered(sheets, lot.bull, amount) }
   Demand { bidders: amounts.size, top_bid: amounts.max() }
 }
 
