@@ -167,32 +167,113 @@ that order. A hammer's is `bidding_closed`, and a purchase's first is `bidding_o
 
 ## What's proved, and what's tested
 
-| Rule | Proved | Only tested |
-|-|-|-|
-| Only arrived records are used | In every saved game, no record is from a later year, and any bull but a founder has exactly the daughters that were ordered for him at least three years ago, each in her own herd. Years pass one at a time. | How many daughters the founders have, and that `GET /records` lists the herdbook's records. |
-| Each daughter counts once | The estimator tallies each record once, under its own sire and herd, and leaves the differences between herdmates as they are. The estimates list each bull who has a record once, best first, with the right `rank` and `daughters`. Farmers buy by the estimates of the same records. | The solving, against an exact solution of the same equations. A herd's `level`, the raw averages and the debrief's estimates. Every field that `GET /estimates` sends is compared with the published records in each year of a game. |
-| A herd's level doesn't matter | Adding the same amount to every record in one herd changes neither the ranking nor any bull's estimate. | |
-| Reliability is honest | The reliabilities on the estimates page depend only on how many records each bull has in each herd, and not on their milk or their order. | That each is the sire model's own figure, against the full inverse of the bulls' matrix. That a bull with n records is from 0 to 100 × n / (n + 15), rounded up, is also checked on every call: a figure outside that would fail the request, and is never shown. |
-| Close matings are refused | In every saved game, each mating's pair and each bull's parents are within the limit, which never changes. That's by the textbook's definition of kinship (src/textbook.stet), and covers the catalog's bulls. A calf is entered with his mating's parents. A mating is refused as too close only if its coefficient is over the limit. That coefficient is never too low, and for up to 20 generations it's exact, rounded up to six places. | That the saved limit is the one that the instructor sent, that ten years of line breeding come to 13 generations, and what `GET /kinship` shows. |
-| The herdbook is only added to | No route changes or removes a pedigree or a record, except by deleting its game. | |
-| The truth stays hidden | Until a game is revealed after its tenth year, its pages, moves and refusals are the same whatever the true values are, once its herdbook is the same. Ending a year lets them reach the game only through the new herdbook. Only the instructor can reveal it. | That each game is dealt afresh, so one reveal says nothing of another game. |
-| Money and bulls | No bull changes owner, and no stud's cash goes below 0. A move charges its price to its own stud alone, and a refused one changes nothing. Farmers share their doses by the square of the estimate, and each bull's owner is paid $20 a dose. | The number of doses that farmers want, the fees' amounts, the yearly limits and the score. |
-| Sheets stay sealed | Sending a sheet changes nothing in a game but the sealed box. A sheet is read from there only by the function that shows it, by the rules on changes, and to settle the auction, which only the hammer and ending a year do. That function gives a sheet that isn't yet published only to its own stud's seat. | That the route passes it the caller's own seat, and that every page and refusal is the same for the others whether a stud bid or passed. Timing is neither proved nor tested. |
-| The order of sheets doesn't matter | Any two studs' sheets leave the very same game whichever comes first, and the auction is settled from the game alone. | That every bid gets its turn and the right outcome, against a plain version. A race with the hammer. |
-| An auction takes no more than it should | It publishes the sheets as they were sent. Each stud pays exactly its bids that are marked `won`, which are three at most and within its budget and its cash, and gains just those bulls. | The catalog's `paid`, and a sheet's refusals. |
-| A lot's demand is what was bid | It's worked out from his year's published sheets alone, and never from a sealed one. `bidders` is the number of those that name him, one at most for each stud, and `top_bid` is their largest amount for him. If his owner's bid there is marked `won`, he has a bidder, and a `top_bid` no lower than his `paid`. | That the catalog sends those figures, and that they're 0 and null until the hammer and in a first-come game. |
-| A late move doesn't count | A move that names a year is saved only if that's the game's current year, and whatever it buys, tests or mates is for that year. A refused one changes nothing. | That each of the four routes passes on its `year`, the order of the refusals, and retries. |
-| Games are kept apart | A game's moves and animals are read only for someone who is in it. A trainee's change only spends their own stud's cash, adds purchases, trials and matings for that stud, and replaces its sealed sheet. It buys nothing while bidding is open. Only the instructor adds people, animals or records, moves the game on or deletes it, and they can't take a stud's bulls, or any of its cash but its winning bids. They give it nothing but the bulls that it won, except by ending a year. A trainee is seated only at a stud that's made in the same change, and no change swaps a member's seat for another. | That no two trainees share a stud, and that an outsider can't tell a game from a deleted one. |
-| The debrief is fair | The animal that was passed over is shown with the higher true merit and the higher estimate, and was on offer that year: an unsold lot, one of the stud's bulls with a record, or a recorded cow that nobody mated. A mate that was passed over was within the kinship limit. | That it was the best of those, the numbers shown for both, and that no case is left out, against a plain version. That a stud which goes by the published estimates is never named. |
+The *herdbook* is a game's public list of pedigrees and milk records.
+
+**Only arrived records are used.**
+- Proved: No record is from a year that's still to come, and years pass one at a time. Any bull but
+  a founder has exactly the daughters that were ordered for him at least three years ago, in the
+  herds that were chosen.
+- Only tested: How many daughters the founders have.
+
+**Each daughter counts once.**
+- Proved: Each record is tallied once, under its own sire and herd, and keeps its lead over its
+  herdmates. The estimates list each bull who has a record once, best first, with the right `rank`
+  and `daughters`. Farmers buy by those same estimates.
+- Only tested: That the merits worked out from those tallies are right, against an exact solution.
+  A herd's `level` and the raw averages.
+
+**A herd's level doesn't matter.**
+- Proved: Adding the same amount to every record in one herd changes no bull's merit or rank.
+
+**Reliability is honest.**
+- Proved: It depends only on how many records each bull has in each herd, and not on their milk or
+  their order.
+- Checked on every call: For a bull with n records, it's from 0 to 100 × n / (n + 15), rounded up.
+  Any other figure would fail the request.
+- Only tested: That it's the sire model's own figure.
+
+**Close matings are refused.**
+- Proved: Each mated pair, and each bull's parents, are within the game's limit, which never changes.
+  That covers the catalog's bulls, and goes by the textbook's definition of kinship
+  (src/textbook.stet). A calf is entered with his mating's parents. A mating is refused as too close
+  only if its coefficient is over the limit. That coefficient is never too low, and for up to 20
+  generations it's the exact one, rounded up to six places.
+- Only tested: That ten years of line breeding come to just 13 generations.
+
+**The herdbook is only added to.**
+- Proved: No request changes or removes a pedigree or a record, except by deleting its game.
+
+**The truth stays hidden.**
+- Proved: Only the instructor can reveal a game, and only after its tenth year. Until then, no reply
+  tells more of the true values than the herdbook does. That leaves out the reply to creating a game.
+- Only tested: That chance blurs the true values in the herdbook's records. That each game is dealt
+  afresh, so one reveal says nothing of another game.
+
+**Money and bulls add up.**
+- Proved: A bull who has an owner never gets another, and no stud's cash goes below 0. A move is
+  charged to its own stud alone, and a refused one changes nothing. Farmers share their doses by the
+  square of the estimate, and each bull's owner is paid $20 a dose.
+- Only tested: The number of doses that farmers want, the fees' amounts, the yearly limits and the
+  score.
+
+**Sheets stay sealed.**
+- Proved: Sending a sheet changes nothing else in the game. Until the hammer, a stud's entry in
+  `GET /bids` is given only to that stud's trainee. Sealed sheets are opened only for that list, to
+  check a change before it's saved, and to settle the auction.
+- Only tested: That a trainee's entry holds their own sheet, and not a rival's. That everyone else
+  gets the same replies, including `has_bid`, whether a stud bid or passed.
+
+**The order of sheets doesn't matter.**
+- Proved: Two studs' sheets leave the very same game whichever comes first, so the auction ends the
+  same way.
+- Only tested: That every bid gets its turn and the right outcome, and a sheet that races the hammer.
+
+**An auction takes no more than it should.**
+- Proved: It publishes the sheets as they were sent. Each stud pays exactly its bids that are marked
+  `won`, and gains just those bulls. They're three at most, and within its budget and its cash.
+- Only tested: The catalog's `paid`, and which sheets are refused.
+
+**A lot's demand is what was bid.**
+- Proved: It comes from his year's published sheets alone, and never from a sealed one. `bidders` is
+  the number of those that name him, one at most for each stud, and `top_bid` is their largest amount
+  for him. A bull who was won has a bidder, and a `top_bid` no lower than his `paid`.
+- Only tested: That they're 0 and null until the hammer, and in a first-come game.
+
+**A late move doesn't count.**
+- Proved: A move that names a year is saved only if that's the current year, and whatever it buys,
+  tests or mates is for that year.
+- Only tested: The order of the refusals, and retries.
+
+**Games are kept apart, and each person keeps to their role.**
+- Proved: A game's moves and animals are read only for someone who is in it. A trainee is enrolled
+  with a new stud, and never gets another stud or role in that game.
+- Proved of a trainee: They spend, buy, test, mate and bid only for their own stud, and buy nothing
+  while bidding is open.
+- Proved of the instructor: They alone add people, animals or records, move the game on or delete it.
+  They can't take a stud's bulls, or any of its cash but its winning bids. Except by ending a year,
+  they give it nothing but the bulls that it won.
+- Only tested: That no two trainees share a stud, and that an outsider can't tell a game from a
+  deleted one.
+
+**The debrief sets a choice only beside a better one that was on offer.**
+- Proved: The animal that was passed over is shown with the higher true merit and the higher
+  `estimate`. In that year it was an unsold lot, one of the stud's bulls with a record, or a recorded
+  cow that nobody mated. A mate that was passed over was within the kinship limit.
+- Only tested: That it was the best of those, that the numbers shown for both are right, and that no
+  case is left out. That a stud which always takes the animal with the best `estimate` is never named.
+- Not true yet: That nobody who goes by the published estimates is named. A lot's `estimate` is his
+  dam's alone, so a stud that buys by the sires' merits can be named as misled (see REVIEWS.md).
 
 The proofs stop here:
-- They say what's never saved or shown. That a fair move is accepted, and that each route passes on
-  what it was sent and sends what was worked out, is only tested.
-- "Every saved game" means that a new server starts that way and no route can break it. It isn't
-  checked of the data that's already on a disk.
-- The hidden truth's proof (src/secrecy.stet) says nothing of timing, panics or the files on disk.
-  It covers the four functions that can open a saved world, and not the route that creates one.
-- They cover calls that return, and trust the library's sign-in and store.
+- They say what's never saved or shown. That a fair move is accepted is only tested.
+- That each route passes on what it was sent, such as a move's `year` or a game's kinship limit, and
+  replies with what was worked out, is only tested. So is that `GET /bids` asks for the caller's own
+  view.
+- A new server starts within these rules, and no request can break them. Data that's already on a
+  disk isn't checked.
+- They say nothing of a request that panics, and trust the library's sign-in and store.
+- Whether a reply's timing or the files on disk give away a true value or a sealed sheet is neither
+  proved nor tested.
 
 The rules on who may change what, and that the herdbook is only added to, are also checked at every
 change. The limit of 50 games is only checked then, and isn't proved. The limit on a member's
