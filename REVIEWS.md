@@ -62,3 +62,69 @@ All of it was on the built server.
   that was saved by cacbf57 and finished on this build.
 - The timing of `GET /bids`: 20,000 reads showed a rival no clear difference between a full sheet
   and a pass.
+
+## 2027-01-07, of 6e88a80
+
+A second look at the same code, where the review above didn't look. Its bug is still open.
+
+### Bug: a trainee who chooses dams by the published estimates is named as misled too
+
+This breaks the same rule as the bug above, but in matings. That report and README.md's "Not true
+yet" speak only of purchases.
+
+**Input.** Play a game of one stud with a kinship limit of 1, and buy bull 8. Each year, mate him to
+the top-ranked bull's best daughter, going by her record less her herd's `level` in
+`GET /estimates`. Then finish, reveal, and read `GET /debrief`. About one game in six shows it.
+
+**The right answer.** `misled` has no case whose `choice` is `dam`. No herd's feeding can move the
+figures that this breeder goes by. SPEC.md asks for "who was misled by a well-fed herd", and rule 10
+says that nobody is named for a choice that the year's estimates were in favor of.
+
+**What it did.** It named that breeder for a dam in 83 of 500 games. It also named, in 53 of 500, a
+breeder who weighs each cow as the game's genetics do: two fifths of her sire's merit, and a tenth of
+her record less her herd's level. One case of the first kind, from year 4:
+
+| | Cow 28, mated | Cow 141, passed over |
+|-|-|-|
+| Her sire's published merit | +394, ranked 1st | −170, ranked 6th |
+| Her record less her herd's level, which is the debrief's `estimate` | 2,023 | 2,306 |
+| What the two together predict for her | +360 | +163 |
+
+Judged by their calves, both breeders' dams were at least as good as those with the best `estimate`.
+A breeder who goes by that alone was never named. README.md does define a cow's `estimate` without
+her sire, so again, if the owner wants it so, then rule 10 has to say less.
+
+### Gaps for the owner to decide
+
+Each of these follows what README.md or NOTES.md says, and I saw each.
+- **A sire who was tested equally in all eight herds can count as "from well-fed herds".** With 6
+  daughters of his in each herd, and 48 of another bull's in the poorest, mating the first was named
+  in 38 of 200 games. His `feeding` was only +6 to +123 kg, which is just that game's average. Should
+  "well fed" mean better than the game's other herds?
+- **One lucky daughter can hide a trainee who really was misled.** A stud had 45 daughters of one bull
+  in the best-fed herd, 45 of another in the poorest, and one of a third, and mated the first. In 108
+  games the second was better by the records without feeding, by the estimates and in truth. In 13 of
+  those the debrief listed no case, since it looks at only one alternative.
+- **A stud can be named for passing over a bull that it bid more for.** One bid $5,175 for bull 12,
+  which was `over_budget`, and won bull 8 for $4,110. The debrief says that feeding misled it into
+  choosing 8 over 12, though its bids went by the debrief's own `estimate`. That was in 2 of 200 games.
+- **In a class of more than ten, the later studs never come first in a tie.** With 30 studs bidding
+  the same for one bull each year, studs 0 to 9 won one each. Studs 10 to 29 can never win such a tie.
+
+### What else was tried, with no bug found
+
+All of it was on the built server.
+- The `misled` lists of 200 random games, against a model made from README.md, NOTES.md and the public
+  pages. All 2,790 cases agreed, but for the pick between two equally good alternatives. A cow's true
+  merit isn't published, so I couldn't check that no dam's case is missing.
+- Reliability against the revealed truth, for some 2,800 bulls. It doesn't promise more than the
+  estimates deliver. README.md's figures of 50 and 70 hold, and both of its sample games run.
+- Half-played games saved by 001f010, 3d967a7 and 0e909b2, the last with a sealed sheet, and finished
+  on this build. Retries across the upgrade got their first replies. Going back to a build from before
+  auctions is refused, and loses nothing.
+- Writes that fail for lack of room, at three file sizes. They got 507, and a restart had just the
+  accepted moves. A kill straight after `DELETE /me`, 15 times: the games went, and the sheet counted.
+- Four line-bred games of 30 studs and about 11,000 records. The debrief took 0.02 s, and 300
+  requests for it at once were all answered. The data folder stayed under 26 MB.
+- Every page before the start, misspelled and repeated fields, limits of more than six places, and
+  signing up and enrolling by names that differ only in case, spaces or how an accent is encoded.
