@@ -94,6 +94,8 @@ Judged by their calves, both breeders' dams were at least as good as those with 
 A breeder who goes by that alone was never named. README.md does define a cow's `estimate` without
 her sire, so again, if the owner wants it so, then rule 10 has to say less.
 
+A second run, with a new script and 200 games for each breeder, named those three in 39, 19 and 0.
+
 ### Gaps for the owner to decide
 
 Each of these follows what README.md or NOTES.md says, and I saw each.
@@ -128,3 +130,9 @@ All of it was on the built server.
   requests for it at once were all answered. The data folder stayed under 26 MB.
 - Every page before the start, misspelled and repeated fields, limits of more than six places, and
   signing up and enrolling by names that differ only in case, spaces or how an accent is encoded.
+- Races for a limit: 60 new games at once gave 50, and 40 trainees enrolled at once gave 30, each with
+  their own stud. Of 30 studs after one cow, one got her, and of one stud's 16 matings, two counted.
+- Deleting a game amid bids, reads and a year's end, and an instructor who leaves while enrolling.
+- Paging through filtered records, and through games while deleting them. None was lost or repeated.
+- One keyed purchase, refused before the hammer and accepted after it, then retried across a logout,
+  a kill and a new login. The old token got 401, and the bull was paid for once.
