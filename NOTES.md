@@ -1,11 +1,5 @@
 # Notes
 
-## Open questions
-- Should the catalog show demand while bidding is open? The ticket for `bidders` and `top_bid` doesn't
-  say when a bid starts to count, and its auction cases all look after the hammer. Counting sealed
-  sheets would tell rivals what to beat, against rule 14. So until the hammer every lot shows 0 and
-  null to everyone, even to a stud that has bid for him. Live figures would need rule 14 changed.
-
 ## Rules that must always hold
 1. Published estimates use only records that have already arrived.
 2. Each daughter counts once.
@@ -52,6 +46,7 @@
   That never changes.
 - `has_bid` stays true after the hammer, until the next year starts. After the finish it's year 10's.
 - `GET /bids` has no sheets for year 0 or a year that's still to come, and `?year=11` gets 400.
+- A lot's demand waits for the hammer, even for a stud that has bid for him.
 - A budget limits only the auction, and not what the stud buys after the hammer.
 - A year ends when the instructor says so, whether or not the trainees have moved.
 - Each game is dealt at random, and can't be replayed. A herd's feeding stays the same all game.
