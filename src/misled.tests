@@ -126,6 +126,36 @@ test "a sire isn't set beside a bull that the kinship limit ruled out" {
   expect cases(play.game, play.world, 0).count(case => case.choice is :sire) == alternatives
 }
 
+// Careful buys these bulls and tests them in year 1, and mates bull 8 in year 4. Each trial is a
+// bull, a herd's place from the poorest up, and a number of daughters.
+fn mated_after(seed: Int, trials: [(Int, Int, Int)]) -> Play {
+  var play = started(seed)
+  for (id, place, daughters) in trials {
+    if not play.game.owners.has(BullId(id)) { _ = play.game.buy(0, BullId(id)) }
+    _ = play.game.order_trial(0, BullId(id), play.herds_by_feeding()[place], daughters)
+  }
+
+  play.advance_to(4)
+  _ = play.game.mate(0, BullId(8), CowId(0), play.world.herdbook)
+  play
+}
+
+// The ids of the chosen animal and the one that was passed over, in each case of this kind.
+fn Play.listed(self, choice: Choice) -> List<(Int, Int)> {
+  cases(@game, @world, base)
+    .filter(case => case.choice == choice)
+    .map(case => (case.chosen.id, case.passed_over.id))
+}
+
+test "a third bull's one lucky daughter doesn't hide a misleading sire" {
+  play = mated_after(61, [(8, 7, 45), (9, 0, 45), (10, 0, 1)])
+  [chosen, better, lucky] = play.proven_bulls(0) else panic("all three have daughters")
+  expect chosen.fair_milk() < better.fair_milk() < lucky.fair_milk()
+  expect better.estimate > max(chosen.estimate, lucky.estimate)
+  expect better.true_merit > chosen.true_merit
+  expect play.listed(:sire) == [(8, 9)]
+}
+
 // As the estimates of these records give them, in the order of `Herd.all`.
 fn herd_levels(cows: [Cow]) -> List<Int> {
   ranking = estimate.rank_bulls(cows)
