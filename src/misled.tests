@@ -228,9 +228,17 @@ fn Play.are_far_enough(self, sire: BullId, dam: CowId) -> Bool {
   kinship.of_mates(@world.herdbook, sire, dam) <= @game.kinship_limit
 }
 
-// The first of the animals that look best once feeding is taken out.
-fn fairest(animals: [Showing]) -> Showing? {
-  animals.sorted_by(animal => (animal.feeding - animal.milk, animal.id)).first()
+// The rule in its own words. It shares none of misled.stet's tests, so as not to share their slips.
+fn plain_verdict(chosen: Showing, others: [Showing]) -> Showing? {
+  if chosen.feeding <= 0 { return none }
+
+  favored = others.filter(other => other.estimate > chosen.estimate)
+  kept = favored.filter(other => {
+    other.milk < chosen.milk and other.milk - other.feeding > chosen.milk - chosen.feeding
+  })
+
+  pick = try kept.sorted_by(other => (-other.estimate, other.id)).first()
+  if pick.true_merit > chosen.true_merit { pick } else { none }
 }
 
 // A plain version of `cases`, for the year that's about to end. It sees the game as the trainees do
@@ -264,12 +272,7 @@ fn Play.misled_this_year(self) -> List<Case> {
   }
 
   choices.filter_map(((stud, choice, chosen, others)) => {
-    passed_over = try fairest(others)
-    if is_misleading(chosen, passed_over) {
-      Case { stud, year, choice, chosen, passed_over }
-    } else {
-      none
-    }
+    Case { stud, year, choice, chosen, passed_over: try plain_verdict(chosen, others) }
   })
 }
 
@@ -322,6 +325,34 @@ test "the debrief agrees with a plain version that judges each year as it ends" 
   }
 
   for choice in Choice.all { expect seen.any(case => case.choice == choice) }
+}
+
+// Each stud buys any bulls, tests them unevenly, and mates any of its own to any cow.
+fn Play.move_at_random(edit self) {
+  for stud in 0..2 {
+    for _ in 0..if @game.year <= 2 { 2 } else { 0 } {
+      unsold = @game.lots_on_sale().filter(lot => not @game.owners.has(lot.bull))
+      bull = @game.buy(stud, unsold[@rng.below(unsold.size)].bull).bull
+      _ = @game.order_trial(stud, bull, Herd.all[@rng.below(8)], 1 + @rng.below(4).pow(2))
+    }
+
+    own = @game.owners.keys().filter(bull => @game.owners.get(bull) == stud)
+    (sire, dam) = (own[@rng.below(own.size)], CowId(@rng.below(@world.herdbook.cows.size)))
+    _ = @game.mate(stud, sire, dam, @world.herdbook) catch refusal {
+      expect refusal is :too_closely_related | :already_in_calf | :not_enough_cash
+    }
+  }
+}
+
+test "whatever the studs choose, just the choices that meet the rule are listed" (seed: u32) {
+  var play = started(seed, each(0, 1)), expected = List<Case>()
+  for year in 1..=7 {
+    play.move_at_random()
+    expected += play.misled_this_year()
+    play.advance_to(year + 1)
+  }
+
+  expect cases(play.game, play.world, base) == expected
 }
 
 // Both studs go by the year's estimates alone, and test their bulls unevenly, in any herd.
