@@ -23,6 +23,7 @@
 16. An auction never takes more from a stud than its winning bids, its budget or its cash.
 17. A stud counts at most once among a lot's `bidders`, however many sheets it sends.
 18. A bull who was won at auction has at least one bidder, and a `top_bid` no lower than his `paid`.
+19. Every choice that meets README.md's rule for being misled is listed.
 
 ## Other rules
 - Anyone may sign up, and whoever creates a game is its instructor. So a stranger with many accounts
@@ -61,7 +62,7 @@
 - Animals never age out, and bulls can't be resold. A cow has at most one mating a year. A calf from
   year 10 is born in time for the score.
 - Kinship is shown to six places, rounded up.
-- In the debrief, the best alternative is the one with the highest record once feeding is taken out:
-  among that year's unsold lots, the stud's proven bulls, or the cows that nobody mated that year.
-  A mate that the kinship limit ruled out isn't one. An unsold lot is one even if the stud bid for
-  him and failed, since it could have bid for him in place of the bull that it won.
+- In the debrief, the alternatives are that year's unsold lots, the stud's proven bulls, or the cows
+  that nobody mated that year. A mate that the kinship limit ruled out isn't one. An unsold lot is one
+  even if the stud bid for him and failed, since it could have bid for him in place of the bull that
+  it won.

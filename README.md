@@ -82,10 +82,6 @@ A stud starts with $50,000. The instructor ends each year, and until then a trai
   They share them among the bulls above average, by the square of the estimate. Eight founder
   bulls, who belong to nobody, compete too.
 - **Score.** A stud's cash, plus $15 for each kg by which one of its bulls is truly above average.
-- **Misled.** The debrief lists each bull bought, and each sire or dam chosen, that came from
-  well-fed herds, looked better than the best alternative only because of that, and was truly worse.
-  That year's estimates must also have favored the alternative. Each animal's `estimate` is what
-  they made of it: a sire's merit, or else the cow's or dam's record less her herd's level.
 
 ### Auctions
 
@@ -123,6 +119,23 @@ bidders. Only a stud's last accepted sheet for the year counts, and a purchase a
 isn't a bid. While bidding is open the sheets are sealed, so everyone sees 0 and null for every lot,
 as they always do in a first-come game. The catalog has only the current year's lots, so to show a
 class the demand, bring the hammer down before you end the year.
+
+### Who was misled
+
+The debrief's `misled` judges each bull that a stud bought, and the sire and the dam of each mating.
+An animal's `milk` is a sire's daughters' average, a cow's own record or a lot's dam's, and `feeding`
+is how much of that came from their herds. Its `estimate` is a sire's merit, or else that record less
+her herd's level. Every figure is that of the choice's year, and a sire with no records isn't judged.
+
+- **Well fed.** A choice is judged only if its `feeding` is above 0.
+- **On offer.** The alternatives are that year's unsold lots, the stud's bulls with records, or the
+  recorded cows that nobody mated that year. A mate that the kinship limit ruled out isn't one.
+- **Favored.** The estimates favor an alternative if its `estimate` is higher.
+- **Passed over.** Of the favored alternatives that have less `milk` than the chosen animal, and more
+  `milk` less `feeding`, it's the one with the highest `estimate`, and the lowest id in a tie. True
+  merit has no part in that pick.
+- **Misled.** The choice is listed, once, just when that one animal's true merit is higher than the
+  chosen one's. A stud's `times_misled` counts its listed choices.
 
 ## Routes
 

@@ -1,6 +1,14 @@
 // What has to be true before the debrief names anybody. Nothing here is built.
 part of misled
 
+// Nobody is blamed for passing over an animal that they couldn't have had, or that was no better.
+// Nor is anybody blamed for a choice that the estimates were in favor of.
+spec fn is_fair(game: Game, world: World, case: Case) -> Bool {
+  was_on_offer(game, world.herdbook, case)
+    and case.chosen.true_merit < case.passed_over.true_merit
+    and case.chosen.estimate < case.passed_over.estimate
+}
+
 // The stud made this choice in that year, and could have had the other animal instead.
 spec fn was_on_offer(game: Game, book: Herdbook, case: Case) -> Bool {
   (chosen, other) = (case.chosen.id, case.passed_over.id)
@@ -40,4 +48,23 @@ spec fn was_free(game: Game, book: Herdbook, year: Int, cow: Int) -> Bool {
   book.cows.get(cow) is some(record)
     and record.recorded <= year
     and every mating in game.matings { mating.year != year or Int(mating.dam) != cow }
+}
+
+// The estimates favored it, and the chosen one led it in milk by less than in feeding.
+spec fn is_contender(other: Showing, chosen: Showing) -> Bool {
+  other.estimate > chosen.estimate and 0 < chosen.milk - other.milk < chosen.feeding - other.feeding
+}
+
+// Of the contenders on offer, it has the highest estimate, and the lowest id in a tie.
+spec fn is_best_contender(
+  pick: Showing,
+  chosen: Showing,
+  others: [Showing],
+  is_on_offer: pure fn(Int) -> Bool,
+) -> Bool {
+  is_contender(pick, chosen) and is_on_offer(pick.id) and every other in others {
+    if other != pick and is_contender(other, chosen) and is_on_offer(other.id) {
+      pick.estimate >= other.estimate and if pick.estimate == other.estimate { pick.id < other.id }
+    }
+  }
 }

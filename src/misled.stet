@@ -1,5 +1,5 @@
-// Finds the choices in which a trainee was misled by a well-fed herd. Each choice is set beside the
-// animal that they could have had instead, and that would have looked best had all herds fed alike.
+// Finds the choices in which a trainee was misled by a well-fed herd. Each choice is set beside one
+// animal that they could have had instead, which the estimates favored and feeding made look worse.
 part fairness
 
 import json { Json }
@@ -24,38 +24,79 @@ pub type Choice = purchase | sire | dam
 pub data Case { stud: StudId, year: Year, choice: Choice, chosen: Showing, passed_over: Showing }
 pub Case is Json
 
-// Its herds were well fed. It looked better than the other, wouldn't have without its feeding, and
-// was really worse. Feeding can't move the estimates, so it isn't to blame if they agreed with the
-// choice.
-fn is_misleading(chosen: Showing, passed_over: Showing) -> Bool {
+// Feeding can't move the estimates, so it isn't to blame if they agreed with the choice.
+fn Showing.is_favored_over(self, chosen: Showing) -> Bool { @estimate > chosen.estimate }
+
+// It looked worse than the chosen one, and would have looked better had they been fed alike.
+fn Showing.is_outshone_by(self, chosen: Showing) -> Bool {
+  @milk < chosen.milk and @fair_milk() > chosen.fair_milk()
+}
+
+fn Showing.outranks(self, other: Showing) -> Bool {
+  @estimate > other.estimate or (@estimate == other.estimate and @id < other.id)
+}
+
+// Returns the animal that feeding misled the stud into passing over, or none if it wasn't misled.
+// `is_on_offer` is given an id. It's asked about as few as can be, since kinship takes some work.
+fn wrongly_passed_over(
+  chosen: Showing,
+  others: [Showing],
+  is_on_offer: pure fn(Int) -> Bool,
+) -> Showing? {
+  spec was_well_fed = chosen.feeding > 0
+
   // Nobody is blamed for a good choice, or for one that feeding did nothing to flatter.
-  claim if result {
-    chosen.true_merit < passed_over.true_merit and chosen.feeding > passed_over.feeding
+  claim if result is some(pick) {
+    was_well_fed and chosen.true_merit < pick.true_merit and chosen.feeding > pick.feeding
   }
 
-  chosen.feeding > 0
-    and chosen.milk > passed_over.milk
-    and chosen.fair_milk() < passed_over.fair_milk()
-    and chosen.estimate < passed_over.estimate
-    and chosen.true_merit < passed_over.true_merit
+  claim if result is some(pick) {
+    is_on_offer(pick.id) and any other in others { other == pick and is_contender(other, chosen) }
+  }
+
+  // One animal settles it, so no other can hide a case or make one.
+  claim every pick in others {
+    if is_best_contender(pick, chosen, others, is_on_offer) {
+      result == if was_well_fed and pick.true_merit > chosen.true_merit { pick } else { none }
+    }
+  }
+
+  if chosen.feeding <= 0 { return none }
+
+  var best: Showing? = none
+  for at, other in others {
+    invariant if best is some(leader) {
+      is_on_offer(leader.id)
+        and any each in others[..at] { each == leader and is_contender(each, chosen) }
+    }
+
+    invariant every each in others[..at] {
+      if is_contender(each, chosen) and is_on_offer(each.id) {
+        best is some(leader) and not each.outranks(leader)
+      }
+    }
+
+    if best is some(leader) and not other.outranks(leader) { continue }
+    if other.is_favored_over(chosen) and other.is_outshone_by(chosen) and is_on_offer(other.id) {
+      best = other
+    }
+  }
+
+  pick = try best
+  if pick.true_merit > chosen.true_merit { pick } else { none }
 }
 
 // The cases come in order of year. Their true merits are relative to `base`.
 pub fn cases(game: Game, world: World, base: Int) -> List<Case> {
-  // Nobody is blamed for passing over an animal that they couldn't have had, or that was no better.
-  claim every case in result { was_on_offer(game, world.herdbook, case) }
-  claim every case in result { case.chosen.true_merit < case.passed_over.true_merit }
+  claim every case in result { is_fair(game, world, case) }
 
-  // Nor is anybody blamed for a choice that the estimates were in favor of.
-  claim every case in result { case.chosen.estimate < case.passed_over.estimate }
-
-  var choices = List<Case>()
+  var found = List<Case>()
   for year in 1..=game.year {
     view = YearView { game, world, base, year, published: published_in(year, world.herdbook) }
-    choices += view.purchases() + view.sires() + view.dams()
+    found += view.purchases() + view.sires() + view.dams()
   }
 
-  choices.filter(case => is_misleading(case.chosen, case.passed_over))
+  found
 }
 
 // One year's estimates. `levels` is in the order of `Herd.all`.
@@ -80,34 +121,28 @@ type YearView { game: read Game, world: read World, base: Int, year: Year, publi
 
 // The alternatives are the lots that nobody bought.
 fn YearView.purchases(self) -> List<Case> {
-  claim every case in result { was_on_offer(@game, @world.herdbook, case) }
+  claim every case in result { is_fair(@game, @world, case) }
 
   lots = @game.lots.filter(lot => lot.year == @year)
   unsold = lots.filter(lot => not @game.owners.has(lot.bull)).map(lot => @lot_showing(lot))
-  lots.filter_map(lot => Case {
-    stud: try @game.owners.get(lot.bull),
-    year: @year,
-    choice: :purchase,
-    chosen: @lot_showing(lot),
-    passed_over: try unsold.max_by(other => other.fair_milk()),
+  lots.filter_map(lot => {
+    (stud, chosen) = (try @game.owners.get(lot.bull), @lot_showing(lot))
+    passed_over = try wrongly_passed_over(chosen, unsold, _ => true)
+    Case { stud, year: @year, choice: :purchase, chosen, passed_over }
   })
 }
 
 // The alternatives are the stud's bulls who had daughters, and were far enough from the dam. A sire
 // who had none yet had no records to mislead anyone.
 fn YearView.sires(self) -> List<Case> {
-  claim every case in result { was_on_offer(@game, @world.herdbook, case) }
+  claim every case in result { is_fair(@game, @world, case) }
 
   families = @world.herdbook.cows.filter(cow => cow.recorded <= @year).group_by(cow => cow.sire)
   @game.matings.filter(mating => mating.year == @year).filter_map(mating => {
+    chosen = @sire_showing(mating.sire, try families.get(mating.sire))
     others = @possible_sires(mating, families)
-    Case {
-      stud: mating.stud,
-      year: @year,
-      choice: :sire,
-      chosen: @sire_showing(mating.sire, try families.get(mating.sire)),
-      passed_over: try others.max_by(other => other.fair_milk()),
-    }
+    passed_over = try wrongly_passed_over(chosen, others, _ => true)
+    Case { stud: mating.stud, year: @year, choice: :sire, chosen, passed_over }
   })
 }
 
@@ -134,7 +169,7 @@ fn YearView.possible_sires(
 // The alternatives are the cows that nobody mated that year, and that were far enough from the
 // sire.
 fn YearView.dams(self) -> List<Case> {
-  claim every case in result { was_on_offer(@game, @world.herdbook, case) }
+  claim every case in result { is_fair(@game, @world, case) }
 
   matings = @game.matings.filter(mating => mating.year == @year)
   taken = Set.of(matings.map(mating => mating.dam))
@@ -145,14 +180,17 @@ fn YearView.dams(self) -> List<Case> {
     if cow.recorded <= @year and not taken.has(CowId(at)) { free.push(@cow_showing(CowId(at))) }
   }
 
-  // With the best first, each mating needs the kinship of only a few.
-  free.sort_by_int(cow => -cow.fair_milk())
-  matings.filter_map(mating => Case {
-    stud: mating.stud,
-    year: @year,
-    choice: :dam,
-    chosen: @cow_showing(mating.dam),
-    passed_over: try free.first_where(cow => @may_mate(mating.sire, CowId(cow.id))),
+  matings.filter_map(mating => {
+    chosen = @cow_showing(mating.dam)
+    passed_over = try wrongly_passed_over(chosen, free, id => @may_mate(mating.sire, CowId(id)))
+    prove was_free(@game, @world.herdbook, @year, passed_over.id)
+    prove kinship.is_within(
+      @world.herdbook,
+      mating.sire,
+      CowId(passed_over.id),
+      @game.kinship_limit,
+    )
+    Case { stud: mating.stud, year: @year, choice: :dam, chosen, passed_over }
   })
 }
 
@@ -175,6 +213,8 @@ fn YearView.sire_showing(self, id: BullId, daughters: [Cow]) -> Showing {
 }
 
 fn YearView.cow_showing(self, id: CowId) -> Showing {
+  claim result.id == Int(id)
+
   cow = @world.herdbook.cow(id)
   @showing(:cow(id), [cow], @published.of_cow(cow))
 }

@@ -1,5 +1,23 @@
 import random
 
+// An animal's milk, feeding, estimate and true merit.
+fn with_figures(id: Int, figures: [Int; 4]) -> Showing {
+  Showing {
+    id,
+    milk: figures[0],
+    feeding: figures[1],
+    estimate: figures[2],
+    true_merit: figures[3],
+  }
+}
+
+// The id of the animal that was passed over, if the choice is listed.
+fn verdict(chosen: Showing, others: [Showing]) -> Int? {
+  wrongly_passed_over(chosen, others, _ => true)?.id
+}
+
+fn is_misleading(chosen: Showing, other: Showing) -> Bool { verdict(chosen, [other]) is not none }
+
 test "a choice is misled only if feeding made all of its lead, and it was really worse" {
   other = Showing { id: 1, milk: 9000, feeding: 0, estimate: 0, true_merit: 0 }
   flattered = Showing { id: 2, milk: 10_500, feeding: 1501, estimate: -1, true_merit: -1 }
@@ -14,6 +32,19 @@ test "a choice is misled only if feeding made all of its lead, and it was really
 
   // An average herd isn't a well-fed one, however poor the other is.
   expect not is_misleading(Showing { ..flattered, feeding: 0 }, Showing { ..other, feeding: -2000 })
+}
+
+test "the highest estimate is the one passed over, then the lowest id, whatever the truth" {
+  (f, g) = (with_figures(8, [10_900, 2000, -60, -50]), with_figures(9, [7200, -2000, 120, 150]))
+  (estimated, true_merit, expected): (Int, Int, Int?) =
+    each((55, -100, 9), (55, 300, 9), (120, -100, 9), (121, -100, none), (121, 300, 10))
+  h = with_figures(10, [8000, -2000, estimated, true_merit])
+  expect verdict(f, [f, g, h]) == expected and verdict(f, [h, g, f]) == expected
+}
+
+test "an animal that feeding didn't hide isn't the pick, however high its estimate" {
+  (f, g) = (with_figures(8, [10_900, 2000, -60, -50]), with_figures(9, [7200, -2000, 120, 150]))
+  expect verdict(f, [g, with_figures(10, [each(6900, 10_900), -2000, 500, each(-100, 300)])]) == 9
 }
 
 type Play { game: Game, world: World, rng: random.Rng }
@@ -172,17 +203,18 @@ test "a misleading dam is set beside the best cow that could have been used inst
     unrelated = List
       .filled_by(book.cows.size, at => CowId(at))
       .filter(id => kinship.of_mates(book, sire, id) == 0)
+    levels = herd_levels(book.cows)
     dam = unrelated.max_by(id => book.cow(id).milk) else panic("most cows are unrelated")
-    best =
-      unrelated.max_by(id => play.fair_milk(book.cow(id))) else panic("most cows are unrelated")
+    best = unrelated
+        .filter(id => id == dam or play.fair_milk(book.cow(id)) > play.fair_milk(book.cow(dam)))
+        .max_by(id => book.cow(id).milk - levels[Int(book.cow(id).herd)])
+      else panic("the dam is among them")
     _ = play.game.mate(1, sire, dam, book)
     play.advance_to(5)  // Later records make no difference.
 
     dams = cases(play.game, play.world, 0).filter(case => case.choice is :dam)
     was_worse = play.world.true_merit(:cow(dam)) < play.world.true_merit(:cow(best))
-    (levels, chosen, other) = (herd_levels(book.cows), book.cow(dam), book.cow(best))
-    was_warned = chosen.milk - levels[Int(chosen.herd)] < other.milk - levels[Int(other.herd)]
-    expected: List<(Int, Int)> = if was_worse and was_warned { [(Int(dam), Int(best))] } else { [] }
+    expected: List<(Int, Int)> = if was_worse { [(Int(dam), Int(best))] } else { [] }
     expect dams.map(case => (case.chosen.id, case.passed_over.id)) == expected
     found += dams.size
   }
