@@ -187,6 +187,33 @@ test "a third bull's one lucky daughter doesn't hide a misleading sire" {
   expect play.listed(:sire) == [(8, 9)]
 }
 
+fn Play.top_ranked(self) -> BullId { estimate.rank_bulls(@world.herdbook.cows)[0].bull }
+
+test "buying the best son of the top-ranked sire isn't being misled" {
+  var play = started(12)
+  sons =
+    play.game.lots.filter(lot => play.world.herdbook.parents(lot.bull).sire == play.top_ranked())
+  best = sons.max_by(lot => play.shown_lot(lot).estimate) else panic("he has a son on sale")
+  _ = play.game.buy(0, best.bull)
+  expect play.listed(:purchase) == []
+}
+
+test "mating the top-ranked bull's best daughter isn't being misled, even if he's later overtaken" {
+  var play = started(66)
+  (book, top) = (play.world.herdbook, play.top_ranked())
+  daughters = play.shown_cows().filter(cow => book.cows[cow.id].sire == top)
+  best = daughters.max_by(cow => cow.estimate) else panic("he has daughters")
+  _ = play.game.buy(0, BullId(8))
+  _ = play.game.mate(0, BullId(8), CowId(best.id), book)
+  expect is_misleading(best, play.shown_cows()[36])  // but for their sires
+  expect play.listed(:dam) == []
+
+  play.advance_to(11)
+  ranking = estimate.rank_bulls(play.world.herdbook.cows).map(ranked => ranked.bull)
+  expect ranking.last_where(bull => bull == top or bull == book.cows[36].sire) == top
+  expect play.listed(:dam) == []
+}
+
 // As the estimates of these records give them, in the order of `Herd.all`.
 fn herd_levels(cows: [Cow]) -> List<Int> {
   ranking = estimate.rank_bulls(cows)
