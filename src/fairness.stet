@@ -2,11 +2,12 @@
 part of misled
 
 // Nobody is blamed for passing over an animal that they couldn't have had, or that was no better.
-// Nor is anybody blamed for a choice that the estimates were in favor of.
+// Nor for one that was behind their choice in its estimate, or anywhere in its published pedigree.
 spec fn is_fair(game: Game, world: World, case: Case) -> Bool {
   was_on_offer(game, world.herdbook, case)
     and case.chosen.true_merit < case.passed_over.true_merit
     and case.chosen.estimate < case.passed_over.estimate
+    and was_as_well_bred(world.herdbook, case)
 }
 
 // The stud made this choice in that year, and could have had the other animal instead.
@@ -48,6 +49,32 @@ spec fn was_free(game: Game, book: Herdbook, year: Int, cow: Int) -> Bool {
   book.cows.get(cow) is some(record)
     and record.recorded <= year
     and every mating in game.matings { mating.year != year or Int(mating.dam) != cow }
+}
+
+spec fn was_as_well_bred(book: Herdbook, case: Case) -> Bool {
+  match case.choice {
+    :purchase => book.bulls.get(case.chosen.id)?.parents is some(chosen)
+      and book.bulls.get(case.passed_over.id)?.parents is some(other)
+      and was_rated_as_high(book, case.year, other.sire, chosen.sire)
+      and was_rated_as_high(book, case.year, book.cow(other.dam).sire, book.cow(chosen.dam).sire)
+    :sire => true
+    :dam => book.cows.get(case.chosen.id) is some(chosen)
+      and book.cows.get(case.passed_over.id) is some(other)
+      and was_rated_as_high(book, case.year, other.sire, chosen.sire)
+  }
+}
+
+spec fn was_rated_as_high(book: Herdbook, year: Year, bull: BullId, rival: BullId) -> Bool {
+  merit_in(year, book, bull) is some(merit)
+    and merit_in(year, book, rival) is some(rivals)
+    and merit >= rivals
+}
+
+// As the estimates gave it in that year, or none if he wasn't ranked.
+spec fn merit_in(year: Year, book: Herdbook, bull: BullId) -> Int? {
+  opaque
+  ranking = estimate.rank_bulls(book.cows.filter(cow => cow.recorded <= year))
+  ranking.last_where(ranked => ranked.bull == bull)?.merit
 }
 
 // The estimates favored it, and the chosen one led it in milk by less than in feeding.

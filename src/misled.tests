@@ -283,6 +283,22 @@ fn Play.proven_bulls(self, stud: StudId) -> List<Showing> {
   })
 }
 
+fn Play.merits(self) -> Map<BullId, Int> {
+  Map.of(estimate.rank_bulls(@world.herdbook.cows), ranked => (ranked.bull, ranked.merit))
+}
+
+// The merits of the bulls behind an animal that count in this kind of choice, its sire's first.
+fn Play.pedigree(self, choice: Choice, id: Int, merits: Map<BullId, Int>) -> List<Int> {
+  book = @world.herdbook
+  bulls: List<BullId> = match choice {
+    :purchase => [book.parents(BullId(id)).sire, book.cow(book.parents(BullId(id)).dam).sire]
+    :sire => []
+    :dam => [book.cows[id].sire]
+  }
+
+  bulls.map(bull => merits.get(bull) else panic("he has daughters"))
+}
+
 fn Play.are_far_enough(self, sire: BullId, dam: CowId) -> Bool {
   kinship.of_mates(@world.herdbook, sire, dam) <= @game.kinship_limit
 }
@@ -414,16 +430,32 @@ test "whatever the studs choose, just the choices that meet the rule are listed"
   expect cases(play.game, play.world, base) == expected
 }
 
+// How much a trainee makes of an animal's estimate, its sire's merit and its dam's sire's.
+type Weights = [u8; 3]
+
+// Is lowest for the animal that they like best. The estimate settles a tie.
+fn preference(weights: Weights, estimated: Int, pedigree: [Int]) -> (Int, Int) {
+  var index = weights[0] * estimated
+  for at, merit in pedigree { index += weights[at + 1] * merit }
+  (-index, -estimated)
+}
+
 // Both studs go by the year's estimates alone, and test their bulls unevenly, in any herd.
-fn Play.follow_estimates(edit self) {
-  ranking = estimate.rank_bulls(@world.herdbook.cows)
-  best_cows = @shown_cows().sorted_by(cow => -cow.estimate)
-  best_lots = @game.lots_on_sale().sorted_by(lot => -@shown_lot(lot).estimate)
+fn Play.follow_estimates(edit self, weights: Weights) {
+  (ranking, merits) = (estimate.rank_bulls(@world.herdbook.cows), @merits())
+  best_cows = @shown_cows().sorted_by(cow => {
+    preference(weights, cow.estimate, @pedigree(:dam, cow.id, merits))
+  })
+
+  best_lots = @game.lots_on_sale().map(lot => @shown_lot(lot)).sorted_by(lot => {
+    preference(weights, lot.estimate, @pedigree(:purchase, lot.id, merits))
+  })
+
   for stud in 0..2 {
     if @game.year <= 2 {
       for lot in best_lots[2 * stud..2 * stud + 2] {
-        _ = @game.buy(stud, lot.bull)
-        _ = @game.order_trial(stud, lot.bull, Herd.all[@rng.below(8)], 1 + @rng.below(5).pow(2))
+        bull = @game.buy(stud, BullId(lot.id)).bull
+        _ = @game.order_trial(stud, bull, Herd.all[@rng.below(8)], 1 + @rng.below(5).pow(2))
       }
     }
 
@@ -434,10 +466,11 @@ fn Play.follow_estimates(edit self) {
 }
 
 // The estimates are the same however the herds are fed, so feeding can't mislead through them.
-test "nobody who goes by the published estimates is named as misled" (seed: u32) {
+test "nobody who goes by the published estimates is named as misled" (seed: u32, drawn: Weights) {
+  weights: Weights = each([1, 0, 0], [0, 1, 0], [0, 0, 1], drawn)
   var play = started(seed, each(0.0625, 1))
   for year in 1..=10 {
-    play.follow_estimates()
+    play.follow_estimates(weights)
     play.advance_to(year + 1)
   }
 
