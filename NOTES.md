@@ -12,7 +12,9 @@
    their own stud, which was made for them.
 8. No pedigree or milk record is changed or removed while its game exists.
 9. The debrief sets a choice only beside an animal that the stud could have had instead.
-10. Nobody is named as misled for a choice that the year's estimates were in favor of.
+10. Nobody is named as misled for passing over an animal that was behind their choice on any of that
+    year's figures that README.md's rule compares: its `estimate`, a cow's or a lot's sire's merit, or
+    a lot's dam's sire's.
 11. A bull's reliability depends only on how many arrived records each bull has in each herd, and
     never on the milk.
 12. The reliability of a bull with n records is never below 0, or above 100 × n / (n + 15) rounded

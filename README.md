@@ -130,7 +130,10 @@ her herd's level. Every figure is that of the choice's year, and a sire with no 
 - **Well fed.** A choice is judged only if its `feeding` is above 0.
 - **On offer.** The alternatives are that year's unsold lots, the stud's bulls with records, or the
   recorded cows that nobody mated that year. A mate that the kinship limit ruled out isn't one.
-- **Favored.** The estimates favor an alternative if its `estimate` is higher.
+- **Favored.** The estimates favor an alternative if its `estimate` is higher and its published
+  pedigree is no worse. A cow's sire's merit must be at least that of the chosen cow's sire. For a
+  lot, that goes for both his sire and his dam's sire, each against the chosen lot's. A sire is judged
+  by his own merit alone.
 - **Passed over.** Of the favored alternatives that have less `milk` than the chosen animal, and more
   `milk` less `feeding`, it's the one with the highest `estimate`, and the lowest id in a tie. True
   merit has no part in that pick.
@@ -274,8 +277,6 @@ The *herdbook* is a game's public list of pedigrees and milk records.
   cow that nobody mated. A mate that was passed over was within the kinship limit.
 - Only tested: That it was the best of those, that the numbers shown for both are right, and that no
   case is left out. That a stud which always takes the animal with the best `estimate` is never named.
-- Not true yet: That nobody who goes by the published estimates is named. A lot's `estimate` is his
-  dam's alone, so a stud that buys by the sires' merits can be named as misled (see REVIEWS.md).
 
 The proofs stop here:
 - They say what's never saved or shown. That a fair move is accepted is only tested.

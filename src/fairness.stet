@@ -77,21 +77,30 @@ spec fn merit_in(year: Year, book: Herdbook, bull: BullId) -> Int? {
   ranking.last_where(ranked => ranked.bull == bull)?.merit
 }
 
+spec fn has_her_sires_merit(book: Herdbook, year: Year, cow: Candidate) -> Bool {
+  book.cows.get(cow.shown.id) is some(record)
+    and merit_in(year, book, record.sire) == cow.sire_merit
+}
+
 // The estimates favored it, and the chosen one led it in milk by less than in feeding.
-spec fn is_contender(other: Showing, chosen: Showing) -> Bool {
-  other.estimate > chosen.estimate and 0 < chosen.milk - other.milk < chosen.feeding - other.feeding
+spec fn is_contender(other: Candidate, chosen: Candidate) -> Bool {
+  other.shown.estimate > chosen.shown.estimate
+    and other.sire_merit >= chosen.sire_merit
+    and other.dams_sire_merit >= chosen.dams_sire_merit
+    and 0 < chosen.shown.milk - other.shown.milk < chosen.shown.feeding - other.shown.feeding
 }
 
 // Of the contenders on offer, it has the highest estimate, and the lowest id in a tie.
 spec fn is_best_contender(
-  pick: Showing,
-  chosen: Showing,
-  others: [Showing],
+  pick: Candidate,
+  chosen: Candidate,
+  others: [Candidate],
   is_on_offer: pure fn(Int) -> Bool,
 ) -> Bool {
-  is_contender(pick, chosen) and is_on_offer(pick.id) and every other in others {
-    if other != pick and is_contender(other, chosen) and is_on_offer(other.id) {
-      pick.estimate >= other.estimate and if pick.estimate == other.estimate { pick.id < other.id }
+  is_contender(pick, chosen) and is_on_offer(pick.shown.id) and every other in others {
+    if other != pick and is_contender(other, chosen) and is_on_offer(other.shown.id) {
+      pick.shown.estimate >= other.shown.estimate
+        and if pick.shown.estimate == other.shown.estimate { pick.shown.id < other.shown.id }
     }
   }
 }

@@ -24,8 +24,17 @@ pub type Choice = purchase | sire | dam
 pub data Case { stud: StudId, year: Year, choice: Choice, chosen: Showing, passed_over: Showing }
 pub Case is Json
 
-// Feeding can't move the estimates, so it isn't to blame if they agreed with the choice.
-fn Showing.is_favored_over(self, chosen: Showing) -> Bool { @estimate > chosen.estimate }
+// An animal that a stud chose or might have, with the merits that the year's estimates gave the
+// bulls behind it. Both count for a lot, the first for a cow, and neither for a sire. One that
+// doesn't count is left at 0 for all.
+data Candidate { shown: Showing, sire_merit: Int = 0, dams_sire_merit: Int = 0 }
+
+// Feeding can't move the published figures, so it isn't to blame if any of them led to the choice.
+fn Candidate.is_favored_over(self, chosen: Candidate) -> Bool {
+  @shown.estimate > chosen.shown.estimate
+    and @sire_merit >= chosen.sire_merit
+    and @dams_sire_merit >= chosen.dams_sire_merit
+}
 
 // It looked worse than the chosen one, and would have looked better had they been fed alike.
 fn Showing.is_outshone_by(self, chosen: Showing) -> Bool {
@@ -39,51 +48,61 @@ fn Showing.outranks(self, other: Showing) -> Bool {
 // Returns the animal that feeding misled the stud into passing over, or none if it wasn't misled.
 // `is_on_offer` is given an id. It's asked about as few as can be, since kinship takes some work.
 fn wrongly_passed_over(
-  chosen: Showing,
-  others: [Showing],
+  chosen: Candidate,
+  others: [Candidate],
   is_on_offer: pure fn(Int) -> Bool,
 ) -> Showing? {
-  spec was_well_fed = chosen.feeding > 0
+  spec was_well_fed = chosen.shown.feeding > 0
 
   // Nobody is blamed for a good choice, or for one that feeding did nothing to flatter.
   claim if result is some(pick) {
-    was_well_fed and chosen.true_merit < pick.true_merit and chosen.feeding > pick.feeding
+    was_well_fed
+      and chosen.shown.true_merit < pick.true_merit
+      and chosen.shown.feeding > pick.feeding
   }
 
   claim if result is some(pick) {
-    is_on_offer(pick.id) and any other in others { other == pick and is_contender(other, chosen) }
+    is_on_offer(pick.id)
+      and any other in others { other.shown == pick and is_contender(other, chosen) }
   }
 
   // One animal settles it, so no other can hide a case or make one.
   claim every pick in others {
     if is_best_contender(pick, chosen, others, is_on_offer) {
-      result == if was_well_fed and pick.true_merit > chosen.true_merit { pick } else { none }
+      result
+        == if was_well_fed and pick.shown.true_merit > chosen.shown.true_merit {
+          pick.shown
+        } else {
+          none
+        }
     }
   }
 
-  if chosen.feeding <= 0 { return none }
+  if chosen.shown.feeding <= 0 { return none }
 
   var best: Showing? = none
   for at, other in others {
     invariant if best is some(leader) {
       is_on_offer(leader.id)
-        and any each in others[..at] { each == leader and is_contender(each, chosen) }
+        and any each in others[..at] { each.shown == leader and is_contender(each, chosen) }
     }
 
     invariant every each in others[..at] {
-      if is_contender(each, chosen) and is_on_offer(each.id) {
-        best is some(leader) and not each.outranks(leader)
+      if is_contender(each, chosen) and is_on_offer(each.shown.id) {
+        best is some(leader) and not each.shown.outranks(leader)
       }
     }
 
-    if best is some(leader) and not other.outranks(leader) { continue }
-    if other.is_favored_over(chosen) and other.is_outshone_by(chosen) and is_on_offer(other.id) {
-      best = other
+    if best is some(leader) and not other.shown.outranks(leader) { continue }
+    if other.is_favored_over(chosen)
+        and other.shown.is_outshone_by(chosen.shown)
+        and is_on_offer(other.shown.id) {
+      best = other.shown
     }
   }
 
   pick = try best
-  if pick.true_merit > chosen.true_merit { pick } else { none }
+  if pick.true_merit > chosen.shown.true_merit { pick } else { none }
 }
 
 // The cases come in order of year. Their true merits are relative to `base`.
@@ -103,6 +122,8 @@ pub fn cases(game: Game, world: World, base: Int) -> List<Case> {
 data Published { merits: Map<BullId, Int>, levels: List<Int> }
 
 fn published_in(year: Year, book: Herdbook) -> Published {
+  claim every bull, merit in result.merits { merit_in(year, book, bull) == merit }
+
   cows = book.cows.filter(cow => cow.recorded <= year)
   ranking = estimate.rank_bulls(cows)
   Published {
@@ -114,21 +135,26 @@ fn published_in(year: Year, book: Herdbook) -> Published {
   }
 }
 
+fn Published.of_bull(self, id: BullId) -> Int {
+  @merits.get(id) else panic("a bull with daughters is ranked")
+}
+
 fn Published.of_cow(self, cow: Cow) -> Int { cow.milk - @levels[Int(cow.herd)] }
 
 // One year's choices, judged by the records that had arrived by then.
 type YearView { game: read Game, world: read World, base: Int, year: Year, published: Published }
+  claim every bull, merit in @published.merits { merit_in(@year, @world.herdbook, bull) == merit }
 
 // The alternatives are the lots that nobody bought.
 fn YearView.purchases(self) -> List<Case> {
   claim every case in result { is_fair(@game, @world, case) }
 
   lots = @game.lots.filter(lot => lot.year == @year)
-  unsold = lots.filter(lot => not @game.owners.has(lot.bull)).map(lot => @lot_showing(lot))
+  unsold = lots.filter(lot => not @game.owners.has(lot.bull)).map(lot => @lot_candidate(lot))
   lots.filter_map(lot => {
-    (stud, chosen) = (try @game.owners.get(lot.bull), @lot_showing(lot))
+    (stud, chosen) = (try @game.owners.get(lot.bull), @lot_candidate(lot))
     passed_over = try wrongly_passed_over(chosen, unsold, _ => true)
-    Case { stud, year: @year, choice: :purchase, chosen, passed_over }
+    Case { stud, year: @year, choice: :purchase, chosen: chosen.shown, passed_over }
   })
 }
 
@@ -139,10 +165,10 @@ fn YearView.sires(self) -> List<Case> {
 
   families = @world.herdbook.cows.filter(cow => cow.recorded <= @year).group_by(cow => cow.sire)
   @game.matings.filter(mating => mating.year == @year).filter_map(mating => {
-    chosen = @sire_showing(mating.sire, try families.get(mating.sire))
+    chosen = @sire_candidate(mating.sire, try families.get(mating.sire))
     others = @possible_sires(mating, families)
     passed_over = try wrongly_passed_over(chosen, others, _ => true)
-    Case { stud: mating.stud, year: @year, choice: :sire, chosen, passed_over }
+    Case { stud: mating.stud, year: @year, choice: :sire, chosen: chosen.shown, passed_over }
   })
 }
 
@@ -150,16 +176,18 @@ fn YearView.possible_sires(
   self,
   mating: Mating,
   families: Map<BullId, List<Cow>>,
-) -> List<Showing> {
+) -> List<Candidate> {
   proved require every bull, _ in families {
     any cow in @world.herdbook.cows { cow.sire == bull and cow.recorded <= mating.year }
   }
 
-  claim every bull in result { could_have_sired(@game, @world.herdbook, mating, bull.id) }
+  claim every bull in result {
+    could_have_sired(@game, @world.herdbook, mating, bull.shown.id)
+  }
 
   families.filter_map((bull, daughters) => {
     if @game.owners.get(bull) == mating.stud and @may_mate(bull, mating.dam) {
-      @sire_showing(bull, daughters)
+      @sire_candidate(bull, daughters)
     } else {
       none
     }
@@ -173,15 +201,16 @@ fn YearView.dams(self) -> List<Case> {
 
   matings = @game.matings.filter(mating => mating.year == @year)
   taken = Set.of(matings.map(mating => mating.dam))
-  var free = List<Showing>()
+  var free = List<Candidate>()
   for at, cow in @world.herdbook.cows {
-    invariant every each in free { was_free(@game, @world.herdbook, @year, each.id) }
+    invariant every each in free { was_free(@game, @world.herdbook, @year, each.shown.id) }
+    invariant every each in free { has_her_sires_merit(@world.herdbook, @year, each) }
 
-    if cow.recorded <= @year and not taken.has(CowId(at)) { free.push(@cow_showing(CowId(at))) }
+    if cow.recorded <= @year and not taken.has(CowId(at)) { free.push(@cow_candidate(CowId(at))) }
   }
 
   matings.filter_map(mating => {
-    chosen = @cow_showing(mating.dam)
+    chosen = @cow_candidate(mating.dam)
     passed_over = try wrongly_passed_over(chosen, free, id => @may_mate(mating.sire, CowId(id)))
     prove was_free(@game, @world.herdbook, @year, passed_over.id)
     prove kinship.is_within(
@@ -190,7 +219,7 @@ fn YearView.dams(self) -> List<Case> {
       CowId(passed_over.id),
       @game.kinship_limit,
     )
-    Case { stud: mating.stud, year: @year, choice: :dam, chosen, passed_over }
+    Case { stud: mating.stud, year: @year, choice: :dam, chosen: chosen.shown, passed_over }
   })
 }
 
@@ -202,21 +231,28 @@ fn YearView.may_mate(self, sire: BullId, dam: CowId) -> Bool {
   @game.allows_kinship(kinship.of_mates(@world.herdbook, sire, dam))
 }
 
-fn YearView.lot_showing(self, lot: Lot) -> Showing {
-  dam = @world.herdbook.cow(@world.herdbook.parents(lot.bull).dam)
-  @showing(:bull(lot.bull), [dam], @published.of_cow(dam))
+fn YearView.lot_candidate(self, lot: Lot) -> Candidate {
+  parents = @world.herdbook.parents(lot.bull)
+  dam = @world.herdbook.cow(parents.dam)
+  Candidate {
+    shown: @showing(:bull(lot.bull), [dam], @published.of_cow(dam)),
+    sire_merit: @published.of_bull(parents.sire),
+    dams_sire_merit: @published.of_bull(dam.sire),
+  }
 }
 
-fn YearView.sire_showing(self, id: BullId, daughters: [Cow]) -> Showing {
-  merit = @published.merits.get(id) else panic("a bull with daughters is ranked")
-  @showing(:bull(id), daughters, merit)
+fn YearView.sire_candidate(self, id: BullId, daughters: [Cow]) -> Candidate {
+  Candidate { shown: @showing(:bull(id), daughters, @published.of_bull(id)) }
 }
 
-fn YearView.cow_showing(self, id: CowId) -> Showing {
-  claim result.id == Int(id)
+fn YearView.cow_candidate(self, id: CowId) -> Candidate {
+  claim result.shown.id == Int(id) and has_her_sires_merit(@world.herdbook, @year, result)
 
   cow = @world.herdbook.cow(id)
-  @showing(:cow(id), [cow], @published.of_cow(cow))
+  Candidate {
+    shown: @showing(:cow(id), [cow], @published.of_cow(cow)),
+    sire_merit: @published.of_bull(cow.sire),
+  }
 }
 
 fn YearView.showing(self, animal: Animal, records: [Cow], estimated: Int) -> Showing {

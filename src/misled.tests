@@ -1,22 +1,24 @@
 import random
 
-// An animal's milk, feeding, estimate and true merit.
-fn with_figures(id: Int, figures: [Int; 4]) -> Showing {
-  Showing {
-    id,
-    milk: figures[0],
-    feeding: figures[1],
-    estimate: figures[2],
-    true_merit: figures[3],
+// An animal's milk, feeding, estimate and true merit, and the merits of its sire and dam's sire.
+fn with_figures(id: Int, figures: [Int; 4], sire: Int = 0, dams_sire: Int = 0) -> Candidate {
+  [milk, feeding, estimated, true_merit] = figures
+  Candidate {
+    shown: Showing { id, milk, feeding, estimate: estimated, true_merit },
+    sire_merit: sire,
+    dams_sire_merit: dams_sire,
   }
 }
 
 // The id of the animal that was passed over, if the choice is listed.
-fn verdict(chosen: Showing, others: [Showing]) -> Int? {
+fn verdict(chosen: Candidate, others: [Candidate]) -> Int? {
   wrongly_passed_over(chosen, others, _ => true)?.id
 }
 
-fn is_misleading(chosen: Showing, other: Showing) -> Bool { verdict(chosen, [other]) is not none }
+// For two animals whose pedigrees are alike.
+fn is_misleading(chosen: Showing, other: Showing) -> Bool {
+  verdict(Candidate { shown: chosen }, [Candidate { shown: other }]) is not none
+}
 
 test "a choice is misled only if feeding made all of its lead, and it was really worse" {
   other = Showing { id: 1, milk: 9000, feeding: 0, estimate: 0, true_merit: 0 }
@@ -45,6 +47,29 @@ test "the highest estimate is the one passed over, then the lowest id, whatever 
 test "an animal that feeding didn't hide isn't the pick, however high its estimate" {
   (f, g) = (with_figures(8, [10_900, 2000, -60, -50]), with_figures(9, [7200, -2000, 120, 150]))
   expect verdict(f, [g, with_figures(10, [each(6900, 10_900), -2000, 500, each(-100, 300)])]) == 9
+}
+
+const lot_a = with_figures(8, [11_600, 1500, 1078, -20], sire: 224, dams_sire: 303)
+const lot_b = with_figures(9, [9700, -800, 1473, 50], sire: -351, dams_sire: 303)
+
+test "a lot is favored only if his sire and his dam's sire are both no worse" {
+  (sire_merit, dams_sire_merit, expected): (Int, Int, Int?) =
+    each((-351, 303, none), (223, 303, none), (224, 303, 9), (224, 302, none), (900, 302, none))
+  expect verdict(lot_a, [Candidate { ..lot_b, sire_merit, dams_sire_merit }]) == expected
+}
+
+test "a lot with a worse pedigree neither hides a case nor makes one" {
+  (true_merit, expected): (Int, Int?) = each((10, 10), (-20, none))
+  lot_c = with_figures(10, [9000, -1400, 1300, true_merit], sire: 300, dams_sire: 303)
+  expect verdict(lot_a, [lot_b, lot_c]) == expected
+}
+
+test "a cow is passed over only if her sire is no worse, and she's on offer" {
+  d = with_figures(0, [13_000, 2000, 2023, 100], sire: 394)
+  e = with_figures(1, [11_000, -300, 2306, 200], sire: 394)
+  expect verdict(d, [e]) == 1
+  expect verdict(d, [Candidate { ..e, sire_merit: -170 }]) is none
+  expect wrongly_passed_over(d, [e], id => id != 1) is none
 }
 
 type Play { game: Game, world: World, rng: random.Rng }
@@ -230,10 +255,11 @@ test "a misleading dam is set beside the best cow that could have been used inst
     unrelated = List
       .filled_by(book.cows.size, at => CowId(at))
       .filter(id => kinship.of_mates(book, sire, id) == 0)
-    levels = herd_levels(book.cows)
+    (levels, merits) = (herd_levels(book.cows), play.merits())
     dam = unrelated.max_by(id => book.cow(id).milk) else panic("most cows are unrelated")
     best = unrelated
         .filter(id => id == dam or play.fair_milk(book.cow(id)) > play.fair_milk(book.cow(dam)))
+        .filter(id => play.pedigree(:dam, Int(id), merits) >= play.pedigree(:dam, Int(dam), merits))
         .max_by(id => book.cow(id).milk - levels[Int(book.cow(id).herd)])
       else panic("the dam is among them")
     _ = play.game.mate(1, sire, dam, book)
@@ -304,10 +330,19 @@ fn Play.are_far_enough(self, sire: BullId, dam: CowId) -> Bool {
 }
 
 // The rule in its own words. It shares none of misled.stet's tests, so as not to share their slips.
-fn plain_verdict(chosen: Showing, others: [Showing]) -> Showing? {
+fn Play.plain_verdict(self, choice: Choice, chosen: Showing, others: [Showing]) -> Showing? {
   if chosen.feeding <= 0 { return none }
 
-  favored = others.filter(other => other.estimate > chosen.estimate)
+  merits = @merits()
+  to_match = @pedigree(choice, chosen.id, merits)
+  favored = others.filter(other => {
+    for at, merit in @pedigree(choice, other.id, merits) {
+      if merit < to_match[at] { return false }
+    }
+
+    other.estimate > chosen.estimate
+  })
+
   kept = favored.filter(other => {
     other.milk < chosen.milk and other.milk - other.feeding > chosen.milk - chosen.feeding
   })
@@ -347,7 +382,7 @@ fn Play.misled_this_year(self) -> List<Case> {
   }
 
   choices.filter_map(((stud, choice, chosen, others)) => {
-    Case { stud, year, choice, chosen, passed_over: try plain_verdict(chosen, others) }
+    Case { stud, year, choice, chosen, passed_over: try @plain_verdict(choice, chosen, others) }
   })
 }
 
