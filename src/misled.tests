@@ -212,6 +212,13 @@ test "a third bull's one lucky daughter doesn't hide a misleading sire" {
   expect play.listed(:sire) == [(8, 9)]
 }
 
+test "a sire who was tested equally in all eight herds isn't well fed, though they average over 100" {
+  play = mated_after(17, List.filled_by(8, place => (8, Int(place), 6)) + [(9, 0, 48)])
+  [even, other] = play.proven_bulls(0) else panic("both have daughters")
+  expect even.feeding == 145 and is_misleading(even, other)  // had the herds averaged 0
+  expect play.listed(:sire) == []
+}
+
 fn Play.top_ranked(self) -> BullId { estimate.rank_bulls(@world.herdbook.cows)[0].bull }
 
 test "buying the best son of the top-ranked sire isn't being misled" {
