@@ -3,11 +3,15 @@ part of misled
 
 // Nobody is blamed for passing over an animal that they couldn't have had, or that was no better.
 // Nor for one that was behind their choice in its estimate, or anywhere in its published pedigree.
+// And feeding is blamed only if it was over 100 kg above this game's average, and never for a sire
+// who was tested equally in every herd.
 spec fn is_fair(game: Game, world: World, case: Case) -> Bool {
   was_on_offer(game, world.herdbook, case)
     and case.chosen.true_merit < case.passed_over.true_merit
     and case.chosen.estimate < case.passed_over.estimate
     and was_as_well_bred(world.herdbook, case)
+    and 8 * case.chosen.feeding > Herd.all.sum(herd => world.true_feeding(herd)) + 800
+    and not blames_an_even_test(world.herdbook, case)
 }
 
 // The stud made this choice in that year, and could have had the other animal instead.
@@ -80,6 +84,15 @@ spec fn merit_in(year: Year, book: Herdbook, bull: BullId) -> Int? {
 spec fn has_her_sires_merit(book: Herdbook, year: Year, cow: Candidate) -> Bool {
   book.cows.get(cow.shown.id) is some(record)
     and merit_in(year, book, record.sire) == cow.sire_merit
+}
+
+spec fn blames_an_even_test(book: Herdbook, case: Case) -> Bool {
+  arrived = book.cows.filter(cow => cow.recorded <= case.year)
+  case.choice is :sire and are_spread_evenly(arrived.filter(cow => Int(cow.sire) == case.chosen.id))
+}
+
+spec fn are_spread_evenly(cows: [Cow]) -> Bool {
+  every herd: Herd { 8 * cows.count(cow => cow.herd == herd) == cows.size }
 }
 
 // The estimates favored it, and the chosen one led it in milk by less than in feeding.
