@@ -26,6 +26,8 @@
 17. A stud counts at most once among a lot's `bidders`, however many sheets it sends.
 18. A bull who was won at auction has at least one bidder, and a `top_bid` no lower than his `paid`.
 19. Every choice that meets README.md's rule for being misled is listed.
+20. A bull with equally many records in all eight herds, in the year of the mating, is never listed as
+    a misleading sire.
 
 ## Other rules
 - Anyone may sign up, and whoever creates a game is its instructor. So a stranger with many accounts

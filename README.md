@@ -127,7 +127,8 @@ An animal's `milk` is a sire's daughters' average, a cow's own record or a lot's
 is how much of that came from their herds. Its `estimate` is a sire's merit, or else that record less
 her herd's level. Every figure is that of the choice's year, and a sire with no records isn't judged.
 
-- **Well fed.** A choice is judged only if its `feeding` is above 0.
+- **Well fed.** A choice is judged only if its `feeding` is more than 100 kg above the exact average
+  of the game's eight herds' `feeding`.
 - **On offer.** The alternatives are that year's unsold lots, the stud's bulls with records, or the
   recorded cows that nobody mated that year. A mate that the kinship limit ruled out isn't one.
 - **Favored.** The estimates favor an alternative if its `estimate` is higher and its published

@@ -95,6 +95,28 @@ spec fn are_spread_evenly(cows: [Cow]) -> Bool {
   every herd: Herd { 8 * cows.count(cow => cow.herd == herd) == cows.size }
 }
 
+// `mean` is their average feeding, which may have been rounded up by half a kg.
+proof fn an_even_test_has_average_feeding(world: World, cows: [Cow], mean: Int) {
+  require every herd: Herd { world.true_feeding(herd) returns _ }
+  require not cows.is_empty()
+  require 2 * (mean * cows.size - cows.map(cow => world.true_feeding(cow.herd)).sum()) <= cows.size
+  claim if are_spread_evenly(cows) {
+    8 * mean <= Herd.all.sum(herd => world.true_feeding(herd)) + 4
+  }
+
+  feeding_adds_up_by_herd(world, cows)
+  prove if are_spread_evenly(cows) {
+    8 * cows.map(cow => world.true_feeding(cow.herd)).sum()
+      == cows.size * Herd.all.sum(herd => world.true_feeding(herd))
+  }
+}
+
+proof fn feeding_adds_up_by_herd(world: World, cows: [Cow]) {
+  require every herd: Herd { world.true_feeding(herd) returns _ }
+  claim cows.map(cow => world.true_feeding(cow.herd)).sum()
+    == Herd.all.sum(herd => cows.count(cow => cow.herd == herd) * world.true_feeding(herd))
+}
+
 // The estimates favored it, and the chosen one led it in milk by less than in feeding.
 spec fn is_contender(other: Candidate, chosen: Candidate) -> Bool {
   other.shown.estimate > chosen.shown.estimate

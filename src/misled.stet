@@ -29,6 +29,13 @@ pub Case is Json
 // doesn't count is left at 0 for all.
 data Candidate { shown: Showing, sire_merit: Int = 0, dams_sire_merit: Int = 0 }
 
+const well_fed_margin = 100  // kg above the herds' average
+
+// `total_feeding` is that of all the herds. It isn't divided, since their average has to be exact.
+fn Showing.is_well_fed(self, total_feeding: Int) -> Bool {
+  (@feeding - well_fed_margin) * estimate.herd_count > total_feeding
+}
+
 // Feeding can't move the published figures, so it isn't to blame if any of them led to the choice.
 fn Candidate.is_favored_over(self, chosen: Candidate) -> Bool {
   @shown.estimate > chosen.shown.estimate
@@ -50,9 +57,10 @@ fn Showing.outranks(self, other: Showing) -> Bool {
 fn wrongly_passed_over(
   chosen: Candidate,
   others: [Candidate],
+  total_feeding: Int,
   is_on_offer: pure fn(Int) -> Bool,
 ) -> Showing? {
-  spec was_well_fed = chosen.shown.feeding > 0
+  spec was_well_fed = 8 * chosen.shown.feeding > total_feeding + 800
 
   // Nobody is blamed for a good choice, or for one that feeding did nothing to flatter.
   claim if result is some(pick) {
@@ -78,7 +86,7 @@ fn wrongly_passed_over(
     }
   }
 
-  if chosen.shown.feeding <= 0 { return none }
+  if not chosen.shown.is_well_fed(total_feeding) { return none }
 
   var best: Showing? = none
   for at, other in others {
@@ -145,6 +153,8 @@ fn Published.of_cow(self, cow: Cow) -> Int { cow.milk - @levels[Int(cow.herd)] }
 type YearView { game: read Game, world: read World, base: Int, year: Year, published: Published }
   claim every bull, merit in @published.merits { merit_in(@year, @world.herdbook, bull) == merit }
 
+fn YearView.total_feeding(self) -> Int { Herd.all.sum(herd => @world.true_feeding(herd)) }
+
 // The alternatives are the lots that nobody bought.
 fn YearView.purchases(self) -> List<Case> {
   claim every case in result { is_fair(@game, @world, case) }
@@ -153,7 +163,7 @@ fn YearView.purchases(self) -> List<Case> {
   unsold = lots.filter(lot => not @game.owners.has(lot.bull)).map(lot => @lot_candidate(lot))
   lots.filter_map(lot => {
     (stud, chosen) = (try @game.owners.get(lot.bull), @lot_candidate(lot))
-    passed_over = try wrongly_passed_over(chosen, unsold, _ => true)
+    passed_over = try wrongly_passed_over(chosen, unsold, @total_feeding(), _ => true)
     Case { stud, year: @year, choice: :purchase, chosen: chosen.shown, passed_over }
   })
 }
@@ -165,9 +175,18 @@ fn YearView.sires(self) -> List<Case> {
 
   families = @world.herdbook.cows.filter(cow => cow.recorded <= @year).group_by(cow => cow.sire)
   @game.matings.filter(mating => mating.year == @year).filter_map(mating => {
-    chosen = @sire_candidate(mating.sire, try families.get(mating.sire))
+    daughters = try families.get(mating.sire)
+    chosen = @sire_candidate(mating.sire, daughters)
     others = @possible_sires(mating, families)
-    passed_over = try wrongly_passed_over(chosen, others, _ => true)
+    passed_over = try wrongly_passed_over(chosen, others, @total_feeding(), _ => true)
+    prove daughters == @world.herdbook.cows
+      .filter(cow => cow.recorded <= @year)
+      .filter(cow => cow.sire == mating.sire)
+    prove daughters == @world.herdbook.cows
+      .filter(cow => cow.recorded <= @year)
+      .filter(cow => Int(cow.sire) == chosen.shown.id)
+    proof an_even_test_has_average_feeding(@world, daughters, chosen.shown.feeding)
+    prove not are_spread_evenly(daughters)
     Case { stud: mating.stud, year: @year, choice: :sire, chosen: chosen.shown, passed_over }
   })
 }
@@ -211,7 +230,12 @@ fn YearView.dams(self) -> List<Case> {
 
   matings.filter_map(mating => {
     chosen = @cow_candidate(mating.dam)
-    passed_over = try wrongly_passed_over(chosen, free, id => @may_mate(mating.sire, CowId(id)))
+    passed_over = try wrongly_passed_over(
+      chosen,
+      free,
+      @total_feeding(),
+      id => @may_mate(mating.sire, CowId(id)),
+    )
     prove was_free(@game, @world.herdbook, @year, passed_over.id)
     prove kinship.is_within(
       @world.herdbook,

@@ -11,11 +11,11 @@ fn with_figures(id: Int, figures: [Int; 4], sire: Int = 0, dams_sire: Int = 0) -
 }
 
 // The id of the animal that was passed over, if the choice is listed.
-fn verdict(chosen: Candidate, others: [Candidate]) -> Int? {
-  wrongly_passed_over(chosen, others, _ => true)?.id
+fn verdict(chosen: Candidate, others: [Candidate], total_feeding: Int = 0) -> Int? {
+  wrongly_passed_over(chosen, others, total_feeding, _ => true)?.id
 }
 
-// For two animals whose pedigrees are alike.
+// For two animals whose pedigrees are alike, in a game whose herds' feeding averages 0.
 fn is_misleading(chosen: Showing, other: Showing) -> Bool {
   verdict(Candidate { shown: chosen }, [Candidate { shown: other }]) is not none
 }
@@ -49,6 +49,21 @@ test "an animal that feeding didn't hide isn't the pick, however high its estima
   expect verdict(f, [g, with_figures(10, [each(6900, 10_900), -2000, 500, each(-100, 300)])]) == 9
 }
 
+test "well fed means more than 100 kg above the herds' exact average" {
+  (total, feeding, expected): (Int, Int, Int?) = each(
+    (620, 78, none),
+    (620, 177, none),
+    (620, 178, 9),
+    (-400, 50, none),
+    (-400, 51, 9),
+    (-900, -13, none),
+    (-900, -12, 9),
+  )
+  (f, g) =
+    (with_figures(8, [8900 + feeding, feeding, -60, -50]), with_figures(9, [7200, -2000, 120, 150]))
+  expect verdict(f, [f, g], total) == expected
+}
+
 const lot_a = with_figures(8, [11_600, 1500, 1078, -20], sire: 224, dams_sire: 303)
 const lot_b = with_figures(9, [9700, -800, 1473, 50], sire: -351, dams_sire: 303)
 
@@ -69,7 +84,7 @@ test "a cow is passed over only if her sire is no worse, and she's on offer" {
   e = with_figures(1, [11_000, -300, 2306, 200], sire: 394)
   expect verdict(d, [e]) == 1
   expect verdict(d, [Candidate { ..e, sire_merit: -170 }]) is none
-  expect wrongly_passed_over(d, [e], id => id != 1) is none
+  expect wrongly_passed_over(d, [e], 0, id => id != 1) is none
 }
 
 type Play { game: Game, world: World, rng: random.Rng }
@@ -338,7 +353,8 @@ fn Play.are_far_enough(self, sire: BullId, dam: CowId) -> Bool {
 
 // The rule in its own words. It shares none of misled.stet's tests, so as not to share their slips.
 fn Play.plain_verdict(self, choice: Choice, chosen: Showing, others: [Showing]) -> Showing? {
-  if chosen.feeding <= 0 { return none }
+  average = F64(Herd.all.sum(herd => @world.true_feeding(herd))) / 8.0
+  if F64(chosen.feeding) <= average + 100.0 { return none }
 
   merits = @merits()
   to_match = @pedigree(choice, chosen.id, merits)
