@@ -1,4 +1,6 @@
 import random
+import ./game { SaleMethod }
+import ./sheets { Bid, Dollars, Outcome, Sheet }
 
 // An animal's milk, feeding, estimate and true merit, and the merits of its sire and dam's sire.
 fn with_figures(id: Int, figures: [Int; 4], sire: Int = 0, dams_sire: Int = 0) -> Candidate {
@@ -89,8 +91,14 @@ test "a cow is passed over only if her sire is no worse, and she's on offer" {
 
 type Play { game: Game, world: World, rng: random.Rng }
 
-fn started(seed: Int, kinship_limit: kinship.Coefficient = 1) -> Play {
-  var game = Game("Spring class", kinship_limit), rng = random.new(seed), world = World(edit rng)
+fn started(
+  seed: Int,
+  kinship_limit: kinship.Coefficient = 1,
+  sale: SaleMethod = :first_come,
+) -> Play {
+  var game = Game("Spring class", kinship_limit, sale)
+  var rng = random.new(seed)
+  var world = World(edit rng)
   for name in ["Careful", "Hasty"] { _ = game.add_stud(name) }
   game.advance(0, edit world, edit rng)
   Play { game, world, rng }
@@ -259,6 +267,46 @@ test "mating the top-ranked bull's best daughter isn't being misled, even if he'
   ranking = estimate.rank_bulls(play.world.herdbook.cows).map(ranked => ranked.bull)
   expect ranking.last_where(bull => bull == top or bull == book.cows[36].sire) == top
   expect play.listed(:dam) == []
+}
+
+// Careful's sheet, after the hammer. Bull 11 asks $5,092, and misleads whoever takes him over bull
+// 13, who asks $3,513. No other lot has a higher estimate. Hasty bids $7,000 for 13, and can't pay.
+fn after_bidding(budget: Dollars, bids: [(Int, Int)]) -> Play {
+  var play = started(33, sale: :auction)
+  play.game.bid(0, Sheet {
+    budget,
+    bids: bids.map(((bull, amount)) => Bid { bull: BullId(bull), amount }),
+  })
+
+  play.game.bid(1, Sheet { budget: 0, bids: [Bid { bull: BullId(13), amount: 7000 }] })
+  play.game.hammer(1)
+  play
+}
+
+fn Play.bids_of(self, stud: StudId) -> List<Bid> {
+  @game.published_sheet(@game.year, stud)?.bids else []
+}
+
+fn Play.outcomes(self) -> List<Outcome> { @bids_of(0).filter_map(bid => bid.outcome) }
+
+test "a bull who was won isn't set beside a lot that his stud bid more for" {
+  play = after_bidding(5092, [(11, 5092), (13, each(5093, 6000))])
+  expect play.outcomes() == [:won, :over_budget]
+  expect play.listed(:purchase) == []
+}
+
+test "he is set beside one that it bid less for, whatever a rival bid" {
+  play = after_bidding(6000, [(11, 6000), (13, 3513)])
+  expect play.outcomes() == [:won, :over_budget]
+  expect play.listed(:purchase) == [(11, 13)]
+}
+
+test "a purchase after the hammer is set beside any unsold lot" {
+  bids: List<(Int, Int)> = each([(13, 6000)], [(13, 6000), (11, 5100)])
+  var play = after_bidding(5092, bids)
+  expect play.outcomes().all(outcome => outcome is :over_budget)
+  _ = play.game.buy(0, BullId(11))
+  expect play.listed(:purchase) == [(11, 13)]
 }
 
 // As the estimates of these records give them, in the order of `Herd.all`.
