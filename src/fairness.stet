@@ -1,12 +1,13 @@
 // What has to be true before the debrief names anybody. Nothing here is built.
 part of misled
 
-// Nobody is blamed for passing over an animal that they couldn't have had, or that was no better.
-// Nor for one that was behind their choice in its estimate, or anywhere in its published pedigree.
-// And feeding is blamed only if it was over 100 kg above this game's average, and never for a sire
-// who was tested equally in every herd.
+// Nobody is blamed for passing over an animal that they couldn't have had, had bid more for, or
+// that was no better. Nor for one that was behind their choice in its estimate, or anywhere in its
+// published pedigree. And feeding is blamed only if it was over 100 kg above this game's average,
+// and never for a sire who was tested equally in every herd.
 spec fn is_fair(game: Game, world: World, case: Case) -> Bool {
   was_on_offer(game, world.herdbook, case)
+    and not ignores_a_larger_bid(game, case)
     and case.chosen.true_merit < case.passed_over.true_merit
     and case.chosen.estimate < case.passed_over.estimate
     and was_as_well_bred(world.herdbook, case)
@@ -53,6 +54,19 @@ spec fn was_free(game: Game, book: Herdbook, year: Int, cow: Int) -> Bool {
   book.cows.get(cow) is some(record)
     and record.recorded <= year
     and every mating in game.matings { mating.year != year or Int(mating.dam) != cow }
+}
+
+// The stud won the chosen bull, with a sheet that offered more for the other.
+spec fn ignores_a_larger_bid(game: Game, case: Case) -> Bool {
+  case.choice is :purchase
+    and game.auctions.first_where(auction => auction.year == case.year) is some(auction)
+    and auction.sheets.get(case.stud) is some(some(sheet))
+    and (any bid in sheet.bids { Int(bid.bull) == case.chosen.id and bid.outcome == :won })
+    and any larger in sheet.bids {
+      Int(larger.bull) == case.passed_over.id and every bid in sheet.bids {
+        Int(bid.bull) != case.chosen.id or bid.amount < larger.amount
+      }
+    }
 }
 
 spec fn was_as_well_bred(book: Herdbook, case: Case) -> Bool {

@@ -432,7 +432,15 @@ fn Play.misled_this_year(self) -> List<Case> {
   unsold = lots.filter(lot => not @game.owners.has(lot.bull)).map(lot => @shown_lot(lot))
   for lot in lots {
     if @game.owners.get(lot.bull) is some(stud) {
-      choices.push((stud, :purchase, @shown_lot(lot), unsold))
+      bids = @bids_of(stud)
+      var others = copy unsold
+      if bids.first_where(bid => bid.bull == lot.bull and bid.outcome == :won) is some(won) {
+        others.retain(
+          other => bids.all(bid => Int(bid.bull) != other.id or bid.amount <= won.amount)
+        )
+      }
+
+      choices.push((stud, :purchase, @shown_lot(lot), others))
     }
   }
 
@@ -529,6 +537,29 @@ test "whatever the studs choose, just the choices that meet the rule are listed"
   var play = started(seed, each(0, 1)), expected = List<Case>()
   for year in 1..=7 {
     play.move_at_random()
+    expected += play.misled_this_year()
+    play.advance_to(year + 1)
+  }
+
+  expect cases(play.game, play.world, base) == expected
+}
+
+test "whatever the studs bid, just the purchases that meet the rule are listed" (seed: u32) {
+  var play = started(seed, sale: :auction), expected = List<Case>()
+  for year in 1..=3 {
+    for stud in 0..2 {
+      // Whole thousands, so that some amounts are equal. Most are over the budget, so any lot may
+      // win.
+      bids = play.game.lots_on_sale().map(lot => {
+        Bid { bull: lot.bull, amount: max(lot.price, 1000 * play.rng.between(6, 12)) }
+      })
+
+      play.game.bid(stud, Sheet { budget: 6000, bids: bids.first_items(play.rng.between(5, 10)) })
+    }
+
+    play.game.hammer(year)
+    unsold = play.game.lots_on_sale().filter(lot => not play.game.owners.has(lot.bull))
+    _ = play.game.buy(0, unsold[0].bull)
     expected += play.misled_this_year()
     play.advance_to(year + 1)
   }
