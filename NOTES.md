@@ -38,9 +38,6 @@
 - The stud with the most cash plus bulls wins. Bulls are valued by their true merit.
 - A mating is too close if the coefficient of kinship of sire and dam is over the limit. One exactly
   at the limit is allowed. Father and daughter are 0.25.
-- The reveal names as misled the trainees who chose an animal whose records looked good only because
-  of feeding, when the estimates favored another. It judges choices, and can't know why they were
-  made.
 - An instructor has at most 50 games, and a game at most 30 studs. The instructor can't also play.
 - A member can use 3,000 idempotency keys in a day. After that a new key gets 429, and a request
   without one still works.
@@ -66,7 +63,3 @@
 - Animals never age out, and bulls can't be resold. A cow has at most one mating a year. A calf from
   year 10 is born in time for the score.
 - Kinship is shown to six places, rounded up.
-- In the debrief, the alternatives are that year's unsold lots, the stud's proven bulls, or the cows
-  that nobody mated that year. A mate that the kinship limit ruled out isn't one. An unsold lot is one
-  even if the stud bid for him and failed, since it could have bid for him in place of the bull that
-  it won.

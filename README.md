@@ -130,7 +130,9 @@ her herd's level. Every figure is that of the choice's year, and a sire with no 
 - **Well fed.** A choice is judged only if its `feeding` is more than 100 kg above the exact average
   of the game's eight herds' `feeding`.
 - **On offer.** The alternatives are that year's unsold lots, the stud's bulls with records, or the
-  recorded cows that nobody mated that year. A mate that the kinship limit ruled out isn't one.
+  recorded cows that nobody mated that year. A mate that the kinship limit ruled out isn't one. A
+  bull won at auction isn't set beside a lot for which that stud bid a larger amount, but a purchase
+  after the hammer is set beside any unsold lot.
 - **Favored.** The estimates favor an alternative if its `estimate` is higher and its published
   pedigree is no worse. A cow's sire's merit must be at least that of the chosen cow's sire. For a
   lot, that goes for both his sire and his dam's sire, each against the chosen lot's. A sire is judged

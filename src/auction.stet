@@ -26,6 +26,13 @@ fn Game.winning_bid(self, stud: StudId, lot: Lot) -> Int? {
   (try sheet.bids.first_where(bid => bid.bull == lot.bull and bid.outcome == :won)).amount
 }
 
+// Whether the stud won the lot `than` at auction, and had bid a larger amount for this bull.
+pub fn Game.bid_more_for(self, stud: StudId, bull: BullId, than: Lot) -> Bool {
+  @winning_bid(stud, than) is some(paid)
+    and @published_sheet(than.year, stud) is some(sheet)
+    and sheet.bids.any(bid => bid.bull == bull and bid.amount > paid)
+}
+
 // How many studs bid for a lot, and the largest amount, whatever came of their bids.
 pub data Demand { bidders: Int, top_bid: Int? }
 

@@ -38,6 +38,17 @@ test "a sheet costs nothing, may be for more than the stud has, and replaces its
   expect play.game.buy(di, BullId(each(10, 0))) fails :bidding_open
 }
 
+test "a stud bid more for another bull only if the amount is larger than its winning one" {
+  var play = at_auction()
+  play.bid(bo, [(8, 3000), (9, 3001), (10, 3000)], budget: 3000)
+  play.hammer()
+  expect play.outcomes(bo, 1) == [:won, :over_budget, :over_budget]
+
+  (won, lost) = (play.game.lots[0], play.game.lots[2])
+  expect [9, 10, 11].filter(bull => play.game.bid_more_for(bo, BullId(bull), than: won)) == [9]
+  expect not play.game.bid_more_for(bo, BullId(9), than: lost)
+}
+
 test "a refused sheet leaves the earlier one standing" {
   var play = at_auction()
   play.bid(bo, [(8, 600)])

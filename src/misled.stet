@@ -155,7 +155,8 @@ type YearView { game: read Game, world: read World, base: Int, year: Year, publi
 
 fn YearView.total_feeding(self) -> Int { Herd.all.sum(herd => @world.true_feeding(herd)) }
 
-// The alternatives are the lots that nobody bought.
+// The alternatives are the lots that nobody bought. A stud that bid more for one of them than for
+// the bull it won didn't pass him over.
 fn YearView.purchases(self) -> List<Case> {
   claim every case in result { is_fair(@game, @world, case) }
 
@@ -163,8 +164,15 @@ fn YearView.purchases(self) -> List<Case> {
   unsold = lots.filter(lot => not @game.owners.has(lot.bull)).map(lot => @lot_candidate(lot))
   lots.filter_map(lot => {
     (stud, chosen) = (try @game.owners.get(lot.bull), @lot_candidate(lot))
-    passed_over = try wrongly_passed_over(chosen, unsold, @total_feeding(), _ => true)
-    Case { stud, year: @year, choice: :purchase, chosen: chosen.shown, passed_over }
+    passed_over = try wrongly_passed_over(chosen, unsold, @total_feeding(), id => {
+      not @game.bid_more_for(stud, BullId(id), than: lot)
+    })
+
+    case = Case { stud, year: @year, choice: :purchase, chosen: chosen.shown, passed_over }
+    prove was_on_offer(@game, @world.herdbook, case)
+    prove was_as_well_bred(@world.herdbook, case)
+    prove not ignores_a_larger_bid(@game, case)
+    case
   })
 }
 
