@@ -1,4 +1,6 @@
+import codec
 import random
+import sha256
 import ./game { Lot, SaleMethod }
 import ./sheets { Bid, Sheet }
 
@@ -67,6 +69,20 @@ test "the standings count each stud's misled choices" {
       bull => Int(bull.bull) == case.chosen.id and bull.true_merit == case.chosen.true_merit
     )
   }
+}
+
+// A debrief isn't saved, but is worked out from the saved game at each request. These figures are
+// from a build that didn't compare pedigrees, and so listed this purchase as passing over bull 9.
+test "a game that an earlier build revealed has the new list, and the same scores, herds and bulls" {
+  (game, world) = played(12, (game, _) => if game.year == 1 { _ = game.buy(0, BullId(14)) })
+  debrief = revealed(game, world)
+  expect debrief.misled == []
+  expect debrief.standings.map(row => (row.rank, row.stud, row.score, row.times_misled))
+    == [(1, 1, 50_000, 0), (1, 2, 50_000, 0), (3, 0, 47_045, 0)]
+
+  herds_and_bulls = json.encode(Debrief { ..debrief, standings: [] })
+  expect codec.hex(sha256.sha256(herds_and_bulls))
+    == "3b8e282d820cab4aba9c3bdaa2beeeb33344dd7a0147005a58846e6f11ccfef8"
 }
 
 test "a bull who was won is judged as if he'd been bought" {

@@ -242,6 +242,11 @@ test "a sire who was tested equally in all eight herds isn't well fed, though th
   expect play.listed(:sire) == []
 }
 
+fn Play.misleads_but_for_pedigree(self, chosen: Showing, other: Showing) -> Bool {
+  total_feeding = Herd.all.sum(herd => @world.true_feeding(herd))
+  verdict(Candidate { shown: chosen }, [Candidate { shown: other }], total_feeding) is not none
+}
+
 fn Play.top_ranked(self) -> BullId { estimate.rank_bulls(@world.herdbook.cows)[0].bull }
 
 test "buying the best son of the top-ranked sire isn't being misled" {
@@ -250,6 +255,7 @@ test "buying the best son of the top-ranked sire isn't being misled" {
     play.game.lots.filter(lot => play.world.herdbook.parents(lot.bull).sire == play.top_ranked())
   best = sons.max_by(lot => play.shown_lot(lot).estimate) else panic("he has a son on sale")
   _ = play.game.buy(0, best.bull)
+  expect play.misleads_but_for_pedigree(play.shown_lot(best), play.shown_lot(play.game.lots[1]))
   expect play.listed(:purchase) == []
 }
 
@@ -260,13 +266,32 @@ test "mating the top-ranked bull's best daughter isn't being misled, even if he'
   best = daughters.max_by(cow => cow.estimate) else panic("he has daughters")
   _ = play.game.buy(0, BullId(8))
   _ = play.game.mate(0, BullId(8), CowId(best.id), book)
-  expect is_misleading(best, play.shown_cows()[36])  // but for their sires
+  expect play.misleads_but_for_pedigree(best, play.shown_cows()[36])
   expect play.listed(:dam) == []
 
   play.advance_to(11)
   ranking = estimate.rank_bulls(play.world.herdbook.cows).map(ranked => ranked.bull)
   expect ranking.last_where(bull => bull == top or bull == book.cows[36].sire) == top
   expect play.listed(:dam) == []
+}
+
+test "each mating is a choice of its own, even of the same sire in the same year" {
+  var play = mated_after(61, [(8, 7, 45), (9, 0, 45), (10, 0, 1)])
+  _ = play.game.mate(0, BullId(8), CowId(1), play.world.herdbook)
+  expect play.listed(:sire) == [(8, 9), (8, 9)]
+}
+
+test "a cow that somebody mated that year wasn't passed over" {
+  var play = started(1)
+  for stud in 0..2 { _ = play.game.buy(stud, BullId(8 + stud)) }
+  dam = play.shown_cows().max_by(cow => cow.feeding - cow.estimate) else panic("there are cows")
+  _ = play.game.mate(0, BullId(8), CowId(dam.id), play.world.herdbook)
+  [(_, other)] = play.listed(:dam) else panic("she's a poor cow in a well-fed herd")
+
+  year = each(1, 2)
+  play.advance_to(year)
+  _ = play.game.mate(1, BullId(9), CowId(other), play.world.herdbook)
+  expect play.listed(:dam).has((dam.id, other)) == (year == 2)
 }
 
 // Careful's sheet, after the hammer. Bull 11 asks $5,092, and misleads whoever takes him over bull
