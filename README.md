@@ -297,6 +297,6 @@ change. The limit of 50 games is only checked then, and isn't proved. The limit 
 idempotency keys is only tested.
 
 The simulated genetics, races and crashes are tested too. test/run.stet plays a game of 30 studs
-and over 15,000 daughters on the built server, whose estimates have to come back within a tenth of a
-second. So do a sheet, the hammer, `GET /bids` and the catalog, when 30 studs bid on every lot for ten
-years.
+and over 15,000 daughters on the built server, whose estimates and debrief have to come back within a
+tenth of a second. So do a sheet, the hammer, `GET /bids` and the catalog, when 30 studs bid on every
+lot for ten years.

@@ -1,6 +1,6 @@
 // Plays the largest game on the built server: 30 studs, each of which makes every move that it can
-// afford. Then it times the estimates, reads every page, and checks that the game survives a kill.
-// The same class also plays the largest auction game, whose routes are timed too.
+// afford. Then it times the estimates and the debrief, reads every page, and checks that the game
+// survives a kill. The same class also plays the largest auction game, whose routes are timed too.
 import exec
 import json { Json }
 import settings
@@ -164,6 +164,10 @@ fn main() {
 
   if is_slow(instructor.time_page("estimates")) {
     panic("the estimates take over a tenth of a second")
+  }
+
+  if is_slow(instructor.time_page("debrief")) {
+    panic("the debrief takes over a tenth of a second")
   }
 
   auctioneer = play_auctions(api, trainees)
