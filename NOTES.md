@@ -1,5 +1,13 @@
 # Notes
 
+## Open questions
+- Is a sire that a stud mates twice in one year one choice or two? The ticket says that a choice is
+  listed "once". Each mating is taken as a choice of its own, since its dam decides which other sires
+  were on offer. So he can be listed twice that year, and count twice in `times_misled`.
+- Should a tie in merit go by rank? The rule asks only that the other sire's merit is "at least" as
+  high. So a trainee who takes the first-ranked of two equal sires can be named for passing over the
+  other's son or daughter, if that one has the higher `estimate`.
+
 ## Rules that must always hold
 1. Published estimates use only records that have already arrived.
 2. Each daughter counts once.

@@ -143,6 +143,9 @@ her herd's level. Every figure is that of the choice's year, and a sire with no 
 - **Misled.** The choice is listed, once, just when that one animal's true merit is higher than the
   chosen one's. A stud's `times_misled` counts its listed choices.
 
+Nobody can know why a trainee chose, so the rule has a limit. Where the published figures disagree,
+or their pick was truly no better, nobody is named.
+
 ## Routes
 
 Bodies are JSON. A refused move gets 409, with a code from src/refusal.stet. A game that you aren't
@@ -274,12 +277,21 @@ The *herdbook* is a game's public list of pedigrees and milk records.
 - Only tested: That no two trainees share a stud, and that an outsider can't tell a game from a
   deleted one.
 
-**The debrief sets a choice only beside a better one that was on offer.**
+**The debrief names nobody unfairly.**
 - Proved: The animal that was passed over is shown with the higher true merit and the higher
-  `estimate`. In that year it was an unsold lot, one of the stud's bulls with a record, or a recorded
-  cow that nobody mated. A mate that was passed over was within the kinship limit.
-- Only tested: That it was the best of those, that the numbers shown for both are right, and that no
-  case is left out. That a stud which always takes the animal with the best `estimate` is never named.
+  `estimate`. In that year's estimates, a cow's sire, or a lot's sire and his dam's sire, were no
+  worse than the chosen animal's.
+- Proved: In that year it was an unsold lot, one of the stud's bulls with a record, or a recorded cow
+  that nobody mated. A mate that was passed over was within the kinship limit. A bull who was won is
+  never set beside a lot that his stud bid more for.
+- Proved: The chosen animal is shown with a `feeding` of more than 100 kg above the herds' average. A
+  bull who had equally many records in all eight herds that year is never listed as a misleading sire.
+- Only tested: That the numbers shown for both are right. That a stud which goes by the published
+  figures is never named, however it weighs them, so long as the `estimate` settles its ties.
+
+**Every choice that meets the rule is listed.**
+- Proved: Given the figures of a choice and its alternatives, the pick and the verdict are the rule's.
+- Only tested: That every choice is judged, once, and against all of its alternatives.
 
 The proofs stop here:
 - They say what's never saved or shown. That a fair move is accepted is only tested.
