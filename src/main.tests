@@ -3,15 +3,13 @@ import json
 import tasks
 import server/access_test { Customer }
 import server/request_search
-import server/scenarios { Reply, TestClient, anonymous, as_user, day, kill, start, wait }
+import server/scenarios { Reply, TestClient, anonymous, as_user, day, wait }
 import ./estimate
-import ./herdbook { BullId, Cow, Herd, Milk, Year }
+import ./herdbook { BullId, Cow, Herd }
+import ./kinship { Coefficient }
 import ./sire_model
-
-fn with_server(scenario: fn()) { scenarios.run(main, scenario) }
-
-fn sign_up(name: Str) -> TestClient {
-  as_user(name).with_login(anonymous().post("/join", "name={name}&password={name}+password", :form))
+import ./test_class {
+  Class, is_refused, kill_and_restart, new_class, new_people, sign_up, with_key, with_server,
 }
 
 fn log_in(name: Str) -> TestClient {
@@ -27,35 +25,6 @@ test "a game needs a title, and a kinship limit from 0 to 1" with scenarios {
     expect ann.post("/games", `{"title":"Spring","kinship_limit":6.25}`).status() == 400
     expect ann.post("/games", `{"title":"Spring"}`).status() == 400
   })
-}
-
-// A game's path, its instructor and its two trainees, whose studs are 0 and 1.
-data Class { path: Text, instructor: TestClient, first: TestClient, second: TestClient }
-
-fn new_class(name: Str, more_fields: Str = "") -> Class {
-  Class {
-    path: "",
-    instructor: sign_up(name),
-    first: sign_up("{name}1"),
-    second: sign_up("{name}2"),
-  }.in_new_game(name, more_fields: more_fields)
-}
-
-fn Class.in_new_game(self, name: Str, limit: Str = "0.0625", more_fields: Str = "") -> Class {
-  body = "\{\"title\":\"{name}\",\"kinship_limit\":{limit}{more_fields}}"
-  id = @instructor.post("/games", body).text_at("id")
-  class = Class { ..self, path: "/games/{id}" }
-  for trainee in ["{name}1", "{name}2"] { expect class.enroll(trainee).status() == 201 }
-  class
-}
-
-fn Class.enroll(self, trainee: Str) -> Reply {
-  body = json.object().put("trainee", trainee).put("name", "Stud of {trainee}").finish()
-  @instructor.post("{@path}/studs", body)
-}
-
-fn is_refused(reply: Reply, code: Str) -> Bool {
-  reply.status() == 409 and reply.text_at("error") == code
 }
 
 test "the instructor enrolls trainees, who then see the game" with scenarios {
@@ -98,16 +67,6 @@ test "only the instructor deletes a game" with scenarios {
   })
 }
 
-fn Class.advance_from(self, year: Int) -> Reply {
-  @instructor.post("{@path}/advance", json.object().put("from_year", year).finish())
-}
-
-fn Class.advance_to(self, year: Int) {
-  for from in @read("").int_at("year")..year { expect @advance_from(from).status() == 200 }
-}
-
-fn Class.read(self, page: Str) -> Reply { @second.get("{@path}{page}") }
-
 test "only the instructor starts a game, which opens the catalog" with scenarios {
   with_server(() => {
     class = new_class("ann")
@@ -131,23 +90,6 @@ test "two requests to end a year end only one" with scenarios {
   })
 }
 
-// Follows the pages of a search to their end.
-fn Class.records(self, search: Str = "") -> List<Cow> {
-  var cows = List<Cow>(), from = "0"
-  while from != "null" {
-    page = @read("/records?limit=70&from={from}&{search}")
-    cows += json.decode<List<Record>>(page.json_at("records")).map(record => {
-      Cow { sire: record.sire, herd: record.herd, milk: record.milk, recorded: record.recorded }
-    })
-
-    from = page.json_at("next")
-  }
-
-  cows
-}
-
-data Record is json.Json { sire: BullId, herd: Herd, milk: Milk, recorded: Year }
-
 test "records can be searched by sire and herd" with scenarios {
   with_server(() => {
     class = new_class("ann")
@@ -164,8 +106,6 @@ test "records can be searched by sire and herd" with scenarios {
 fn Class.buy(self, buyer: TestClient, bull: Int) -> Reply {
   buyer.post("{@path}/purchases", json.object().put("bull", bull).finish())
 }
-
-fn Class.cash(self, stud: Int) -> Int { @read("").int_at("studs.{stud}.cash") }
 
 test "when two trainees want the same bull, one gets him and only that one pays" with scenarios {
   with_server(() => {
@@ -327,7 +267,7 @@ test "whatever fails, a retry pays for a trial once and its daughters arrive onc
     bull = class.buy_first_lot()
     _ = class.order_trial(class.first, bull, :ashdown, 5)
     class.advance_to(3)
-    (cash, owner) = (class.cash(0), class.first.with_header("idempotency-key", "trial"))
+    (cash, owner) = (class.cash(0), with_key(class.first, "trial"))
     (trial, advance) =
       simulate(() => (class.order_trial(owner, bull, :ashdown, 10), class.advance_from(3)))
 
@@ -362,17 +302,9 @@ fn Class.mate(self, owner: TestClient, sire: Int, dam: Int) -> Reply {
   owner.post("{@path}/matings", json.object().put("sire", sire).put("dam", dam).finish())
 }
 
-fn Class.unrelated_cow(self, sire: Int) -> Int {
-  for dam in 0..192 by 24 {
-    if @read("/kinship?sire={sire}&dam={dam}").contains(`"kinship":0.000000`) { return dam }
-  }
-
-  panic("a lot descends from only two founders")
-}
-
 test "a bull can't be mated to his own dam, but can to an unrelated cow" with scenarios {
   with_server(() => {
-    class = new_class("ann")
+    class = new_class("ann", kinship_limit: 0.0625)
     class.advance_to(1)
     bull = class.buy_first_lot()
     his_dam = class.read("/catalog").int_at("lots.0.dam.cow")
@@ -390,17 +322,17 @@ test "a bull can't be mated to his own dam, but can to an unrelated cow" with sc
 
 test "each game goes by the kinship limit that its instructor chose" with scenarios {
   with_server(() => {
-    people = new_class("ann")
-    limits: List<(Text, Bool)> = [
-      ("0.000000", false),
-      ("0.124999", false),
-      ("0.125000", true),
-      ("1.000000", true),
+    people = new_people("ann")
+    limits: List<(Coefficient, Text, Bool)> = [
+      (0, "0.000000", false),
+      (0.124999, "0.124999", false),
+      (0.125, "0.125000", true),
+      (1, "1.000000", true),
     ]
-    for (limit, is_allowed) in limits {
-      class = people.in_new_game("ann", limit)
+    for (limit, shown, is_allowed) in limits {
+      class = people.new_game(kinship_limit: limit)
       class.advance_to(1)
-      expect class.read("").json_at("kinship_limit") == limit
+      expect class.read("").json_at("kinship_limit") == shown
 
       (bull, his_sire) = (class.buy_first_lot(), class.read("/catalog").int_at("lots.0.sire"))
       half_sister = class.read("/records?sire={his_sire}").int_at("records.0.cow")
@@ -509,18 +441,23 @@ test "the wrong year comes before a move's own refusals, and only a year of the 
   })
 }
 
+fn Class.expect_moves_for_year_1_get(self, code: Str, outsider: TestClient) {
+  for move in [purchase, full_trial, founder_mating] {
+    expect is_refused(@send(@first, move, "1"), code)
+    expect @send(@instructor, move, "1").status() == 403
+    expect @send(outsider, move, "1").status() == 404
+  }
+}
+
 test "the wrong year comes after who may move, and whether the game is being played"
     with scenarios {
   with_server(() => {
     (class, outsider) = (new_class("ann"), sign_up("cy"))
-    for (year, code) in [(0, "not_playing"), (2, "wrong_year"), (11, "not_playing")] {
-      class.advance_to(year)
-      for move in [purchase, full_trial, founder_mating] {
-        expect is_refused(class.send(class.first, move, "1"), code)
-        expect class.send(class.instructor, move, "1").status() == 403
-        expect class.send(outsider, move, "1").status() == 404
-      }
-    }
+    class.expect_moves_for_year_1_get("not_playing", outsider)
+    class.advance_to(2)
+    class.expect_moves_for_year_1_get("wrong_year", outsider)
+    class.finish()
+    class.expect_moves_for_year_1_get("not_playing", outsider)
   })
 }
 
@@ -529,7 +466,7 @@ test "an accepted move's retry gets its first reply, even after its year has end
     class = new_class("ann")
     class.advance_to(1)
     expect class.send(class.first, purchase, "1").status() == 201
-    (cash, owner) = (class.cash(0), class.first.with_header("idempotency-key", "trial"))
+    (cash, owner) = (class.cash(0), with_key(class.first, "trial"))
     first = class.send(owner, full_trial, "1")
     class.advance_to(2)
 
@@ -547,7 +484,7 @@ fn Class.moves_and_cash(self) -> List<Text> {
 test "in every year, each kind of move counts for the year that it names or not at all"
     with scenarios {
   with_server(() => {
-    class = new_class("ann").in_new_game("ann", "1")
+    class = new_class("ann")
     for now in 1..=10 {
       class.advance_to(now)
 
@@ -606,27 +543,26 @@ test "the truth is hidden from everyone until the instructor reveals it, after t
     with scenarios {
   with_server(() => {
     (class, outsider) = (new_class("ann"), sign_up("cy"))
-    (reveal_path, debrief_path) = ("{class.path}/reveal", "{class.path}/debrief")
+    debrief_path = "{class.path}/debrief"
     class.advance_to(10)
-    expect is_refused(class.instructor.post(reveal_path, ""), "not_finished")
+    expect is_refused(class.reveal_by(class.instructor), "not_finished")
     expect class.advance_from(10).text_at("phase") == "finished"
 
-    expect class.first.post(reveal_path, "").status() == 403
-    expect outsider.post(reveal_path, "").status() == 404
+    expect class.reveal_by(class.first).status() == 403
+    expect class.reveal_by(outsider).status() == 404
     for person in [class.instructor, class.first] {
       expect is_refused(person.get(debrief_path), "not_revealed")
     }
 
     for _ in 0..2 {
-      expect class.instructor.post(reveal_path, "").text_at("phase") == "revealed"
+      expect class.reveal_by(class.instructor).text_at("phase") == "revealed"
     }
 
     debrief = class.first.get(debrief_path)
     expect debrief.int_at("herds.size") == 8 and debrief.int_at("standings.0.score") == 50_000
     expect outsider.get(debrief_path).status() == 404
 
-    kill()
-    start([])
+    kill_and_restart()
     expect class.first.get(debrief_path).body == debrief.body
   })
 }
@@ -639,17 +575,13 @@ data BullTruth is json.Json { bull: Int, true_merit: Int }
 test "no two games are dealt the same feeding or the same bulls, even after a restart"
     with scenarios {
   with_server(() => {
-    people = new_class("ann")
+    people = new_people("ann")
     var feedings = Set<List<Int>>(), merits = Set<List<Int>>()
     for round in 0..3 {
-      if round != 1 {
-        kill()
-        start([])
-      }
+      if round != 1 { kill_and_restart() }
 
-      class = people.in_new_game("ann")
-      class.advance_to(11)
-      expect class.instructor.post("{class.path}/reveal", "").status() == 200
+      class = people.new_game()
+      class.finish_and_reveal()
       debrief = class.read("/debrief")
       herds = json.decode<List<HerdFeeding>>(debrief.json_at("herds"))
       bulls = json.decode<List<BullTruth>>(debrief.json_at("bulls"))
@@ -668,23 +600,22 @@ test "a member can have 3,000 replies kept in a day, and no more" with scenarios
   set_time_limit(5m)
   with_server(() => {
     class = new_class("ann")
-    class.advance_to(11)
-    for key in 0..3000 { expect class.reveal_with_key("{key}").status() == 200 }
-    expect class.reveal_with_key("one more").status() == 429
+    class.finish()
+    for key in 0..3000 {
+      expect class.reveal_by(with_key(class.instructor, "{key}")).status() == 200
+    }
+
+    expect class.reveal_by(with_key(class.instructor, "one more")).status() == 429
 
     // That stops no retry, no request without a key, and nobody else.
-    expect class.reveal_with_key("0").status() == 200
-    expect class.instructor.post("{class.path}/reveal", "").status() == 200
-    other = class.first.with_header("idempotency-key", "one more")
+    expect class.reveal_by(with_key(class.instructor, "0")).status() == 200
+    expect class.reveal_by(class.instructor).status() == 200
+    other = with_key(class.first, "one more")
     expect other.post("/games", `{"title":"Spring","kinship_limit":0}`).status() == 201
 
     wait(2 * day)
-    expect class.reveal_with_key("one more").status() == 200
+    expect class.reveal_by(with_key(class.instructor, "one more")).status() == 200
   })
-}
-
-fn Class.reveal_with_key(self, key: Str) -> Reply {
-  @instructor.with_header("idempotency-key", key).post("{@path}/reveal", "")
 }
 
 // The access test knows a leak by a name, and these pages have only numbers.
@@ -743,15 +674,15 @@ fn replies_to(client: TestClient, path: Str, requests: [(Text, Text, Text)]) -> 
 }
 
 fn set_up_customer(name: Str) -> Customer {
-  (class, spare) = (new_class(name), log_in(name))
+  people = new_people(name)
+  (class, spare) = (people.new_game(kinship_limit: 0.0625), log_in(name))
   class.advance_to(1)
   bull = class.buy(class.first, class.read("/catalog").int_at("lots.9.bull")).int_at("bull")
   expect class.order_trial(class.first, bull, :ashdown, 2).status() == 201
   expect class.mate(class.first, bull, class.unrelated_cow(bull)).status() == 201
 
-  ended = class.in_new_game(name)
-  ended.advance_to(11)
-  expect ended.instructor.post("{ended.path}/reveal", "").status() == 200
+  ended = people.new_game(kinship_limit: 0.0625)
+  ended.finish_and_reveal()
   Customer {
     people: [class.instructor, class.first, class.second],
     leavers: [(spare, spare.new_request("POST", "/logout", ""))],
@@ -802,11 +733,9 @@ test "a deleted account's games go, and its studs stay out of reach of whoever t
   })
 }
 
-const by_auction = `,"sale":"auction"`
-
 // Year 1 of an auction game. No lot asks as much as $10,000.
-fn at_auction(name: Str = "ann") -> Class {
-  class = new_class(name, by_auction)
+fn at_auction() -> Class {
+  class = new_class("ann", sale: :auction)
   class.advance_to(1)
   class
 }
@@ -821,10 +750,6 @@ data Offer is json.Json { bull: Int, amount: Int }
 fn Class.bid(self, sender: TestClient, bids: [(Int, Int)]) -> Reply {
   offers = bids.map(((bull, amount)) => Offer { bull, amount })
   @send_sheet(sender, json.object().put("bids", offers).finish())
-}
-
-fn Class.hammer(self, year: Int) -> Reply {
-  @instructor.post("{@path}/hammer", json.object().put("year", year).finish())
 }
 
 fn Class.sheets_for(self, reader: TestClient, search: Str = "") -> Text {
@@ -842,7 +767,7 @@ fn Class.who_has_bid(self) -> List<Bool> {
 
 test "a sheet is shown only to its own stud until the hammer, and then to everyone" with scenarios {
   with_server(() => {
-    (class, di) = (new_class("ann", by_auction), sign_up("di"))
+    (class, di) = (new_class("ann", sale: :auction), sign_up("di"))
     expect class.enroll("di").status() == 201 and class.read("").text_at("sale") == "auction"
     class.advance_to(1)
     second = class.bid(class.second, [(9, 10_000), (8, 12_500)])
@@ -871,7 +796,13 @@ test "a sheet is shown only to its own stud until the hammer, and then to everyo
 
 test "a game sells first come, first served unless it's told otherwise" with scenarios {
   with_server(() => {
-    class = new_class("ann", each("", `,"sale":null`, `,"sale":"first_come"`))
+    class = new_people("ann").new_game_from(
+      each(
+        `{"title":"Spring","kinship_limit":0}`,
+        `{"title":"Spring","kinship_limit":0,"sale":null}`,
+        `{"title":"Spring","kinship_limit":0,"sale":"first_come"}`,
+      )
+    )
     class.advance_to(1)
     expect class.read("").text_at("sale") == "first_come" and not class.is_bidding()
     expect class.buy(class.first, 8).int_at("price") == class.read("/catalog").int_at("lots.0.paid")
@@ -912,7 +843,7 @@ const unwanted = "0 null null"
 
 test "the catalog shows everyone each lot's demand, but not until the hammer" with scenarios {
   with_server(() => {
-    (class, di) = (new_class("ann", by_auction), sign_up("di"))
+    (class, di) = (new_class("ann", sale: :auction), sign_up("di"))
     expect class.enroll("di").status() == 201
     class.advance_to(1)
     people = [class.instructor, class.first, class.second, di]
@@ -930,8 +861,7 @@ test "the catalog shows everyone each lot's demand, but not until the hammer" wi
     expect shown[..3] == ["2 12500 12500", "1 11000 11000", unwanted]
     expect people.all(person => class.figures_for(person) == shown)
 
-    kill()
-    start([])
+    kill_and_restart()
     expect people.all(person => class.figures_for(person) == shown)
   })
 }
@@ -1007,8 +937,7 @@ test "a refused sheet leaves the earlier one standing, and an empty one is a pas
       }
     }
 
-    kill()
-    start([])
+    kill_and_restart()
     expect class.sheets_for(class.first) == "[{standing}]"
     expect class.send_sheet(class.first, `{"bids":[],"budget":null,"year":1}`).status() == 201
     expect class.who_has_bid() == [true, false]
@@ -1026,7 +955,7 @@ fn Class.refuses_sheet_and_hammer(self, year: Int, code: Str) -> Bool {
 test "a sheet and a hammer need the right person, a game in play, its year and open bidding"
     with scenarios {
   with_server(() => {
-    (class, outsider) = (new_class("ann", by_auction), sign_up("cy"))
+    (class, outsider) = (new_class("ann", sale: :auction), sign_up("cy"))
     hammer_path = "{class.path}/hammer"
     expect not class.is_bidding() and class.refuses_sheet_and_hammer(1, "not_playing")
 
@@ -1046,7 +975,7 @@ test "a sheet and a hammer need the right person, a game in play, its year and o
     expect class.refuses_sheet_and_hammer(2, "wrong_year")
     expect class.refuses_sheet_and_hammer(1, "bidding_closed")
 
-    class.advance_to(11)
+    class.finish()
     expect not class.is_bidding() and class.refuses_sheet_and_hammer(1, "not_playing")
   })
 }
@@ -1077,8 +1006,7 @@ test "a bull who is won as year 10 ends counts in his stud's score" with scenari
     class.advance_to(10)
     bulls = List.filled_by(3, at => class.read("/catalog").int_at("lots.{at}.bull"))
     expect class.bid(class.first, bulls.map(bull => (bull, 16_000))).status() == 201
-    class.advance_to(11)
-    expect class.instructor.post("{class.path}/reveal", "").status() == 200
+    class.finish_and_reveal()
     expect class.who_has_bid() == [true, false]
 
     debrief = class.read("/debrief")
@@ -1140,10 +1068,7 @@ test "whatever fails, an accepted sheet is kept and its winning bid is paid once
   set_time_limit(5m)
   with_server(() => {
     people = at_auction()
-    class = Class {
-      ..people,
-      instructor: people.instructor.with_header("idempotency-key", "hammer"),
-    }
+    class = Class { ..people, instructor: with_key(people.instructor, "hammer") }
 
     expect class.bid(class.first, [(8, 10_000)]).status() == 201
     (sheet, hammer) = simulate(() => (class.bid(class.first, [(8, 12_000)]), class.hammer(1)))
@@ -1158,7 +1083,8 @@ test "whatever fails, an accepted sheet is kept and its winning bid is paid once
 }
 
 fn set_up_bidders(name: Str) -> Customer {
-  class = at_auction(name)
+  class = new_class(name, kinship_limit: 0.0625, sale: :auction)
+  class.advance_to(1)
   expect class.bid(class.first, [(8, 10_000)]).status() == 201
   expect class.hammer(1).status() == 200 and class.buy(class.second, 9).status() == 201
   expect class.order_trial(class.first, 8, :ashdown, 2).status() == 201

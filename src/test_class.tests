@@ -1,0 +1,125 @@
+// A class of an instructor and two trainees, for the tests that run the real server on a simulated
+// network, disk and clock.
+import json
+import server/scenarios { Reply, TestClient, anonymous, as_user, kill, start }
+import ./game { SaleMethod }
+import ./herdbook { BullId, Cow, Herd, Milk, Year }
+import ./kinship { Coefficient }
+import ./main
+
+pub fn with_server(scenario: fn()) { scenarios.run(main.main, scenario) }
+
+pub fn kill_and_restart() {
+  kill()
+  start([])
+}
+
+pub fn sign_up(name: Str) -> TestClient {
+  as_user(name).with_login(anonymous().post("/join", "name={name}&password={name}+password", :form))
+}
+
+pub fn with_key(client: TestClient, key: Str) -> TestClient {
+  client.with_header("idempotency-key", key)
+}
+
+pub fn is_refused(reply: Reply, code: Str) -> Bool {
+  reply.status() == 409 and reply.text_at("error") == code
+}
+
+// The trainees of "ann" are "ann1" and "ann2".
+pub data People { instructor: TestClient, first: TestClient, second: TestClient }
+
+pub fn new_people(name: Str) -> People {
+  People { instructor: sign_up(name), first: sign_up("{name}1"), second: sign_up("{name}2") }
+}
+
+// A game's path, its instructor and its two trainees, whose studs are 0 and 1.
+pub data Class { path: Text, instructor: TestClient, first: TestClient, second: TestClient }
+
+// New people, in a game that hasn't started.
+pub fn new_class(
+  name: Str,
+  kinship_limit: Coefficient = 1,
+  sale: SaleMethod = :first_come,
+) -> Class {
+  new_people(name).new_game(kinship_limit, sale)
+}
+
+// The title is the instructor's name, by which the access test would know a leak.
+pub fn People.new_game(
+  self,
+  kinship_limit: Coefficient = 1,
+  sale: SaleMethod = :first_come,
+) -> Class {
+  body = json.object().put("title", @instructor.name).put("kinship_limit", kinship_limit)
+  @new_game_from(body.put("sale", sale).finish())
+}
+
+// `body` is that of `POST /games`.
+pub fn People.new_game_from(self, body: Str) -> Class {
+  People { instructor, first, second } = self
+  id = instructor.post("/games", body).text_at("id")
+  class = Class { path: "/games/{id}", instructor, first, second }
+  for trainee in [first, second] { expect class.enroll(trainee.name).status() == 201 }
+  class
+}
+
+pub fn Class.enroll(self, trainee: Str) -> Reply {
+  body = json.object().put("trainee", trainee).put("name", "Stud of {trainee}").finish()
+  @instructor.post("{@path}/studs", body)
+}
+
+pub fn Class.advance_from(self, year: Int) -> Reply {
+  @instructor.post("{@path}/advance", json.object().put("from_year", year).finish())
+}
+
+pub fn Class.advance_to(self, year: Year) {
+  for from in @read("").int_at("year")..year { expect @advance_from(from).status() == 200 }
+}
+
+pub fn Class.hammer(self, year: Int) -> Reply {
+  @instructor.post("{@path}/hammer", json.object().put("year", year).finish())
+}
+
+pub fn Class.finish(self) {
+  @advance_to(10)
+  expect @advance_from(10).status() == 200
+}
+
+pub fn Class.reveal_by(self, sender: TestClient) -> Reply { sender.post("{@path}/reveal", "") }
+
+pub fn Class.finish_and_reveal(self) {
+  @finish()
+  expect @reveal_by(@instructor).status() == 200
+}
+
+// Gets a page of the game, as the second trainee.
+pub fn Class.read(self, page: Str) -> Reply { @second.get("{@path}{page}") }
+
+pub fn Class.cash(self, stud: Int) -> Int { @read("").int_at("studs.{stud}.cash") }
+
+data Record is json.Json { sire: BullId, herd: Herd, milk: Milk, recorded: Year }
+
+// Follows the pages of a search to their end.
+pub fn Class.records(self, search: Str = "") -> List<Cow> {
+  var cows = List<Cow>(), from = "0"
+  while from != "null" {
+    page = @read("/records?limit=70&from={from}&{search}")
+    cows += json.decode<List<Record>>(page.json_at("records")).map(record => {
+      Cow { sire: record.sire, herd: record.herd, milk: record.milk, recorded: record.recorded }
+    })
+
+    from = page.json_at("next")
+  }
+
+  cows
+}
+
+// The first 192 cows are the eight founders' daughters, 24 of each in a row.
+pub fn Class.unrelated_cow(self, sire: Int) -> Int {
+  for dam in 0..192 by 24 {
+    if @read("/kinship?sire={sire}&dam={dam}").contains(`"kinship":0.000000`) { return dam }
+  }
+
+  panic("a lot descends from only two founders")
+}
