@@ -9,7 +9,8 @@ import ./herdbook { BullId, Cow, Herd }
 import ./kinship { Coefficient }
 import ./sire_model
 import ./test_class {
-  Class, is_refused, kill_and_restart, new_class, new_people, sign_up, with_key, with_server,
+  Class, Move, mating_of, purchase_of, sheet_of, trial_of, is_refused, kill_and_restart, new_class,
+  new_people, sign_up, with_key, with_server,
 }
 
 fn log_in(name: Str) -> TestClient {
@@ -103,20 +104,19 @@ test "records can be searched by sire and herd" with scenarios {
   })
 }
 
-fn Class.buy(self, buyer: TestClient, bull: Int) -> Reply {
-  buyer.post("{@path}/purchases", json.object().put("bull", bull).finish())
-}
-
 test "when two trainees want the same bull, one gets him and only that one pays" with scenarios {
   with_server(() => {
     class = new_class("ann")
     class.advance_to(1)
     lot = class.read("/catalog")
     (bull, price) = (lot.int_at("lots.0.bull"), lot.int_at("lots.0.price"))
-    expect class.buy(class.instructor, bull).status() == 403
+    expect class.send(class.instructor, purchase_of(bull)).status() == 403
 
     trainees = [class.first, class.second]
-    replies = simulate(only: [], () => tasks.map_index(2, stud => class.buy(trainees[stud], bull)))
+    replies = simulate(
+      only: [],
+      () => tasks.map_index(2, stud => class.send(trainees[stud], purchase_of(bull))),
+    )
     winner = class.read("/catalog").int_at("lots.0.sold_to")
     expect replies[winner].status() == 201 and is_refused(replies[1 - winner], "already_sold")
     expect class.cash(winner) == 50_000 - price and class.cash(1 - winner) == 50_000
@@ -125,24 +125,14 @@ test "when two trainees want the same bull, one gets him and only that one pays"
   })
 }
 
-// The first trainee buys this year's first lot.
-fn Class.buy_first_lot(self) -> Int {
-  @buy(@first, @read("/catalog").int_at("lots.0.bull")).int_at("bull")
-}
-
-fn Class.order_trial(self, owner: TestClient, bull: Int, herd: Herd, daughters: Int) -> Reply {
-  body = json.object().put("bull", bull).put("herd", herd).put("daughters", daughters).finish()
-  owner.post("{@path}/trials", body)
-}
-
 test "a bull isn't ranked until his daughters' records have arrived" with scenarios {
   with_server(() => {
     class = new_class("ann")
     class.advance_to(1)
     bull = class.buy_first_lot()
-    expect is_refused(class.order_trial(class.second, bull, :elmhurst, 20), "not_your_bull")
-    expect class.order_trial(class.first, bull, :elmhurst, 0).status() == 400
-    expect class.order_trial(class.first, bull, :elmhurst, 20).int_at("fee") == 1400
+    expect is_refused(class.send(class.second, trial_of(bull, :elmhurst, 20)), "not_your_bull")
+    expect class.send(class.first, trial_of(bull, :elmhurst, 0)).status() == 400
+    expect class.send(class.first, trial_of(bull, :elmhurst, 20)).int_at("fee") == 1400
     expect class.read("/trials").int_at("trials.0.due_year") == 4
 
     class.advance_to(3)
@@ -223,8 +213,8 @@ test "every year's estimates are those of its published records, and farmers buy
         for stud, trainee in [class.first, class.second] {
           bull = class.read("/catalog").int_at("lots.{stud}.bull")
           (herd, daughters) = (Herd.all[(year + 4 * stud) % 8], 3 + year + stud)
-          expect class.buy(trainee, bull).status() == 201
-          expect class.order_trial(trainee, bull, herd, daughters).status() == 201
+          class.make(trainee, purchase_of(bull))
+          class.make(trainee, trial_of(bull, herd, daughters))
           ordered.grow_by(daughters, Cow { sire: BullId(bull), herd, milk: 0, recorded: year + 3 })
         }
       }
@@ -265,17 +255,17 @@ test "whatever fails, a retry pays for a trial once and its daughters arrive onc
     class = new_class("ann")
     class.advance_to(1)
     bull = class.buy_first_lot()
-    _ = class.order_trial(class.first, bull, :ashdown, 5)
+    _ = class.send(class.first, trial_of(bull, :ashdown, 5))
     class.advance_to(3)
     (cash, owner) = (class.cash(0), with_key(class.first, "trial"))
     (trial, advance) =
-      simulate(() => (class.order_trial(owner, bull, :ashdown, 10), class.advance_from(3)))
+      simulate(() => (class.send(owner, trial_of(bull, :ashdown, 10)), class.advance_from(3)))
 
     if trial.end is :status(201) { expect class.read("/trials").int_at("trials.size") == 2 }
     if advance.end is :status(200) { expect class.read("").int_at("year") == 4 }
 
     // A client that got no reply can't tell what was saved, so it tries again.
-    expect class.order_trial(owner, bull, :ashdown, 10).status() == 201
+    class.make(owner, trial_of(bull, :ashdown, 10))
     _ = class.advance_from(3)
     expect class.read("").int_at("year") == 4 and class.cash(0) == cash - 800
     expect class.records("sire={bull}").size == 5
@@ -298,10 +288,6 @@ test "a year's sales are published once it ends, with the top bull first" with s
   })
 }
 
-fn Class.mate(self, owner: TestClient, sire: Int, dam: Int) -> Reply {
-  owner.post("{@path}/matings", json.object().put("sire", sire).put("dam", dam).finish())
-}
-
 test "a bull can't be mated to his own dam, but can to an unrelated cow" with scenarios {
   with_server(() => {
     class = new_class("ann", kinship_limit: 0.0625)
@@ -311,9 +297,9 @@ test "a bull can't be mated to his own dam, but can to an unrelated cow" with sc
     expect class.read("/kinship?sire={bull}&dam={his_dam}").body
       == `{"kinship":0.250000,"is_within_limit":false}`
     expect class.read("/kinship?sire={bull}&dam=9999").status() == 404
-    expect is_refused(class.mate(class.first, bull, his_dam), "too_closely_related")
+    expect is_refused(class.send(class.first, mating_of(bull, his_dam)), "too_closely_related")
 
-    expect class.mate(class.first, bull, class.unrelated_cow(bull)).status() == 201
+    class.make(class.first, mating_of(bull, class.unrelated_cow(bull)))
     class.advance_to(2)
     calf = class.read("/matings").int_at("matings.0.calf")
     expect class.read("/bulls").int_at("bulls.{calf}.sire") == bull
@@ -339,7 +325,7 @@ test "each game goes by the kinship limit that its instructor chose" with scenar
       expect class.read("/kinship?sire={bull}&dam={half_sister}").body
         == "\{\"kinship\":0.125000,\"is_within_limit\":{is_allowed}}"
 
-      mating = class.mate(class.first, bull, half_sister)
+      mating = class.send(class.first, mating_of(bull, half_sister))
       if is_allowed {
         expect mating.status() == 201 and mating.json_at("kinship") == "0.125000"
       } else {
@@ -356,9 +342,9 @@ test "each move is listed as it was made, under its own stud" with scenarios {
     lot = class.read("/catalog")
     (bull, price) = (lot.int_at("lots.3.bull"), lot.int_at("lots.3.price"))
     dam = class.unrelated_cow(bull)
-    expect class.buy(class.second, bull).int_at("price") == price
-    trial = class.order_trial(class.second, bull, :dovecote, 7).body
-    expect class.mate(class.second, bull, dam).json_at("calf") == "null"
+    expect class.send(class.second, purchase_of(bull)).int_at("price") == price
+    trial = class.send(class.second, trial_of(bull, :dovecote, 7)).body
+    expect class.send(class.second, mating_of(bull, dam)).json_at("calf") == "null"
     expect class.cash(0) == 50_000 and class.cash(1) == 50_000 - price - 620 - 4000
     class.advance_to(3)
 
@@ -389,33 +375,20 @@ test "each move is listed as it was made, under its own stud" with scenarios {
   })
 }
 
-// A move's page, and its body's other fields.
-data Move { page: Text, fields: Text }
-
-const purchase = Move { page: "purchases", fields: `"bull":8` }
-const full_trial = Move { page: "trials", fields: `"bull":8,"herd":"ashdown","daughters":100` }
-const founder_mating = Move { page: "matings", fields: `"sire":0,"dam":0` }
-
-// `year` is JSON, or none to leave it out.
-fn Class.send(self, sender: TestClient, move: Move, year: Str?) -> Reply {
-  ending = if year is some(value) { ",\"year\":{value}" } else { "" }
-  sender.post("{@path}/{move.page}", "\{{move.fields}{ending}}")
-}
-
 test "a trial that arrives after its year has ended is refused, and costs nothing" with scenarios {
   with_server(() => {
     class = new_class("ann")
     class.advance_to(1)
-    expect class.send(class.first, purchase, "1").status() == 201
+    class.make(class.first, purchase_of(8).for_year(1))
     class.advance_to(2)
 
-    cash = class.cash(0)
-    for year in ["1", "3"] {
-      expect is_refused(class.send(class.first, full_trial, year), "wrong_year")
+    (cash, move) = (class.cash(0), trial_of(8, :ashdown, 100))
+    for year in [1, 3] {
+      expect is_refused(class.send(class.first, move.for_year(year)), "wrong_year")
       expect class.cash(0) == cash and class.read("/trials").json_at("trials") == "[]"
     }
 
-    trial = class.send(class.first, full_trial, "2")
+    trial = class.send(class.first, move.for_year(2))
     expect trial.status() == 201 and trial.int_at("due_year") == 5
   })
 }
@@ -426,26 +399,26 @@ test "the wrong year comes before a move's own refusals, and only a year of the 
     class = new_class("ann")
     class.advance_to(2)
     refusals: List<(Move, Text)> = [
-      (purchase, "not_on_sale"),
-      (full_trial, "not_your_bull"),
-      (founder_mating, "not_your_bull"),
+      (purchase_of(8), "not_on_sale"),
+      (trial_of(8, :ashdown, 100), "not_your_bull"),
+      (mating_of(0, 0), "not_your_bull"),
     ]
     for (move, code) in refusals {
-      expect is_refused(class.send(class.first, move, "1"), "wrong_year")
-      expect is_refused(class.send(class.first, move, none), code)
-      expect is_refused(class.send(class.first, move, "null"), code)
+      expect is_refused(class.send(class.first, move.for_year(1)), "wrong_year")
+      expect is_refused(class.send(class.first, move), code)
+      expect is_refused(class.send(class.first, move.with_json("year", "null")), code)
       for year in ["11", "1.5", "-1", `"2"`] {
-        expect class.send(class.first, move, year).status() == 400
+        expect class.send(class.first, move.with_json("year", year)).status() == 400
       }
     }
   })
 }
 
 fn Class.expect_moves_for_year_1_get(self, code: Str, outsider: TestClient) {
-  for move in [purchase, full_trial, founder_mating] {
-    expect is_refused(@send(@first, move, "1"), code)
-    expect @send(@instructor, move, "1").status() == 403
-    expect @send(outsider, move, "1").status() == 404
+  for move in [purchase_of(8), trial_of(8, :ashdown, 100), mating_of(0, 0)] {
+    expect is_refused(@send(@first, move.for_year(1)), code)
+    expect @send(@instructor, move.for_year(1)).status() == 403
+    expect @send(outsider, move.for_year(1)).status() == 404
   }
 }
 
@@ -465,12 +438,12 @@ test "an accepted move's retry gets its first reply, even after its year has end
   with_server(() => {
     class = new_class("ann")
     class.advance_to(1)
-    expect class.send(class.first, purchase, "1").status() == 201
+    class.make(class.first, purchase_of(8).for_year(1))
     (cash, owner) = (class.cash(0), with_key(class.first, "trial"))
-    first = class.send(owner, full_trial, "1")
+    first = class.send(owner, trial_of(8, :ashdown, 100).for_year(1))
     class.advance_to(2)
 
-    again = class.send(owner, full_trial, "1")
+    again = class.send(owner, trial_of(8, :ashdown, 100).for_year(1))
     expect first.status() == 201 and again.status() == 201 and again.body == first.body
     expect class.read("/trials").int_at("trials.size") == 1 and class.cash(0) == cash - 6200
   })
@@ -491,27 +464,21 @@ test "in every year, each kind of move counts for the year that it names or not 
       // The studs take turns, so that neither runs out of cash.
       trainee = if now % 2 == 0 { class.first } else { class.second }
       bull = class.read("/catalog").int_at("lots.0.bull")
-      buying = Move { page: "purchases", fields: "\"bull\":{bull}" }
-      testing = Move {
-        page: "trials",
-        fields: "{buying.fields},\"herd\":\"ashdown\",\"daughters\":1",
-      }
-
-      mating = Move { page: "matings", fields: "\"sire\":{bull},\"dam\":0" }
-      for move in [buying, testing, mating] {
+      (buying, testing) = (purchase_of(bull), trial_of(bull, :ashdown, 1))
+      for move in [buying, testing, mating_of(bull, 0)] {
         before = class.moves_and_cash()
         for named in 0..=10 {
           if named != now {
-            expect is_refused(class.send(trainee, move, "{named}"), "wrong_year")
+            expect is_refused(class.send(trainee, move.for_year(named)), "wrong_year")
           }
         }
 
         expect class.moves_and_cash() == before
-        reply = class.send(trainee, move, "{now}")
-        if move == testing and now > 7 {
+        reply = class.send(trainee, move.for_year(now))
+        if move.page == testing.page and now > 7 {
           expect is_refused(reply, "too_late_to_test")
         } else {
-          expect reply.status() == 201 and (move == buying or reply.int_at("year") == now)
+          expect reply.status() == 201 and (move.page == buying.page or reply.int_at("year") == now)
         }
       }
     }
@@ -522,10 +489,14 @@ test "a trial that races the end of its year counts for that year or not at all"
   with_server(() => {
     class = new_class("ann")
     class.advance_to(1)
-    expect class.send(class.first, purchase, "1").status() == 201
+    class.make(class.first, purchase_of(8).for_year(1))
     cash = class.cash(0)
     replies = simulate(only: [], () => tasks.map_index(2, at => {
-      if at == 0 { class.advance_from(1) } else { class.send(class.first, full_trial, "1") }
+      if at == 0 {
+        class.advance_from(1)
+      } else {
+        class.send(class.first, trial_of(8, :ashdown, 100).for_year(1))
+      }
     }))
 
     expect replies[0].status() == 200
@@ -677,9 +648,10 @@ fn set_up_customer(name: Str) -> Customer {
   people = new_people(name)
   (class, spare) = (people.new_game(kinship_limit: 0.0625), log_in(name))
   class.advance_to(1)
-  bull = class.buy(class.first, class.read("/catalog").int_at("lots.9.bull")).int_at("bull")
-  expect class.order_trial(class.first, bull, :ashdown, 2).status() == 201
-  expect class.mate(class.first, bull, class.unrelated_cow(bull)).status() == 201
+  bull = class.read("/catalog").int_at("lots.9.bull")
+  class.make(class.first, purchase_of(bull))
+  class.make(class.first, trial_of(bull, :ashdown, 2))
+  class.make(class.first, mating_of(bull, class.unrelated_cow(bull)))
 
   ended = people.new_game(kinship_limit: 0.0625)
   ended.finish_and_reveal()
@@ -740,18 +712,6 @@ fn at_auction() -> Class {
   class
 }
 
-fn Class.send_sheet(self, sender: TestClient, body: Str) -> Reply {
-  sender.post("{@path}/bids", body)
-}
-
-data Offer is json.Json { bull: Int, amount: Int }
-
-// Each bid is a bull and an amount.
-fn Class.bid(self, sender: TestClient, bids: [(Int, Int)]) -> Reply {
-  offers = bids.map(((bull, amount)) => Offer { bull, amount })
-  @send_sheet(sender, json.object().put("bids", offers).finish())
-}
-
 fn Class.sheets_for(self, reader: TestClient, search: Str = "") -> Text {
   reader.get("{@path}/bids{search}").json_at("sheets")
 }
@@ -770,8 +730,8 @@ test "a sheet is shown only to its own stud until the hammer, and then to everyo
     (class, di) = (new_class("ann", sale: :auction), sign_up("di"))
     expect class.enroll("di").status() == 201 and class.read("").text_at("sale") == "auction"
     class.advance_to(1)
-    second = class.bid(class.second, [(9, 10_000), (8, 12_500)])
-    first = class.send_sheet(class.first, `{"bids":[{"bull":8,"amount":12000}],"budget":15000}`)
+    second = class.send(class.second, sheet_of([(9, 10_000), (8, 12_500)]))
+    first = class.send(class.first, sheet_of([(8, 12_000)]).with_json("budget", "15000"))
     expect first.status() == 201
     expect first.body
       == `{"stud":0,"budget":15000,"bids":[{"bull":8,"amount":12000,"outcome":null}]}`
@@ -779,8 +739,8 @@ test "a sheet is shown only to its own stud until the hammer, and then to everyo
     expect class.cash(0) == 50_000 and class.cash(1) == 50_000
     expect class.sheets_for(class.first) == "[{first.body}]"
     expect class.sheets_for(di) == "[]" and class.sheets_for(class.instructor, "?year=1") == "[]"
-    expect is_refused(class.send(di, purchase, "2"), "wrong_year")
-    expect is_refused(class.buy(di, 10), "bidding_open")
+    expect is_refused(class.send(di, purchase_of(8).for_year(2)), "wrong_year")
+    expect is_refused(class.send(di, purchase_of(10)), "bidding_open")
 
     hammer = class.hammer(1)
     expect hammer.status() == 200 and hammer.body == di.get("{class.path}/bids").body
@@ -789,8 +749,9 @@ test "a sheet is shown only to its own stud until the hammer, and then to everyo
     expect hammer.json_at("sheets.1.budget") == "null"
     expect not class.is_bidding() and class.who_has_bid() == [true, true, false]
     expect class.cash(0) == 50_000 and class.cash(1) == 27_500
-    expect class.buy(di, 10).status() == 201 and is_refused(class.buy(di, 8), "already_sold")
-    expect class.order_trial(class.second, 8, :ashdown, 1).status() == 201
+    class.make(di, purchase_of(10))
+    expect is_refused(class.send(di, purchase_of(8)), "already_sold")
+    class.make(class.second, trial_of(8, :ashdown, 1))
   })
 }
 
@@ -805,8 +766,9 @@ test "a game sells first come, first served unless it's told otherwise" with sce
     )
     class.advance_to(1)
     expect class.read("").text_at("sale") == "first_come" and not class.is_bidding()
-    expect class.buy(class.first, 8).int_at("price") == class.read("/catalog").int_at("lots.0.paid")
-    expect is_refused(class.bid(class.first, []), "bidding_closed")
+    expect class.send(class.first, purchase_of(8)).int_at("price")
+      == class.read("/catalog").int_at("lots.0.paid")
+    expect is_refused(class.send(class.first, sheet_of([])), "bidding_closed")
     expect is_refused(class.hammer(1), "bidding_closed")
     expect class.read("/bids").body == `{"year":1,"sheets":[]}`
 
@@ -818,10 +780,11 @@ test "a game sells first come, first served unless it's told otherwise" with sce
 test "the catalog shows what was paid beside the asking price" with scenarios {
   with_server(() => {
     class = at_auction()
-    expect class.bid(class.first, [(8, 12_500)]).status() == 201
+    class.make(class.first, sheet_of([(8, 12_500)]))
     before = class.read("/catalog")
     expect before.json_at("lots.0.paid") == "null"
-    expect class.hammer(1).status() == 200 and class.buy(class.first, 9).status() == 201
+    expect class.hammer(1).status() == 200
+    class.make(class.first, purchase_of(9))
 
     after = class.read("/catalog")
     expect after.int_at("lots.0.price") == before.int_at("lots.0.price")
@@ -848,9 +811,9 @@ test "the catalog shows everyone each lot's demand, but not until the hammer" wi
     class.advance_to(1)
     people = [class.instructor, class.first, class.second, di]
     before = class.read("/catalog").body
-    expect class.bid(class.first, [(8, 12_000)]).status() == 201
-    expect class.bid(class.second, [(8, 12_500), (9, 11_000)]).status() == 201
-    expect class.bid(di, []).status() == 201
+    class.make(class.first, sheet_of([(8, 12_000)]))
+    class.make(class.second, sheet_of([(8, 12_500), (9, 11_000)]))
+    class.make(di, sheet_of([]))
     for person in people {
       expect person.get("{class.path}/catalog").body == before
       expect class.figures_for(person).all(figures => figures == unwanted)
@@ -871,14 +834,15 @@ test "the catalog counts failed bids, but no purchase and no sheet that was repl
   with_server(() => {
     class = at_auction()
     prices = List.filled_by(4, at => class.read("/catalog").int_at("lots.{at}.price"))
-    expect class.bid(class.first, [(8, 90_000), (10, 12_000)]).status() == 201
-    expect class.bid(class.first, [(8, 60_000), (9, 55_000)]).status() == 201
-    expect is_refused(class.bid(class.first, [(8, 70_000), (10, prices[2] - 1)]), "bid_too_low")
-    expect class.bid(class.second, [(8, 10_000)]).status() == 201
+    class.make(class.first, sheet_of([(8, 90_000), (10, 12_000)]))
+    class.make(class.first, sheet_of([(8, 60_000), (9, 55_000)]))
+    too_low = sheet_of([(8, 70_000), (10, prices[2] - 1)])
+    expect is_refused(class.send(class.first, too_low), "bid_too_low")
+    class.make(class.second, sheet_of([(8, 10_000)]))
     expect class.hammer(1).status() == 200
     expect class.figures_for(class.first)[..3] == ["2 60000 10000", "1 55000 null", unwanted]
 
-    for bull in [9, 11] { expect class.buy(class.second, bull).status() == 201 }
+    for bull in [9, 11] { class.make(class.second, purchase_of(bull)) }
     expect class.figures_for(class.first)[1..4]
       == ["1 55000 {prices[1]}", unwanted, "0 null {prices[3]}"]
 
@@ -893,7 +857,7 @@ test "a first-come game's catalog shows no demand" with scenarios {
     class = new_class("ann")
     class.advance_to(1)
     expect class.figures_for(class.first).all(figures => figures == unwanted)
-    price = class.buy(class.first, 8).int_at("price")
+    price = class.send(class.first, purchase_of(8)).int_at("price")
     expect class.figures_for(class.first)[0] == "0 null {price}"
   })
 }
@@ -902,10 +866,10 @@ test "a catalog that races a sheet and the hammer shows the whole result or none
     with scenarios {
   with_server(() => {
     class = at_auction()
-    expect class.bid(class.first, [(8, 10_000)]).status() == 201
+    class.make(class.first, sheet_of([(8, 10_000)]))
     before = class.read("/catalog").body
     replies = simulate(only: [], () => tasks.map_index(3, at => match at {
-      0 => class.bid(class.first, [(8, 12_000), (9, 11_000)])
+      0 => class.send(class.first, sheet_of([(8, 12_000), (9, 11_000)]))
       1 => class.hammer(1)
       else => class.read("/catalog")
     }))
@@ -919,37 +883,38 @@ test "a catalog that races a sheet and the hammer shows the whole result or none
 test "a refused sheet leaves the earlier one standing, and an empty one is a pass" with scenarios {
   with_server(() => {
     class = at_auction()
-    standing = class.bid(class.first, [(8, 10_000)]).body
+    standing = class.send(class.first, sheet_of([(8, 10_000)])).body
     too_low = (9, class.read("/catalog").int_at("lots.1.price") - 1)
-    expect is_refused(class.bid(class.first, [too_low]), "bid_too_low")
-    expect is_refused(class.bid(class.first, [(9, 0)]), "bid_too_low")
-    expect is_refused(class.bid(class.first, [too_low, (0, 600)]), "not_on_sale")
-    expect is_refused(class.send_sheet(class.first, `{"bids":[],"year":2}`), "wrong_year")
+    expect is_refused(class.send(class.first, sheet_of([too_low])), "bid_too_low")
+    expect is_refused(class.send(class.first, sheet_of([(9, 0)])), "bid_too_low")
+    expect is_refused(class.send(class.first, sheet_of([too_low, (0, 600)])), "not_on_sale")
+    expect is_refused(class.send(class.first, sheet_of([]).for_year(2)), "wrong_year")
 
-    expect class.bid(class.first, [(8, 10_000), too_low, (8, 11_000)]).status() == 400
+    expect class.send(class.first, sheet_of([(8, 10_000), too_low, (8, 11_000)])).status() == 400
     for body in [`{}`, `{"bids":null}`, `{"bids":[{"bull":8,"amount":10000,"outcome":"won"}]}`] {
-      expect class.send_sheet(class.first, body).status() == 400
+      expect class.first.post("{class.path}/bids", body).status() == 400
     }
 
     for number in ["-1", "10000001", "10000.5", `"10000"`] {
-      for fields in ["[],\"budget\":{number}", "[\{\"bull\":8,\"amount\":{number}}]"] {
-        expect class.send_sheet(class.first, "\{\"bids\":{fields}}").status() == 400
-      }
+      expect class.send(class.first, sheet_of([]).with_json("budget", number)).status() == 400
+      bad_amount = "\{\"bids\":[\{\"bull\":8,\"amount\":{number}}]}"
+      expect class.first.post("{class.path}/bids", bad_amount).status() == 400
     }
 
     kill_and_restart()
     expect class.sheets_for(class.first) == "[{standing}]"
-    expect class.send_sheet(class.first, `{"bids":[],"budget":null,"year":1}`).status() == 201
+    empty = sheet_of([]).with_json("budget", "null").for_year(1)
+    class.make(class.first, empty)
     expect class.who_has_bid() == [true, false]
     expect class.hammer(1).json_at("sheets") == `[{"stud":0,"budget":null,"bids":[]}]`
     expect class.cash(0) == 50_000 and class.read("/bulls?stud=0").int_at("bulls.size") == 0
   })
 }
 
-const founder_bid = Move { page: "bids", fields: `"bids":[{"bull":0,"amount":0}]` }
-
+// The sheet bids nothing for a founder, so `code` has to come before a bid's own refusals.
 fn Class.refuses_sheet_and_hammer(self, year: Int, code: Str) -> Bool {
-  is_refused(@send(@first, founder_bid, "{year}"), code) and is_refused(@hammer(year), code)
+  bad_sheet = sheet_of([(0, 0)]).for_year(year)
+  is_refused(@send(@first, bad_sheet), code) and is_refused(@hammer(year), code)
 }
 
 test "a sheet and a hammer need the right person, a game in play, its year and open bidding"
@@ -961,9 +926,9 @@ test "a sheet and a hammer need the right person, a game in play, its year and o
 
     class.advance_to(1)
     expect class.first.post(hammer_path, `{"year":1}`).status() == 403
-    expect class.bid(class.instructor, []).status() == 403
+    expect class.send(class.instructor, sheet_of([])).status() == 403
     expect outsider.post(hammer_path, `{"year":1}`).status() == 404
-    expect class.bid(outsider, []).status() == 404
+    expect class.send(outsider, sheet_of([])).status() == 404
     expect outsider.get("{class.path}/bids").status() == 404
     for body in [`{}`, `{"year":null}`] {
       expect class.instructor.post(hammer_path, body).status() == 400
@@ -984,8 +949,8 @@ test "a year that ends with no hammer has its sheets published, and the next sta
     with scenarios {
   with_server(() => {
     class = at_auction()
-    expect class.bid(class.first, [(8, 48_000), (9, 11_000)]).status() == 201
-    expect class.bid(class.second, [(9, 10_000)]).status() == 201
+    class.make(class.first, sheet_of([(8, 48_000), (9, 11_000)]))
+    class.make(class.second, sheet_of([(9, 10_000)]))
     expect class.advance_from(1).body == class.instructor.get(class.path).body
     expect class.is_bidding() and class.who_has_bid() == [false, false] and class.cash(0) == 2000
 
@@ -1005,7 +970,7 @@ test "a bull who is won as year 10 ends counts in his stud's score" with scenari
     class = at_auction()
     class.advance_to(10)
     bulls = List.filled_by(3, at => class.read("/catalog").int_at("lots.{at}.bull"))
-    expect class.bid(class.first, bulls.map(bull => (bull, 16_000))).status() == 201
+    class.make(class.first, sheet_of(bulls.map(bull => (bull, 16_000))))
     class.finish_and_reveal()
     expect class.who_has_bid() == [true, false]
 
@@ -1035,8 +1000,8 @@ test "until the hammer, nobody else can tell a stud's bids from a pass" with sce
     ]
 
     requests = moves + pages.map(page => (Text("GET"), page, Text("")))
-    seen = [`{"bids":[]}`, `{"bids":[{"bull":8,"amount":48000}],"budget":49000}`].map(sheet => {
-      expect class.send_sheet(class.first, sheet).status() == 201
+    seen = [sheet_of([]), sheet_of([(8, 48_000)]).with_json("budget", "49000")].map(sheet => {
+      class.make(class.first, sheet)
       [class.second, class.instructor].map(other => {
         (replies_to(other, class.path, requests), other.get("/games").body)
       })
@@ -1052,7 +1017,7 @@ test "a sheet that races the hammer is settled if it was accepted, and otherwise
     class = at_auction()
     trainees = [class.first, class.second]
     replies = simulate(only: [], () => tasks.map_index(3, at => {
-      if at == 2 { class.hammer(1) } else { class.bid(trainees[at], [(8, 10_000)]) }
+      if at == 2 { class.hammer(1) } else { class.send(trainees[at], sheet_of([(8, 10_000)])) }
     }))
 
     accepted = replies[..2].map(reply => reply.status() == 201)
@@ -1070,8 +1035,9 @@ test "whatever fails, an accepted sheet is kept and its winning bid is paid once
     people = at_auction()
     class = Class { ..people, instructor: with_key(people.instructor, "hammer") }
 
-    expect class.bid(class.first, [(8, 10_000)]).status() == 201
-    (sheet, hammer) = simulate(() => (class.bid(class.first, [(8, 12_000)]), class.hammer(1)))
+    class.make(class.first, sheet_of([(8, 10_000)]))
+    (sheet, hammer) =
+      simulate(() => (class.send(class.first, sheet_of([(8, 12_000)])), class.hammer(1)))
 
     retry = class.hammer(1)
     paid = retry.int_at("sheets.0.bids.0.amount")
@@ -1085,13 +1051,14 @@ test "whatever fails, an accepted sheet is kept and its winning bid is paid once
 fn set_up_bidders(name: Str) -> Customer {
   class = new_class(name, kinship_limit: 0.0625, sale: :auction)
   class.advance_to(1)
-  expect class.bid(class.first, [(8, 10_000)]).status() == 201
-  expect class.hammer(1).status() == 200 and class.buy(class.second, 9).status() == 201
-  expect class.order_trial(class.first, 8, :ashdown, 2).status() == 201
-  expect class.mate(class.first, 8, class.unrelated_cow(8)).status() == 201
+  class.make(class.first, sheet_of([(8, 10_000)]))
+  expect class.hammer(1).status() == 200
+  class.make(class.second, purchase_of(9))
+  class.make(class.first, trial_of(8, :ashdown, 2))
+  class.make(class.first, mating_of(8, class.unrelated_cow(8)))
   class.advance_to(2)
   lot = class.read("/catalog").int_at("lots.0.bull")
-  expect class.bid(class.second, [(lot, 10_000)]).status() == 201
+  class.make(class.second, sheet_of([(lot, 10_000)]))
   Customer { people: [class.instructor, class.first, class.second] }
 }
 

@@ -123,3 +123,48 @@ pub fn Class.unrelated_cow(self, sire: Int) -> Int {
 
   panic("a lot descends from only two founders")
 }
+
+// A trainee's request. It names no year, unless it's given one by `for_year`.
+pub data Move { page: Text, body: json.Writer }
+
+pub fn purchase_of(bull: Int) -> Move {
+  Move { page: "/purchases", body: json.object().put("bull", bull) }
+}
+
+pub fn trial_of(bull: Int, herd: Herd, daughters: Int) -> Move {
+  body = json.object().put("bull", bull).put("herd", herd).put("daughters", daughters)
+  Move { page: "/trials", body }
+}
+
+pub fn mating_of(sire: Int, dam: Int) -> Move {
+  Move { page: "/matings", body: json.object().put("sire", sire).put("dam", dam) }
+}
+
+data Offer is json.Json { bull: Int, amount: Int }
+
+// Each bid is a bull and an amount.
+pub fn sheet_of(bids: [(Int, Int)]) -> Move {
+  offers = bids.map(((bull, amount)) => Offer { bull, amount })
+  Move { page: "/bids", body: json.object().put("bids", offers) }
+}
+
+pub fn Move.for_year(self, year: Int) -> Move { @with_json("year", "{year}") }
+
+// Adds a field as it's written, so that it can be null, or of the wrong type.
+pub fn Move.with_json(self, name: Str, value: Str) -> Move {
+  Move { page: @page, body: @body.raw(name, value) }
+}
+
+pub fn Class.send(self, sender: TestClient, move: Move) -> Reply {
+  sender.post("{@path}{move.page}", move.body.finish())
+}
+
+// Sends a move that has to be accepted.
+pub fn Class.make(self, sender: TestClient, move: Move) {
+  expect @send(sender, move).status() == 201
+}
+
+// The first trainee buys this year's first lot.
+pub fn Class.buy_first_lot(self) -> Int {
+  @send(@first, purchase_of(@read("/catalog").int_at("lots.0.bull"))).int_at("bull")
+}
