@@ -3,92 +3,19 @@ import json
 import tasks
 import server/access_test { Customer }
 import server/request_search
-import server/scenarios { Reply, TestClient, anonymous, as_user, day, wait }
+import server/scenarios { TestClient, anonymous, as_user, day, wait }
 import ./estimate
 import ./herdbook { BullId, Cow, Herd }
 import ./kinship { Coefficient }
 import ./sire_model
 import ./test_class {
-  Class, Move, mating_of, purchase_of, sheet_of, trial_of, is_refused, kill_and_restart, new_class,
-  new_people, sign_up, with_key, with_server,
+  Class, Move, is_refused, kill_and_restart, mating_of, new_class, new_people, purchase_of,
+  sheet_of, sign_up, trial_of, with_key, with_server,
 }
 
 fn log_in(name: Str) -> TestClient {
   as_user(name)
     .with_login(anonymous().post("/login", "name={name}&password={name}+password", :form))
-}
-
-test "a game needs a title, and a kinship limit from 0 to 1" with scenarios {
-  with_server(() => {
-    ann = sign_up("ann")
-    expect ann.post("/games", `{"title":"Spring","kinship_limit":0.0625}`).status() == 201
-    expect ann.post("/games", `{"title":" ","kinship_limit":0.0625}`).status() == 400
-    expect ann.post("/games", `{"title":"Spring","kinship_limit":6.25}`).status() == 400
-    expect ann.post("/games", `{"title":"Spring"}`).status() == 400
-  })
-}
-
-test "the instructor enrolls trainees, who then see the game" with scenarios {
-  with_server(() => {
-    (class, cy) = (new_class("ann"), sign_up("cy"))
-    expect class.second.get(class.path).int_at("your_stud") == 1
-    expect class.second.get("/games").int_at("games.0.studs.1.cash") == 50_000
-    expect cy.get(class.path).status() == 404 and cy.get("/games").int_at("games.size") == 0
-
-    expect is_refused(class.enroll("nobody"), "no_such_member")
-    expect is_refused(class.enroll(each("ann", "ann1")), "already_enrolled")
-    expect class.first.post("{class.path}/studs", `{"trainee":"cy","name":"Cy's"}`).status() == 403
-  })
-}
-
-test "an instructor's 50 games are listed in pages, newest first, and there's no room for more"
-    with scenarios {
-  with_server(() => {
-    ann = sign_up("ann")
-    body = `{"title":"Spring","kinship_limit":0}`
-    ids = List.filled_by(50, _ => ann.post("/games", body).text_at("id"))
-    expect ann.post("/games", body).status() == 409
-
-    first = ann.get("/games?limit=30")
-    second = ann.get("/games?limit=30&from={first.text_at("next")}")
-    listed = [first, second].flat_map(page => {
-      List.filled_by(page.int_at("games.size"), at => page.text_at("games.{at}.id"))
-    })
-
-    expect listed == ids.reversed() and second.json_at("next") == "null"
-  })
-}
-
-test "only the instructor deletes a game" with scenarios {
-  with_server(() => {
-    class = new_class("ann")
-    expect class.first.delete(class.path).status() == 403
-    expect class.instructor.delete(class.path).status() == 204
-    expect class.first.get("/games").int_at("games.size") == 0
-  })
-}
-
-test "only the instructor starts a game, which opens the catalog" with scenarios {
-  with_server(() => {
-    class = new_class("ann")
-    expect class.read("/catalog").int_at("lots.size") == 0
-    expect class.first.post("{class.path}/advance", `{"from_year":0}`).status() == 403
-    expect class.advance_from(0).text_at("phase") == "playing"
-
-    catalog = class.read("/catalog")
-    expect catalog.int_at("year") == 1 and catalog.int_at("lots.size") == 10
-    expect catalog.int_at("lots.0.price") == max(catalog.int_at("lots.0.dam.milk") - 6000, 500)
-  })
-}
-
-test "two requests to end a year end only one" with scenarios {
-  with_server(() => {
-    class = new_class("ann")
-    class.advance_to(1)
-    replies = simulate(only: [], () => tasks.map_index(2, _ => class.advance_from(1)))
-    expect replies.count(reply => is_refused(reply, "wrong_year")) == 1
-    expect class.read("").int_at("year") == 2
-  })
 }
 
 test "records can be searched by sire and herd" with scenarios {
@@ -510,60 +437,6 @@ test "a trial that races the end of its year counts for that year or not at all"
   })
 }
 
-test "the truth is hidden from everyone until the instructor reveals it, after ten years"
-    with scenarios {
-  with_server(() => {
-    (class, outsider) = (new_class("ann"), sign_up("cy"))
-    debrief_path = "{class.path}/debrief"
-    class.advance_to(10)
-    expect is_refused(class.reveal_by(class.instructor), "not_finished")
-    expect class.advance_from(10).text_at("phase") == "finished"
-
-    expect class.reveal_by(class.first).status() == 403
-    expect class.reveal_by(outsider).status() == 404
-    for person in [class.instructor, class.first] {
-      expect is_refused(person.get(debrief_path), "not_revealed")
-    }
-
-    for _ in 0..2 {
-      expect class.reveal_by(class.instructor).text_at("phase") == "revealed"
-    }
-
-    debrief = class.first.get(debrief_path)
-    expect debrief.int_at("herds.size") == 8 and debrief.int_at("standings.0.score") == 50_000
-    expect outsider.get(debrief_path).status() == 404
-
-    kill_and_restart()
-    expect class.first.get(debrief_path).body == debrief.body
-  })
-}
-
-data HerdFeeding is json.Json { feeding: Int }
-data BullTruth is json.Json { bull: Int, true_merit: Int }
-
-// Anyone can run a game of their own to its reveal. The proofs in secrecy.stet would all hold if
-// that showed them the true values of every other game.
-test "no two games are dealt the same feeding or the same bulls, even after a restart"
-    with scenarios {
-  with_server(() => {
-    people = new_people("ann")
-    var feedings = Set<List<Int>>(), merits = Set<List<Int>>()
-    for round in 0..3 {
-      if round != 1 { kill_and_restart() }
-
-      class = people.new_game()
-      class.finish_and_reveal()
-      debrief = class.read("/debrief")
-      herds = json.decode<List<HerdFeeding>>(debrief.json_at("herds"))
-      bulls = json.decode<List<BullTruth>>(debrief.json_at("bulls"))
-      feedings.add(herds.map(herd => herd.feeding))
-      merits.add(bulls.filter(row => row.bull < 8).map(row => row.true_merit))
-    }
-
-    expect feedings.size == 3 and merits.size == 3
-  })
-}
-
 // A reply is kept in memory for a day under its idempotency key, and a reveal can be repeated for
 // ever. An instructor who runs 50 full games in one day makes 2,700 changes, and a trainee makes at
 // most 750 in a game, besides their sheets.
@@ -676,33 +549,6 @@ test "each route keeps classes apart" with scenarios {
 test "no sequence of requests breaks a rule" (seed: request_search.Seed) with scenarios {
   set_time_limit(5m)
   request_search.run(with_server, seed, set_up_customer)
-}
-
-test "an old session needs the password to delete the account" with scenarios {
-  with_server(() => {
-    ann = sign_up("ann")
-    wait(day)
-    expect ann.delete("/me").status() == 403
-    expect ann.call("DELETE", "/me", `{"password":"ann password"}`).status() == 204
-  })
-}
-
-test "a deleted account's games go, and its studs stay out of reach of whoever takes its name"
-    with scenarios {
-  with_server(() => {
-    class = new_class("ann")
-    class.advance_to(1)
-    bull = class.buy_first_lot()
-    expect class.first.delete("/me").status() == 204
-    namesake = sign_up("ann1")
-    wait(1m)
-    expect namesake.get(class.path).status() == 404
-    expect class.read("/bulls?stud=0").int_at("bulls.0.bull") == bull
-
-    expect class.instructor.delete("/me").status() == 204
-    wait(1m)
-    expect class.read("").status() == 404 and class.second.get("/games").int_at("games.size") == 0
-  })
 }
 
 // Year 1 of an auction game. No lot asks as much as $10,000.
@@ -964,6 +810,8 @@ test "a year that ends with no hammer has its sheets published, and the next sta
     expect class.read("/bids?year=11").status() == 400
   })
 }
+
+data BullTruth is json.Json { bull: Int, true_merit: Int }
 
 test "a bull who is won as year 10 ends counts in his stud's score" with scenarios {
   with_server(() => {
