@@ -4,7 +4,6 @@ import server/scenarios
 import ./test_class { is_refused, kill_and_restart, new_class, new_people, sign_up, with_server }
 
 data HerdFeeding is Json { feeding: Int }
-data BullTruth is Json { bull: Int, true_merit: Int }
 
 test "a game needs a title, and a kinship limit from 0 to 1" with scenarios {
   with_server(() => {
@@ -119,11 +118,9 @@ test "no two games are dealt the same feeding or the same bulls, even after a re
 
       class = people.new_game()
       class.finish_and_reveal()
-      debrief = class.read("/debrief")
-      herds = json.decode<List<HerdFeeding>>(debrief.json_at("herds"))
-      bulls = json.decode<List<BullTruth>>(debrief.json_at("bulls"))
+      herds = json.decode<List<HerdFeeding>>(class.read("/debrief").json_at("herds"))
       feedings.add(herds.map(herd => herd.feeding))
-      merits.add(bulls.filter(row => row.bull < 8).map(row => row.true_merit))
+      merits.add(class.true_bulls().filter(row => row.bull < 8).map(row => row.true_merit))
     }
 
     expect feedings.size == 3 and merits.size == 3

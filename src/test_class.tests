@@ -124,6 +124,25 @@ pub fn Class.unrelated_cow(self, sire: Int) -> Int {
   panic("a lot descends from only two founders")
 }
 
+pub data BullTruth is json.Json { bull: Int, true_merit: Int }
+
+// The debrief's `bulls`.
+pub fn Class.true_bulls(self) -> List<BullTruth> {
+  json.decode<List<BullTruth>>(@read("/debrief").json_at("bulls"))
+}
+
+// Each request is a method, a page and a body. Each reply is a status and a body.
+pub fn Class.replies_to(
+  self,
+  client: TestClient,
+  requests: [(Text, Text, Text)],
+) -> List<(Int, Text)> {
+  requests.map(((method, page, body)) => {
+    reply = client.call(method, "{@path}{page}", body)
+    (reply.status(), reply.body)
+  })
+}
+
 // A trainee's request. It names no year, unless it's given one by `for_year`.
 pub data Move { page: Text, body: json.Writer }
 
