@@ -1,14 +1,21 @@
 import tasks
-import server/scenarios { TestClient }
+import server/scenarios { TestClient, wait }
 import ./test_class {
-  Class, is_refused, kill_and_restart, new_class, new_people, purchase_of, sheet_of, sign_up,
-  trial_of, with_key, with_server,
+  Class, is_refused, kill_and_restart, mating_of, new_class, new_people, purchase_of, sheet_of,
+  sign_up, trial_of, with_key, with_server,
 }
 
 // Year 1 of an auction game. No lot asks as much as $10,000.
 fn at_auction() -> Class {
   class = new_class("ann", sale: :auction)
   class.advance_to(1)
+  class
+}
+
+fn after_winning_bull_8(amount: Int) -> Class {
+  class = at_auction()
+  class.make(class.first, sheet_of([(8, amount)]))
+  expect class.hammer(1).status() == 200
   class
 }
 
@@ -216,6 +223,40 @@ test "a bull who is won as year 10 ends counts in his stud's score" with scenari
     worth = 15 * won.sum(row => max(row.true_merit, 0))
     expect worth > 0 and debrief.int_at("standings.1.stud") == 0
     expect debrief.int_at("standings.1.score") == 2000 + worth
+  })
+}
+
+test "a sheet still counts once its trainee has deleted their account" with scenarios {
+  with_server(() => {
+    class = at_auction()
+    class.make(class.first, sheet_of([(8, 12_000)]))
+    class.make(class.second, sheet_of([(8, 11_000)]))
+    expect class.first.delete("/me").status() == 204
+    wait(1m)  // Their seat is removed in the background.
+    expect class.hammer(1).status() == 200
+
+    catalog = class.read("/catalog")
+    expect ["sold_to", "paid", "bidders"].map(field => catalog.int_at("lots.0.{field}"))
+      == [0, 12_000, 2]
+    expect class.cash(0) == 38_000 and class.cash(1) == 50_000
+  })
+}
+
+test "what's left after a winning bid can be spent to the last dollar" with scenarios {
+  with_server(() => {
+    class = after_winning_bull_8(46_000)
+    class.make(class.first, mating_of(8, 0))
+    expect class.cash(0) == 0
+    expect is_refused(class.send(class.first, trial_of(8, :ashdown, 1)), "not_enough_cash")
+  })
+}
+
+test "a stud that's a dollar short of a mating can still pay for a trial" with scenarios {
+  with_server(() => {
+    class = after_winning_bull_8(46_001)
+    expect is_refused(class.send(class.first, mating_of(8, 0)), "not_enough_cash")
+    class.make(class.first, trial_of(8, :ashdown, 1))
+    expect class.cash(0) == 3739
   })
 }
 

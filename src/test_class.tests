@@ -98,6 +98,12 @@ pub fn Class.read(self, page: Str) -> Reply { @second.get("{@path}{page}") }
 
 pub fn Class.cash(self, stud: Int) -> Int { @read("").int_at("studs.{stud}.cash") }
 
+pub data LotRow is json.Json { bull: Int, price: Int }
+
+pub fn Class.lots(self) -> List<LotRow> {
+  json.decode<List<LotRow>>(@read("/catalog").json_at("lots"))
+}
+
 data Record is json.Json { sire: BullId, herd: Herd, milk: Milk, recorded: Year }
 
 // Follows the pages of a search to their end.

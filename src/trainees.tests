@@ -79,6 +79,20 @@ test "when two trainees want the same bull, one gets him and only that one pays"
   })
 }
 
+test "a stud's calves aren't among its three purchases of the year" with scenarios {
+  with_server(() => {
+    class = new_class("ann")
+    class.advance_to(1)
+    for move in [purchase_of(8), mating_of(8, 0), mating_of(8, 1)] { class.make(class.first, move) }
+    class.advance_to(2)
+
+    cheapest = class.lots().sorted_by(lot => lot.price)
+    for lot in cheapest[..3] { class.make(class.first, purchase_of(lot.bull)) }
+    expect class.read("/bulls?stud=0").int_at("bulls.size") == 6
+    expect is_refused(class.send(class.first, purchase_of(cheapest[3].bull)), "too_many_purchases")
+  })
+}
+
 test "a bull can't be mated to his own dam, but can to an unrelated cow" with scenarios {
   with_server(() => {
     class = new_class("ann", kinship_limit: 0.0625)
@@ -123,6 +137,22 @@ test "each game goes by the kinship limit that its instructor chose" with scenar
         expect is_refused(mating, "too_closely_related")
       }
     }
+  })
+}
+
+// Cows 0 to 2 are one founder's daughters, so they're at most bull 8's half sisters.
+test "a mating that would be one too many gets any other refusal first" with scenarios {
+  with_server(() => {
+    class = new_class("ann", kinship_limit: 0.125)
+    class.advance_to(1)
+    for move in [purchase_of(8), mating_of(8, 0), mating_of(8, 1)] { class.make(class.first, move) }
+
+    his_dam = class.read("/catalog").int_at("lots.0.dam.cow")
+    expect is_refused(class.send(class.first, mating_of(0, 9999)), "not_your_bull")
+    expect is_refused(class.send(class.first, mating_of(8, 9999)), "no_such_cow")
+    expect is_refused(class.send(class.first, mating_of(8, his_dam)), "too_closely_related")
+    expect is_refused(class.send(class.first, mating_of(8, 0)), "already_in_calf")
+    expect is_refused(class.send(class.first, mating_of(8, 2)), "too_many_matings")
   })
 }
 
