@@ -102,6 +102,20 @@ test "records can be searched by sire and herd" with scenarios {
   })
 }
 
+test "a page of records has a limit from 1 to 1,000, which is 200 unless it's given"
+    with scenarios {
+  with_server(() => {
+    class = new_class("ann")
+    class.advance_to(1)
+    expect class.read("/records?limit=1").int_at("records.size") == 1
+    expect class.read("/records?limit=1000").int_at("records.size") == 202
+    for limit in [0, 1001] { expect class.read("/records?limit={limit}").status() == 400 }
+
+    page = class.read("/records")
+    expect page.int_at("records.size") == 200 and page.int_at("next") == 200
+  })
+}
+
 test "a bull isn't ranked until his daughters' records have arrived" with scenarios {
   with_server(() => {
     class = new_class("ann")

@@ -1,9 +1,38 @@
 import json
 import tasks
 import server/scenarios
-import ./test_class { is_refused, kill_and_restart, new_class, new_people, sign_up, with_server }
+import ./test_class {
+  is_refused, kill_and_restart, mating_of, new_class, new_people, purchase_of, sign_up, with_server,
+}
 
 data HerdFeeding is Json { feeding: Int }
+data Worth is Json { stud: Int, bulls_worth: Int }
+
+// An object with just these numbers from the one at `path`, in this order.
+fn numbers_at(reply: scenarios.Reply, path: Str, fields: [Text]) -> json.Writer {
+  var object = json.object()
+  for field in fields { object = object.put(field, reply.int_at("{path}.{field}")) }
+  object
+}
+
+// The dearest lot has the dam with the best raw record, so buying him misleads in most games.
+fn debrief_with_a_misled_purchase() -> scenarios.Reply {
+  people = new_people("ann")
+  for _ in 0..10 {
+    class = people.new_game()
+    for year in 1..=10 {
+      class.advance_to(year)
+      dearest = class.lots().max_by(lot => lot.price) else panic("there are lots")
+      class.make(if year % 2 == 0 { class.first } else { class.second }, purchase_of(dearest.bull))
+    }
+
+    class.finish_and_reveal()
+    debrief = class.read("/debrief")
+    if debrief.int_at("misled.size") > 0 { return debrief }
+  }
+
+  panic("one of a hundred such purchases misleads")
+}
 
 test "a game needs a title, and a kinship limit from 0 to 1" with scenarios {
   with_server(() => {
@@ -12,6 +41,20 @@ test "a game needs a title, and a kinship limit from 0 to 1" with scenarios {
     expect ann.post("/games", `{"title":" ","kinship_limit":0.0625}`).status() == 400
     expect ann.post("/games", `{"title":"Spring","kinship_limit":6.25}`).status() == 400
     expect ann.post("/games", `{"title":"Spring"}`).status() == 400
+  })
+}
+
+test "a title or a stud's name has up to 80 characters, however many bytes they take"
+    with scenarios {
+  with_server(() => {
+    (class, _) = (new_class("ann"), sign_up("cy"))
+    for (letters, status) in [(81, 400), (80, 201)] {
+      name = "é".repeat(letters)
+      game = json.object().put("title", name).put("kinship_limit", 1).finish()
+      stud = json.object().put("trainee", "cy").put("name", name).finish()
+      expect class.instructor.post("/games", game).status() == status
+      expect class.instructor.post("{class.path}/studs", stud).status() == status
+    }
   })
 }
 
@@ -30,6 +73,17 @@ test "an instructor's 50 games are listed in pages, newest first, and there's no
     })
 
     expect listed == ids.reversed() and second.json_at("next") == "null"
+  })
+}
+
+test "a page of games has a limit from 1 to 200" with scenarios {
+  with_server(() => {
+    ann = new_class("ann").instructor
+    for limit in [1, 200] {
+      expect ann.get("/games?limit={limit}").int_at("games.size") == 1
+    }
+
+    for limit in [0, 201] { expect ann.get("/games?limit={limit}").status() == 400 }
   })
 }
 
@@ -124,5 +178,52 @@ test "no two games are dealt the same feeding or the same bulls, even after a re
     }
 
     expect feedings.size == 3 and merits.size == 3
+  })
+}
+
+// Each game is dealt at random, so this plays several to meet calves on both sides of the average.
+test "a calf from year 10 is in the debrief with no records, and counts in his stud's worth"
+    with scenarios {
+  with_server(() => {
+    people = new_people("ann")
+    var calf_merits = List<Int>()
+    for _ in 0..8 {
+      class = people.new_game()
+      class.advance_to(1)
+      class.make(class.first, purchase_of(8))
+      class.advance_to(10)
+      class.make(class.first, mating_of(8, 0))
+      class.finish_and_reveal()
+
+      (debrief, bulls) = (class.read("/debrief"), class.true_bulls())
+      calf = class.read("/matings").int_at("matings.0.calf")
+      at = bulls.find_where(row => row.bull == calf) else panic("every bull is listed")
+      fields: List<Text> = ["stud", "daughters", "estimated_merit", "raw_average", "feeding"]
+      expect fields.map(field => debrief.json_at("bulls.{at}.{field}"))
+        == ["0", "0", "null", "null", "null"]
+
+      own = bulls.filter(row => row.bull == 8 or row.bull == calf)
+      standings = json.decode<List<Worth>>(debrief.json_at("standings"))
+      expect standings.has(Worth {
+        stud: 0,
+        bulls_worth: 15 * own.sum(row => max(row.true_merit, 0)),
+      })
+
+      calf_merits.push(bulls[at].true_merit)
+    }
+
+    expect calf_merits.any(merit => merit > 0) and calf_merits.any(merit => merit < 0)
+  })
+}
+
+test "a misled purchase is shown with just its own fields, in order" with scenarios {
+  with_server(() => {
+    debrief = debrief_with_a_misled_purchase()
+    figures: List<Text> = ["id", "milk", "feeding", "estimate", "true_merit"]
+    expected = numbers_at(debrief, "misled.0", ["stud", "year"])
+      .put("choice", "purchase")
+      .object("chosen", numbers_at(debrief, "misled.0.chosen", figures))
+      .object("passed_over", numbers_at(debrief, "misled.0.passed_over", figures))
+    expect debrief.body.contains("\"misled\":[{expected.finish()}")
   })
 }
