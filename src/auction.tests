@@ -1,30 +1,36 @@
 import ./sheets { Dollars }
+import ./test_game { enrolled, Play, sheet_of, started }
 
 const bo = 0
 const cy = 1
 const di = 2
 
 // Year 1 of an auction game, in which bulls 8 to 11 ask $500, $1,000, $3,000 and $5,000.
-fn at_auction(studs: Size = 3) -> Table {
-  var play = enrolled(studs, sale: :auction)
-  play.advance()
+fn at_auction(studs: Size = 3) -> Play {
+  var play = started(studs, sale: :auction)
   for at, price in [500, 1000, 3000, 5000] { play.game.lots[at].price = price }
   play
 }
 
-// Each bid is a bull and an amount.
-fn sheet_of(bids: [(Int, Int)], budget: Dollars? = none) -> Sheet {
-  Sheet { budget, bids: bids.map(((bull, amount)) => Bid { bull: BullId(bull), amount }) }
-}
+fn Play.cash(self) -> List<Int> { @game.studs.map(stud => stud.cash) }
 
-fn Table.bid(edit self, stud: StudId, bids: [(Int, Int)], budget: Dollars? = none) {
-  @game.bid(stud, sheet_of(bids, budget))
-}
-
-fn Table.cash(self) -> List<Int> { @game.studs.map(stud => stud.cash) }
-
-fn Table.who_has_bid(self) -> List<Bool> {
+fn Play.who_has_bid(self) -> List<Bool> {
   List.filled_by(@game.studs.size, stud => @game.has_bid(stud))
+}
+
+fn Play.bulls_of(self, stud: StudId) -> List<Int> {
+  @game.owners.filter_map((bull, owner) => if owner == stud { Int(bull) } else { none }).sorted()
+}
+
+// The `bidders`, `top_bid` and `paid` of a lot in this year's catalog.
+fn Play.figures(self, bull: Int) -> (Int, Int?, Int?) {
+  lot = @game.lots_on_sale().first_where(lot => Int(lot.bull) == bull) else panic("he's on sale")
+  Demand { bidders, top_bid } = @game.demand_for(lot)
+  (bidders, top_bid, @game.paid_for(lot))
+}
+
+fn Play.shows_no_demand(self) -> Bool {
+  @game.lots_on_sale().all(lot => @game.demand_for(lot) == Demand { bidders: 0, top_bid: none })
 }
 
 test "a sheet costs nothing, may be for more than the stud has, and replaces its last" {
@@ -60,7 +66,7 @@ test "a refused sheet leaves the earlier one standing" {
 
 test "bidding opens afresh in each year of an auction game, and never in a first-come one" {
   sale = each(SaleMethod.all)
-  var play = enrolled(1, sale: sale)
+  var play = enrolled(studs: 1, sale: sale)
   expect not play.game.is_bidding()
   expect play.bid(bo, []) fails :not_playing
   for year in 1..=10 {
@@ -77,17 +83,6 @@ test "bidding opens afresh in each year of an auction game, and never in a first
   play.advance()
   expect not play.game.is_bidding()
   expect play.bid(bo, []) fails :not_playing
-}
-
-fn Table.hammer(edit self) { @game.hammer(@game.year) }
-
-fn Table.outcomes(self, stud: StudId, year: Year = 1) -> List<Outcome> {
-  sheet = @game.published_sheet(year, stud) else panic("its sheet is published")
-  sheet.bids.filter_map(bid => bid.outcome)
-}
-
-fn Table.bulls_of(self, stud: StudId) -> List<Int> {
-  @game.owners.filter_map((bull, owner) => if owner == stud { Int(bull) } else { none }).sorted()
 }
 
 test "the highest bid wins, and after the hammer the other lots sell at their asking price" {
@@ -180,17 +175,6 @@ test "what farmers pay as a year ends comes too late for that year's bids" {
   expect play.outcomes(bo, year: 4) == [:not_enough_cash] and play.cash()[bo] > cash
 }
 
-// The `bidders`, `top_bid` and `paid` of a lot in this year's catalog.
-fn Table.figures(self, bull: Int) -> (Int, Int?, Int?) {
-  lot = @game.lots_on_sale().first_where(lot => Int(lot.bull) == bull) else panic("he's on sale")
-  Demand { bidders, top_bid } = @game.demand_for(lot)
-  (bidders, top_bid, @game.paid_for(lot))
-}
-
-fn Table.shows_no_demand(self) -> Bool {
-  @game.lots_on_sale().all(lot => @game.demand_for(lot) == Demand { bidders: 0, top_bid: none })
-}
-
 test "the hammer shows how many studs bid for each lot, and the top bid" {
   var play = at_auction()
   play.bid(bo, [(8, 2000)])
@@ -246,7 +230,7 @@ test "equal bids each count, and only in their own year" {
 }
 
 test "a first-come game's lots have no demand" {
-  var play = started(3)
+  var play = started(studs: 3)
   play.game.lots[0].price = 500
   expect play.shows_no_demand()
   _ = play.game.buy(bo, BullId(8))
@@ -305,7 +289,7 @@ test "an instructor's change can't alter or drop a sheet, or open the bidding ag
 // One bid, for the plain auctioneer below.
 data Offer { stud: Int, bull: Int, amount: Int, asked: Int, outcome: Outcome? = none }
 
-// The ticket's rules, done slowly and without a sort. Each stud's offers are in its sheet's order.
+// README.md's rules, done slowly and without a sort. Each stud's offers are in its sheet's order.
 fn settle_plainly(edit offers: List<Offer>, budgets: [Dollars?], cash: [Int], year: Int) {
   while next_offer(offers, cash.size, year) is some(at) {
     Offer { stud, bull, amount, .. } = offers[at]

@@ -1,37 +1,29 @@
-import ./changes
-import ./kinship
+import ./test_game { enrolled, Play, started }
 
-// A game with its world.
-type Table { game: Game, world: World, rng: Rng }
-
-fn enrolled(
-  studs: Size,
-  seed: Int = 1,
-  kinship_limit: Coefficient = 0.0625,
-  sale: SaleMethod = :first_come,
-) -> Table {
-  var game = Game("Spring class", kinship_limit, sale), rng = random.new(seed)
-  for i in 0..studs {
-    _ = game.add_stud("Stud {i}") catch _ { panic("there's room") }
-  }
-
-  world = World(edit rng)
-  Table { game, world, rng }
+// Buys the first unsold bull.
+fn Play.buy(edit self, stud: StudId) -> BullId {
+  lot = @game.lots_on_sale().first_where(lot => not @game.owners.has(lot.bull))
+    else panic("sold out")
+  @game.buy(stud, lot.bull).bull
 }
 
-fn Table.advance(edit self, years: Size = 1) {
-  for _ in 0..years { @game.advance(@game.year, edit @world, edit @rng) }
+fn Play.records_of(self, bull: BullId) -> List<(Herd, Int)> {
+  @world.herdbook.cows.filter(cow => cow.sire == bull).map(cow => (cow.herd, Int(cow.recorded)))
+}
+
+fn Play.daughter_of(self, sire: BullId) -> CowId {
+  CowId(@world.herdbook.cows.find_where(cow => cow.sire == sire) else panic("he has a daughter"))
 }
 
 test "a game has room for 30 studs, until it starts" {
-  var full = enrolled(30), begun = enrolled(1)
+  var full = enrolled(studs: 30), begun = enrolled(studs: 1)
   expect full.game.add_stud("One more") fails :game_is_full
   begun.advance()
   expect begun.game.add_stud("Late") fails :already_started
 }
 
 test "a game needs a stud, and lasts ten years" {
-  var empty = enrolled(0), play = enrolled(1)
+  var empty = enrolled(studs: 0), play = enrolled(studs: 1)
   expect empty.advance() fails :no_studs
   play.advance(10)
   expect play.game.year == 10 and play.game.phase is :playing
@@ -42,7 +34,7 @@ test "a game needs a stud, and lasts ten years" {
 }
 
 test "each year has a new catalog, bred from unrelated parents" (seed: u8) {
-  var play = enrolled(2, seed, kinship_limit: 0)
+  var play = enrolled(studs: 2, seed: seed, kinship_limit: 0)
   for year in 1..=10 {
     play.advance()
     expect play.game.lots_on_sale().size == 10
@@ -57,21 +49,8 @@ test "each year has a new catalog, bred from unrelated parents" (seed: u8) {
 
 expect asking_price(9000) == 3000 and asking_price(11_500) == 5500 and asking_price(0) == 500
 
-fn started(studs: Size, seed: Int = 1, kinship_limit: Coefficient = 0.0625) -> Table {
-  var play = enrolled(studs, seed, kinship_limit)
-  play.advance()
-  play
-}
-
-// Buys the first unsold bull.
-fn Table.buy(edit self, stud: StudId) -> BullId {
-  lot = @game.lots_on_sale().first_where(lot => not @game.owners.has(lot.bull))
-    else panic("sold out")
-  @game.buy(stud, lot.bull).bull
-}
-
 test "a bull is sold once, at his price, in his own year" {
-  var play = started(2)
+  var play = started(studs: 2)
   [sold, unsold, ..] = play.game.lots_on_sale() else panic("there are ten lots")
   expect play.game.buy(1, sold.bull) == sold
   expect play.game.studs.map(stud => stud.cash) == [50_000, 50_000 - sold.price]
@@ -82,7 +61,7 @@ test "a bull is sold once, at his price, in his own year" {
 }
 
 test "a stud buys up to three bulls a year" {
-  var play = started(2)
+  var play = started(studs: 2)
   for _ in 0..3 { _ = play.buy(0) }
   expect play.buy(0) fails :too_many_purchases
   _ = play.buy(1)
@@ -91,7 +70,7 @@ test "a stud buys up to three bulls a year" {
 }
 
 test "a stud can spend its last dollar, and no more" {
-  var play = started(1)
+  var play = started(studs: 1)
   lot = play.game.lots_on_sale()[0]
   play.game.studs[0].cash = lot.price - 1
   expect play.game.buy(0, lot.bull) fails :not_enough_cash
@@ -101,17 +80,13 @@ test "a stud can spend its last dollar, and no more" {
 }
 
 test "nothing is sold once the game is over" {
-  var play = started(1)
+  var play = started(studs: 1)
   play.advance(10)
   expect play.game.buy(0, play.game.lots[play.game.lots.size - 1].bull) fails :not_playing
 }
 
-fn Table.records_of(self, bull: BullId) -> List<(Herd, Int)> {
-  @world.herdbook.cows.filter(cow => cow.sire == bull).map(cow => (cow.herd, Int(cow.recorded)))
-}
-
 test "records arrive three years after their trial, and only then" {
-  var play = started(1)
+  var play = started(studs: 1)
   bull = play.buy(0)
   _ = play.game.order_trial(0, bull, :foxhollow, 2)
   play.advance()
@@ -125,7 +100,7 @@ test "records arrive three years after their trial, and only then" {
 }
 
 test "a stud tests only its own bulls, on up to 100 daughters a year" {
-  var play = started(2)
+  var play = started(studs: 2)
   (mine, theirs) = (play.buy(0), play.buy(1))
   expect play.game.order_trial(
     0,
@@ -146,7 +121,7 @@ test "a stud tests only its own bulls, on up to 100 daughters a year" {
 }
 
 test "the last trials are in year 7, and their records arrive in year 10" {
-  var play = started(1)
+  var play = started(studs: 1)
   bull = play.buy(0)
   play.advance(6)
   _ = play.game.order_trial(0, bull, :ashdown, 1)
@@ -157,7 +132,7 @@ test "the last trials are in year 7, and their records arrive in year 10" {
 }
 
 test "farmers buy by the year's estimates, and each bull's owner is paid" {
-  var play = started(2, seed: each(1..6))
+  var play = started(studs: 2, seed: each(1..6))
   for stud in [0, 0, 0, 1, 1, 1] {
     bull = play.buy(stud)
     for herd in [Herd.ashdown, :elmhurst] { _ = play.game.order_trial(stud, bull, herd, 15) }
@@ -179,16 +154,9 @@ test "farmers buy by the year's estimates, and each bull's owner is paid" {
   }
 }
 
-fn Table.mate(edit self, stud: StudId, sire: BullId, dam: CowId) -> Mating {
-  @game.mate(stud, sire, dam, @world.herdbook)
-}
-
-fn Table.daughter_of(self, sire: BullId) -> CowId {
-  CowId(@world.herdbook.cows.find_where(cow => cow.sire == sire) else panic("he has a daughter"))
-}
-
 test "a mating at the kinship limit is allowed, and a closer one costs nothing" {
-  var at_limit = started(1, kinship_limit: 0.125), just_over = started(1, kinship_limit: 0.124999)
+  var at_limit = started(studs: 1, kinship_limit: 0.125)
+  var just_over = started(studs: 1, kinship_limit: 0.124999)
   bull = at_limit.buy(0)
   expect just_over.buy(0) == bull
   Parents { sire, dam } = at_limit.world.herdbook.parents(bull)
@@ -202,7 +170,7 @@ test "a mating at the kinship limit is allowed, and a closer one costs nothing" 
 }
 
 test "a calf is born to its stud once, as the year ends, and is kin to his parents" {
-  var play = started(2, kinship_limit: 0.2)
+  var play = started(studs: 2, kinship_limit: 0.2)
   sire = play.buy(1)
   (dam, cash) = (CowId(0), play.game.studs[1].cash)
   expect play.mate(1, sire, dam).calf is none and play.game.studs[1].cash == cash - 4000
@@ -216,7 +184,7 @@ test "a calf is born to its stud once, as the year ends, and is kin to his paren
 }
 
 test "a stud makes two matings a year with its own bulls, and a cow has one calf" {
-  var play = started(2, kinship_limit: 1)
+  var play = started(studs: 2, kinship_limit: 1)
   (mine, theirs) = (play.buy(0), play.buy(1))
   expect play.mate(0, theirs, CowId(0)) fails :not_your_bull
   expect play.mate(0, mine, CowId(play.world.herdbook.cows.size)) fails :no_such_cow
@@ -231,7 +199,7 @@ test "a stud makes two matings a year with its own bulls, and a cow has one calf
 // The coefficient is proved exact for 20 generations. Each year here adds one, by the newest bull
 // and the newest cow, which is as fast as the rules allow.
 test "ten years of line breeding come to 13 generations" {
-  var play = started(1, kinship_limit: 1), sire = play.buy(0)
+  var play = started(studs: 1, kinship_limit: 1), sire = play.buy(0)
   play.game.studs[0].cash = 100_000
   for year in 1..=10 {
     if year <= 7 { _ = play.game.order_trial(0, sire, :ashdown, 1) }
@@ -256,8 +224,8 @@ test "ten years of line breeding come to 13 generations" {
 
 // The tests of changes.stet are here, since only this module can put a game in a state that no move
 // leads to. In year 2, each stud owns a bull and has tested and mated him.
-fn under_way() -> Table {
-  var play = started(2, kinship_limit: 0.5)
+fn under_way() -> Play {
+  var play = started(studs: 2, kinship_limit: 0.5)
   play.advance()
   for stud in 0..2 {
     bull = play.buy(stud)
@@ -316,7 +284,7 @@ test "a trainee's change spends the stud's cash, on this year's lots and its own
   expect not first_stud_may(game => game.matings.push(Mating { ..matings[1], stud: 0 }))
   expect not first_stud_may(game => game.matings.push(Mating { ..matings[0], calf: BullId(0) }))
 
-  waiting = enrolled(1).game
+  waiting = enrolled(studs: 1).game
   expect not changes.is_move_by(0, waiting, waiting)
 }
 
