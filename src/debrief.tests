@@ -1,38 +1,31 @@
 import codec
-import random
 import sha256
 import ./game { Lot, SaleMethod }
-import ./sheets { Bid, Sheet }
+import ./test_game { enrolled, Play, started }
 
-// Plays ten years with three studs. `play_year` makes each year's moves.
-fn played(
-  seed: Int,
-  play_year: fn(edit Game, World),
-  sale: SaleMethod = :first_come,
-) -> (Game, World) {
-  var game = Game("Spring class", 0.0625, sale), rng = random.new(seed), world = World(edit rng)
-  for name in ["A", "B", "C"] { _ = game.add_stud(name) }
-  for year in 0..=10 {
-    if year > 0 { play_year(edit game, world) }
-    expect of_game(game, world) is none
-    game.advance(year, edit world, edit rng)
-  }
+// Plays the game to its end and reveals it. There has to be no debrief until then.
+fn Play.debrief_after(edit self, make_moves: fn(edit Play)) -> Debrief {
+  @finish(now => {
+    make_moves(edit now)
+    expect of_game(now.game, now.world) is none
+  })
 
-  expect of_game(game, world) is none
-  game.reveal()
-  (game, world)
+  expect of_game(@game, @world) is none
+  @game.reveal()
+  of_game(@game, @world) else panic("it's revealed")
 }
 
-fn revealed(game: Game, world: World) -> Debrief {
-  of_game(game, world) else panic("it's revealed")
+test "there's no debrief before the start" {
+  play = enrolled(sale: each(SaleMethod.all))
+  expect of_game(play.game, play.world) is none
 }
 
 test "the true values are on the estimates' scale" {
-  (game, world) = played(each(1..4), (_, _) => {})
-  debrief = revealed(game, world)
+  var play = started(studs: 3, seed: each(1..4))
+  debrief = play.debrief_after(_ => {})
   ranked = debrief.bulls.filter(bull => bull.estimated_merit is not none)
   expect ranked.size == 8 and ranked.sum(bull => bull.true_merit).abs() <= 4
-  expect debrief.bulls.size == world.herdbook.bulls.size
+  expect debrief.bulls.size == play.world.herdbook.bulls.size
   expect debrief.bulls.map(bull => -bull.true_merit).is_sorted()
 
   // A herd has about 40 records, so its estimate has a standard error of under 200 kg.
@@ -40,8 +33,8 @@ test "the true values are on the estimates' scale" {
 }
 
 test "a score is cash plus the bulls who are truly above average, and equal scores share a rank" {
-  (game, world) = played(1, (game, _) => { _ = game.buy(1, game.lots_on_sale()[0].bull) })
-  debrief = revealed(game, world)
+  var play = started(studs: 3, seed: 1)
+  debrief = play.debrief_after(now => { _ = now.game.buy(1, now.game.lots_on_sale()[0].bull) })
   merits = debrief.bulls.filter(bull => bull.stud == 1).map(bull => bull.true_merit)
   expect merits.size == 10 and merits.any(merit => merit < 0) and merits.any(merit => merit > 0)
 
@@ -49,16 +42,16 @@ test "a score is cash plus the bulls who are truly above average, and equal scor
     == [(0, 1), (2, 1), (1, 3)]
   expect debrief.standings[0].score == 50_000
   expect debrief.standings[2].score
-    == game.studs[1].cash + 15 * merits.filter(merit => merit > 0).sum()
+    == play.game.studs[1].cash + 15 * merits.filter(merit => merit > 0).sum()
 }
 
 test "the standings count each stud's misled choices" {
-  (game, world) = played(1, (game, _) => {
-    if game.year > 6 { return }  // The dearest lots would soon use up its cash.
-    _ = game.buy(2, game.lots_on_sale().sorted_by(lot => -lot.price)[0].bull)
+  var play = started(studs: 3, seed: 1)
+  debrief = play.debrief_after(now => {
+    if now.game.year > 6 { return }  // The dearest lots would soon use up its cash.
+    _ = now.game.buy(2, now.game.lots_on_sale().sorted_by(lot => -lot.price)[0].bull)
   })
 
-  debrief = revealed(game, world)
   expect not debrief.misled.is_empty()
   for standing in debrief.standings {
     expect standing.times_misled == if standing.stud == 2 { debrief.misled.size } else { 0 }
@@ -71,11 +64,12 @@ test "the standings count each stud's misled choices" {
   }
 }
 
-// A debrief isn't saved, but is worked out from the saved game at each request. These figures are
-// from a build that didn't compare pedigrees, and so listed this purchase as passing over bull 9.
-test "a game that an earlier build revealed has the new list, and the same scores, herds and bulls" {
-  (game, world) = played(12, (game, _) => if game.year == 1 { _ = game.buy(0, BullId(14)) })
-  debrief = revealed(game, world)
+// A debrief isn't saved, but is worked out at each request. So a change that moves these figures
+// would also move those of games that are already over. Bull 14 is the top-ranked sire's best son.
+test "a seeded game's scores, herds and bulls stay exactly as they've always been" {
+  var play = started(studs: 3, seed: 12)
+  _ = play.game.buy(0, BullId(14))
+  debrief = play.debrief_after(_ => {})
   expect debrief.misled == []
   expect debrief.standings.map(row => (row.rank, row.stud, row.score, row.times_misled))
     == [(1, 1, 50_000, 0), (1, 2, 50_000, 0), (3, 0, 47_045, 0)]
@@ -87,31 +81,32 @@ test "a game that an earlier build revealed has the new list, and the same score
 
 test "a bull who was won is judged as if he'd been bought" {
   debriefs = SaleMethod.all.map(sale => {
-    (game, world) = played(1, (game, _) => {
-      if game.year > 6 { return }
-      Lot { bull, price, .. } = game.lots_on_sale().sorted_by(lot => -lot.price)[0]
+    var play = started(studs: 3, seed: 1, sale: sale)
+    play.debrief_after(now => {
+      if now.game.year > 6 { return }
+      Lot { bull, price, .. } = now.game.lots_on_sale().sorted_by(lot => -lot.price)[0]
       match sale {
-        :first_come => { _ = game.buy(2, bull) }
-        :auction => game.bid(2, Sheet { budget: none, bids: [Bid { bull, amount: price }] })
+        :first_come => { _ = now.game.buy(2, bull) }
+        :auction => now.bid(2, [(Int(bull), price)])
       }
-    }, sale)
-
-    revealed(game, world)
+    })
   })
 
   expect not debriefs[0].misled.is_empty() and debriefs[0] == debriefs[1]
 }
 
 test "the debrief shows the final estimates beside the truth, with each daughter once" {
-  (game, world) = played(each(1..4), (game, _) => {
-    if game.year > 7 { return }
-    bull = game.buy(game.year % 3, game.lots_on_sale()[0].bull).bull
+  var play = started(studs: 3, seed: each(1..4))
+  debrief = play.debrief_after(now => {
+    if now.game.year > 7 { return }
+    bull = now.game.buy(now.game.year % 3, now.game.lots_on_sale()[0].bull).bull
     for step in 0..2 {
-      _ = game.order_trial(game.year % 3, bull, Herd.all[game.year - step], 5 + step)
+      _ = now.game.order_trial(now.game.year % 3, bull, Herd.all[now.game.year - step], 5 + step)
     }
   })
 
-  (debrief, cows) = (revealed(game, world), world.herdbook.cows)
+  Play { game, world, .. } = play
+  cows = world.herdbook.cows
   ranking = estimate.rank_bulls(cows)
   base = estimate.mean(ranking.map(ranked => world.true_merit(:bull(ranked.bull))))
   expect ranking.size == 15 and debrief.bulls.sum(row => row.daughters) == cows.size

@@ -1,6 +1,9 @@
-import random
-import ./game { SaleMethod }
-import ./sheets { Bid, Dollars, Outcome, Sheet }
+import ./sheets { Bid, Dollars, Sheet }
+import ./test_game { Play, started }
+
+// Every game here has these two studs.
+const careful = 0
+const hasty = 1
 
 // An animal's milk, feeding, estimate and true merit, and the merits of its sire and dam's sire.
 fn with_figures(id: Int, figures: [Int; 4], sire: Int = 0, dams_sire: Int = 0) -> Candidate {
@@ -89,25 +92,6 @@ test "a cow is passed over only if her sire is no worse, and she's on offer" {
   expect wrongly_passed_over(d, [e], 0, id => id != 1) is none
 }
 
-type Play { game: Game, world: World, rng: random.Rng }
-
-fn started(
-  seed: Int,
-  kinship_limit: kinship.Coefficient = 1,
-  sale: SaleMethod = :first_come,
-) -> Play {
-  var game = Game("Spring class", kinship_limit, sale)
-  var rng = random.new(seed)
-  var world = World(edit rng)
-  for name in ["Careful", "Hasty"] { _ = game.add_stud(name) }
-  game.advance(0, edit world, edit rng)
-  Play { game, world, rng }
-}
-
-fn Play.advance_to(edit self, year: Int) {
-  for from in @game.year..year { @game.advance(from, edit @world, edit @rng) }
-}
-
 fn Play.herds_by_feeding(self) -> List<Herd> {
   Herd.all.sorted_by(herd => @world.true_feeding(herd))
 }
@@ -119,19 +103,19 @@ fn Play.fair_milk(self, cow: Cow) -> Int { cow.milk - @world.true_feeding(cow.he
 test "buying by raw records often misleads, and allowing for the herd never does" {
   var found = 0
   for seed in 0..10 {
-    var play = started(seed)
+    var play = started(seed: seed)
     for year in 1..=8 {
       play.advance_to(year)
       lots = play.game.lots_on_sale()
-      careful = lots.sorted_by(lot => play.fair_milk(play.dam_of(lot)))[9].bull
-      hasty =
-        lots.filter(lot => lot.bull != careful).sorted_by(lot => play.dam_of(lot).milk)[8].bull
-      _ = play.game.buy(0, careful)
-      _ = play.game.buy(1, hasty)
+      fairly_best = lots.sorted_by(lot => play.fair_milk(play.dam_of(lot)))[9].bull
+      best_looking =
+        lots.filter(lot => lot.bull != fairly_best).sorted_by(lot => play.dam_of(lot).milk)[8].bull
+      _ = play.game.buy(careful, fairly_best)
+      _ = play.game.buy(hasty, best_looking)
     }
 
     for case in cases(play.game, play.world, 0) {
-      expect case.choice is :purchase and case.stud == 1
+      expect case.choice is :purchase and case.stud == hasty
       expect not play.game.owners.has(BullId(case.passed_over.id))
       for shown in [case.chosen, case.passed_over] {
         lot = play.game.lots.first_where(lot => Int(lot.bull) == shown.id) else panic("it's a lot")
@@ -152,70 +136,69 @@ fn Play.test_unfairly(edit self) -> (BullId, BullId) {
   lots = @game.lots_on_sale().sorted_by(lot => @world.true_merit(:bull(lot.bull)))
   (worse, better, herds) = (lots[0].bull, lots[9].bull, @herds_by_feeding())
   for (bull, herd) in [(worse, herds[7]), (better, herds[0])] {
-    _ = @game.buy(1, bull)
-    _ = @game.order_trial(1, bull, herd, 50)
+    _ = @game.buy(hasty, bull)
+    _ = @game.order_trial(hasty, bull, herd, 50)
   }
 
   (worse, better)
 }
 
 test "a worse sire who was tested in the best herd misleads, once his records have arrived" {
-  var play = started(1)
+  var play = started(seed: 1)
   (worse, better) = play.test_unfairly()
   for year in [3, 4] {
     play.advance_to(year)
-    for dam, sire in [worse, better] {
-      _ = play.game.mate(1, sire, CowId(dam), play.world.herdbook)
-    }
+    for dam, sire in [worse, better] { _ = play.mate(hasty, sire, CowId(dam)) }
   }
 
   sires = cases(play.game, play.world, 0).filter(case => case.choice is :sire)
-  expect sires.map(case => (case.stud, case.year, case.chosen.id)) == [(1, 4, Int(worse))]
+  expect sires.map(case => (case.stud, case.year, case.chosen.id)) == [(hasty, 4, Int(worse))]
   expect sires[0].passed_over.id == Int(better)
   expect sires[0].chosen.feeding == play.world.true_feeding(play.herds_by_feeding()[7])
 }
 
 test "a sire who led the published ranking doesn't mislead, though his herd was well fed" {
-  var play = started(14)
+  var play = started(seed: 14)
   (lots, herds) = (play.game.lots_on_sale(), play.herds_by_feeding())
-  (proven, lucky) = (play.game.buy(0, lots[0].bull).bull, play.game.buy(0, lots[1].bull).bull)
-  _ = play.game.order_trial(0, proven, herds[7], 80)
-  _ = play.game.order_trial(0, lucky, herds[0], 1)
+  (proven, lucky) =
+    (play.game.buy(careful, lots[0].bull).bull, play.game.buy(careful, lots[1].bull).bull)
+  _ = play.game.order_trial(careful, proven, herds[7], 80)
+  _ = play.game.order_trial(careful, lucky, herds[0], 1)
   play.advance_to(4)
 
   // The other's one daughter did well for her herd, and he's truly better. Nobody could know that.
   book = play.world.herdbook
-  [first, second] = play.proven_bulls(0) else panic("both have daughters")
+  [first, second] = play.proven_bulls(careful) else panic("both have daughters")
   expect first.fair_milk() < second.fair_milk() and first.true_merit < second.true_merit
   ranking = estimate.rank_bulls(book.cows).map(ranked => ranked.bull)
   expect ranking.filter(bull => play.game.owners.has(bull)) == [proven, lucky]
 
-  _ = play.game.mate(0, proven, CowId(0), book)
+  _ = play.mate(careful, proven, CowId(0))
   expect not cases(play.game, play.world, 0).any(case => case.choice is :sire)
 }
 
 test "a sire isn't set beside a bull that the kinship limit ruled out" {
   (limit, alternatives): (kinship.Coefficient, Int) = each((0.25, 1), (0.249999, 0))
-  var play = started(1, limit)
+  var play = started(seed: 1, kinship_limit: limit)
   (worse, better) = play.test_unfairly()
   play.advance_to(4)
 
   // The better bull could only have been put to his own dam, at a kinship of 0.25.
-  _ = play.game.mate(1, worse, play.world.herdbook.parents(better).dam, play.world.herdbook)
+  _ = play.mate(hasty, worse, play.world.herdbook.parents(better).dam)
   expect cases(play.game, play.world, 0).count(case => case.choice is :sire) == alternatives
 }
 
 // Careful buys these bulls and tests them in year 1, and mates bull 8 in year 4. Each trial is a
 // bull, a herd's place from the poorest up, and a number of daughters.
 fn mated_after(seed: Int, trials: [(Int, Int, Int)]) -> Play {
-  var play = started(seed)
+  var play = started(seed: seed)
   for (id, place, daughters) in trials {
-    if not play.game.owners.has(BullId(id)) { _ = play.game.buy(0, BullId(id)) }
-    _ = play.game.order_trial(0, BullId(id), play.herds_by_feeding()[place], daughters)
+    if not play.game.owners.has(BullId(id)) { _ = play.game.buy(careful, BullId(id)) }
+    _ = play.game.order_trial(careful, BullId(id), play.herds_by_feeding()[place], daughters)
   }
 
   play.advance_to(4)
-  _ = play.game.mate(0, BullId(8), CowId(0), play.world.herdbook)
+  _ = play.mate(careful, BullId(8), CowId(0))
   play
 }
 
@@ -228,7 +211,7 @@ fn Play.listed(self, choice: Choice) -> List<(Int, Int)> {
 
 test "a third bull's one lucky daughter doesn't hide a misleading sire" {
   play = mated_after(61, [(8, 7, 45), (9, 0, 45), (10, 0, 1)])
-  [chosen, better, lucky] = play.proven_bulls(0) else panic("all three have daughters")
+  [chosen, better, lucky] = play.proven_bulls(careful) else panic("all three have daughters")
   expect chosen.fair_milk() < better.fair_milk() < lucky.fair_milk()
   expect better.estimate > max(chosen.estimate, lucky.estimate)
   expect better.true_merit > chosen.true_merit
@@ -237,7 +220,7 @@ test "a third bull's one lucky daughter doesn't hide a misleading sire" {
 
 test "a sire who was tested equally in all eight herds isn't well fed, though they average over 100" {
   play = mated_after(17, List.filled_by(8, place => (8, Int(place), 6)) + [(9, 0, 48)])
-  [even, other] = play.proven_bulls(0) else panic("both have daughters")
+  [even, other] = play.proven_bulls(careful) else panic("both have daughters")
   expect even.feeding == 145 and is_misleading(even, other)  // had the herds averaged 0
   expect play.listed(:sire) == []
 }
@@ -250,26 +233,26 @@ fn Play.misleads_but_for_pedigree(self, chosen: Showing, other: Showing) -> Bool
 fn Play.top_ranked(self) -> BullId { estimate.rank_bulls(@world.herdbook.cows)[0].bull }
 
 test "buying the best son of the top-ranked sire isn't being misled" {
-  var play = started(12)
+  var play = started(seed: 12)
   sons =
     play.game.lots.filter(lot => play.world.herdbook.parents(lot.bull).sire == play.top_ranked())
   best = sons.max_by(lot => play.shown_lot(lot).estimate) else panic("he has a son on sale")
-  _ = play.game.buy(0, best.bull)
+  _ = play.game.buy(careful, best.bull)
   expect play.misleads_but_for_pedigree(play.shown_lot(best), play.shown_lot(play.game.lots[1]))
   expect play.listed(:purchase) == []
 }
 
 test "mating the top-ranked bull's best daughter isn't being misled, even if he's later overtaken" {
-  var play = started(66)
+  var play = started(seed: 66)
   (book, top) = (play.world.herdbook, play.top_ranked())
   daughters = play.shown_cows().filter(cow => book.cows[cow.id].sire == top)
   best = daughters.max_by(cow => cow.estimate) else panic("he has daughters")
-  _ = play.game.buy(0, BullId(8))
-  _ = play.game.mate(0, BullId(8), CowId(best.id), book)
+  _ = play.game.buy(careful, BullId(8))
+  _ = play.mate(careful, BullId(8), CowId(best.id))
   expect play.misleads_but_for_pedigree(best, play.shown_cows()[36])
   expect play.listed(:dam) == []
 
-  play.advance_to(11)
+  play.finish(_ => {})
   ranking = estimate.rank_bulls(play.world.herdbook.cows).map(ranked => ranked.bull)
   expect ranking.last_where(bull => bull == top or bull == book.cows[36].sire) == top
   expect play.listed(:dam) == []
@@ -277,34 +260,30 @@ test "mating the top-ranked bull's best daughter isn't being misled, even if he'
 
 test "each mating is a choice of its own, even of the same sire in the same year" {
   var play = mated_after(61, [(8, 7, 45), (9, 0, 45), (10, 0, 1)])
-  _ = play.game.mate(0, BullId(8), CowId(1), play.world.herdbook)
+  _ = play.mate(careful, BullId(8), CowId(1))
   expect play.listed(:sire) == [(8, 9), (8, 9)]
 }
 
 test "a cow that somebody mated that year wasn't passed over" {
-  var play = started(1)
+  var play = started(seed: 1)
   for stud in 0..2 { _ = play.game.buy(stud, BullId(8 + stud)) }
   dam = play.shown_cows().max_by(cow => cow.feeding - cow.estimate) else panic("there are cows")
-  _ = play.game.mate(0, BullId(8), CowId(dam.id), play.world.herdbook)
+  _ = play.mate(careful, BullId(8), CowId(dam.id))
   [(_, other)] = play.listed(:dam) else panic("she's a poor cow in a well-fed herd")
 
   year = each(1, 2)
   play.advance_to(year)
-  _ = play.game.mate(1, BullId(9), CowId(other), play.world.herdbook)
+  _ = play.mate(hasty, BullId(9), CowId(other))
   expect play.listed(:dam).has((dam.id, other)) == (year == 2)
 }
 
 // Careful's sheet, after the hammer. Bull 11 asks $5,092, and misleads whoever takes him over bull
 // 13, who asks $3,513. No other lot has a higher estimate. Hasty bids $7,000 for 13, and can't pay.
 fn after_bidding(budget: Dollars, bids: [(Int, Int)]) -> Play {
-  var play = started(33, sale: :auction)
-  play.game.bid(0, Sheet {
-    budget,
-    bids: bids.map(((bull, amount)) => Bid { bull: BullId(bull), amount }),
-  })
-
-  play.game.bid(1, Sheet { budget: 0, bids: [Bid { bull: BullId(13), amount: 7000 }] })
-  play.game.hammer(1)
+  var play = started(seed: 33, sale: :auction)
+  play.bid(careful, bids, budget)
+  play.bid(hasty, [(13, 7000)], budget: 0)
+  play.hammer()
   play
 }
 
@@ -312,25 +291,23 @@ fn Play.bids_of(self, stud: StudId) -> List<Bid> {
   @game.published_sheet(@game.year, stud)?.bids else []
 }
 
-fn Play.outcomes(self) -> List<Outcome> { @bids_of(0).filter_map(bid => bid.outcome) }
-
 test "a bull who was won isn't set beside a lot that his stud bid more for" {
   play = after_bidding(5092, [(11, 5092), (13, each(5093, 6000))])
-  expect play.outcomes() == [:won, :over_budget]
+  expect play.outcomes(careful) == [:won, :over_budget]
   expect play.listed(:purchase) == []
 }
 
 test "he is set beside one that it bid less for, whatever a rival bid" {
   play = after_bidding(6000, [(11, 6000), (13, 3513)])
-  expect play.outcomes() == [:won, :over_budget]
+  expect play.outcomes(careful) == [:won, :over_budget]
   expect play.listed(:purchase) == [(11, 13)]
 }
 
 test "a purchase after the hammer is set beside any unsold lot" {
   bids: List<(Int, Int)> = each([(13, 6000)], [(13, 6000), (11, 5100)])
   var play = after_bidding(5092, bids)
-  expect play.outcomes().all(outcome => outcome is :over_budget)
-  _ = play.game.buy(0, BullId(11))
+  expect play.outcomes(careful).all(outcome => outcome is :over_budget)
+  _ = play.game.buy(careful, BullId(11))
   expect play.listed(:purchase) == [(11, 13)]
 }
 
@@ -345,8 +322,8 @@ fn herd_levels(cows: [Cow]) -> List<Int> {
 test "a misleading dam is set beside the best cow that could have been used instead" {
   var found = 0
   for seed in 0..20 {
-    var play = started(seed, kinship_limit: 0)
-    (book, sire) = (play.world.herdbook, play.game.buy(1, play.game.lots[0].bull).bull)
+    var play = started(seed: seed, kinship_limit: 0)
+    (book, sire) = (play.world.herdbook, play.game.buy(hasty, play.game.lots[0].bull).bull)
     unrelated = List
       .filled_by(book.cows.size, at => CowId(at))
       .filter(id => kinship.of_mates(book, sire, id) == 0)
@@ -357,7 +334,7 @@ test "a misleading dam is set beside the best cow that could have been used inst
         .filter(id => play.pedigree(:dam, Int(id), merits) >= play.pedigree(:dam, Int(dam), merits))
         .max_by(id => book.cow(id).milk - levels[Int(book.cow(id).herd)])
       else panic("the dam is among them")
-    _ = play.game.mate(1, sire, dam, book)
+    _ = play.mate(hasty, sire, dam)
     play.advance_to(5)  // Later records make no difference.
 
     dams = cases(play.game, play.world, 0).filter(case => case.choice is :dam)
@@ -496,25 +473,25 @@ fn Play.play_year(edit self) {
   year = @game.year
   if year <= 2 {
     (lots, herds) = (@game.lots_on_sale().sorted_by(lot => lot.price), @herds_by_feeding())
-    _ = @game.buy(0, lots[0].bull)
-    _ = @game.order_trial(0, lots[0].bull, herds[year], 4)
+    _ = @game.buy(careful, lots[0].bull)
+    _ = @game.order_trial(careful, lots[0].bull, herds[year], 4)
     for at, lot in [lots[1], lots[2], lots[if year == 1 { 9 } else { 3 }]] {
-      _ = @game.buy(1, lot.bull)
-      _ = @game.order_trial(1, lot.bull, herds[8 - 3 * at - year], 4)
+      _ = @game.buy(hasty, lot.bull)
+      _ = @game.order_trial(hasty, lot.bull, herds[8 - 3 * at - year], 4)
     }
   }
 
   cows = @shown_cows()
-  own = @game.owners.filter_map((bull, owner) => if owner == 0 { bull } else { none })
-  @mate_first_allowed(0, own[0], cows.sorted_by(cow => cow.feeding - cow.milk))
-  if @proven_bulls(1).max_by(bull => bull.milk) is some(sire) {
-    @mate_first_allowed(1, BullId(sire.id), cows.sorted_by(cow => -cow.milk))
+  own = @game.owners.filter_map((bull, owner) => if owner == careful { bull } else { none })
+  @mate_first_allowed(careful, own[0], cows.sorted_by(cow => cow.feeding - cow.milk))
+  if @proven_bulls(hasty).max_by(bull => bull.milk) is some(sire) {
+    @mate_first_allowed(hasty, BullId(sire.id), cows.sorted_by(cow => -cow.milk))
   }
 }
 
 fn Play.mate_first_allowed(edit self, stud: StudId, sire: BullId, cows: [Showing]) {
   for cow in cows {
-    _ = @game.mate(stud, sire, CowId(cow.id), @world.herdbook) catch refusal {
+    _ = @mate(stud, sire, CowId(cow.id)) catch refusal {
       if refusal is :not_enough_cash { return }
       continue
     }
@@ -527,11 +504,11 @@ test "the debrief agrees with a plain version that judges each year as it ends" 
   var seen = List<Case>()
   limit: kinship.Coefficient = each(0, 0.0625, 1)
   for seed in 0..8 {
-    var play = started(seed, limit), expected = List<Case>()
+    var play = started(seed: seed, kinship_limit: limit), expected = List<Case>()
     for year in 1..=10 {
       play.play_year()
       expected += play.misled_this_year()
-      play.advance_to(year + 1)
+      play.advance()
     }
 
     expect cases(play.game, play.world, base) == expected
@@ -552,25 +529,25 @@ fn Play.move_at_random(edit self) {
 
     own = @game.owners.keys().filter(bull => @game.owners.get(bull) == stud)
     (sire, dam) = (own[@rng.below(own.size)], CowId(@rng.below(@world.herdbook.cows.size)))
-    _ = @game.mate(stud, sire, dam, @world.herdbook) catch refusal {
+    _ = @mate(stud, sire, dam) catch refusal {
       expect refusal is :too_closely_related | :already_in_calf | :not_enough_cash
     }
   }
 }
 
 test "whatever the studs choose, just the choices that meet the rule are listed" (seed: u32) {
-  var play = started(seed, each(0, 1)), expected = List<Case>()
+  var play = started(seed: seed, kinship_limit: each(0, 1)), expected = List<Case>()
   for year in 1..=7 {
     play.move_at_random()
     expected += play.misled_this_year()
-    play.advance_to(year + 1)
+    play.advance()
   }
 
   expect cases(play.game, play.world, base) == expected
 }
 
 test "whatever the studs bid, just the purchases that meet the rule are listed" (seed: u32) {
-  var play = started(seed, sale: :auction), expected = List<Case>()
+  var play = started(seed: seed, sale: :auction), expected = List<Case>()
   for year in 1..=3 {
     for stud in 0..2 {
       // Whole thousands, so that some amounts are equal. Most are over the budget, so any lot may
@@ -582,11 +559,11 @@ test "whatever the studs bid, just the purchases that meet the rule are listed" 
       play.game.bid(stud, Sheet { budget: 6000, bids: bids.first_items(play.rng.between(5, 10)) })
     }
 
-    play.game.hammer(year)
+    play.hammer()
     unsold = play.game.lots_on_sale().filter(lot => not play.game.owners.has(lot.bull))
-    _ = play.game.buy(0, unsold[0].bull)
+    _ = play.game.buy(careful, unsold[0].bull)
     expected += play.misled_this_year()
-    play.advance_to(year + 1)
+    play.advance()
   }
 
   expect cases(play.game, play.world, base) == expected
@@ -630,10 +607,10 @@ fn Play.follow_estimates(edit self, weights: Weights) {
 // The estimates are the same however the herds are fed, so feeding can't mislead through them.
 test "nobody who goes by the published estimates is named as misled" (seed: u32, drawn: Weights) {
   weights: Weights = each([1, 0, 0], [0, 1, 0], [0, 0, 1], drawn)
-  var play = started(seed, each(0.0625, 1))
+  var play = started(seed: seed, kinship_limit: each(0.0625, 1))
   for year in 1..=10 {
     play.follow_estimates(weights)
-    play.advance_to(year + 1)
+    play.advance()
   }
 
   expect play.game.matings.size >= 4

@@ -36,6 +36,16 @@ pub fn Play.advance(edit self, years: Size = 1) {
   for _ in 0..years { @game.advance(@game.year, edit @world, edit @rng) }
 }
 
+pub fn Play.advance_to(edit self, year: Year) { @advance(year - @game.year) }
+
+// Plays this year and all that are left. `make_moves` is called before each one ends.
+pub fn Play.finish<E>(edit self, make_moves: fn(edit Play) fails E) {
+  while @game.phase is :playing {
+    make_moves(edit self)
+    @advance()
+  }
+}
+
 pub fn Play.mate(edit self, stud: StudId, sire: BullId, dam: CowId) -> Mating {
   @game.mate(stud, sire, dam, @world.herdbook)
 }
