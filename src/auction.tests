@@ -237,32 +237,27 @@ test "a first-come game's lots have no demand" {
   expect play.figures(8) == (0, none, 500)
 }
 
-// Whether a rule of changes.stet allows an edit, once Bo and Cy have bid for bull 8.
-fn passes_in_auction(rule: fn(Game, Game) -> Bool, make_edit: fn(edit Game)) -> Bool {
+// For the tests of changes.stet, whose helpers are in game.tests. Bo is the first stud.
+fn with_two_sheets() -> Game {
   var play = at_auction()
   play.bid(bo, [(8, 2000)], budget: 1999)
   play.bid(cy, [(8, 1500)])
-  var after = copy play.game
-  make_edit(edit after)
-  rule(play.game, after)
-}
-
-fn bo_may(make_edit: fn(edit Game)) -> Bool {
-  passes_in_auction((before, after) => changes.is_move_by(bo, before, after), make_edit)
+  play.game
 }
 
 test "a trainee's change can't touch another's sheet, close the bidding or buy while it's open" {
-  expect bo_may(game => game.bid(bo, sheet_of([])))
-  expect not bo_may(game => game.bid(each(cy, di), sheet_of([])))
-  expect not bo_may(game => game.sealed = none)
-  expect not bo_may(game => game.sale = :first_come)
-  expect not bo_may(game => game.owners[BullId(9)] = bo)
-  expect not bo_may(game => game.auctions.push(Auction { year: 1, sheets: [] }))
+  before = with_two_sheets()
+  expect first_stud_may(before, game => game.bid(bo, sheet_of([])))
+  expect not first_stud_may(before, game => game.bid(each(cy, di), sheet_of([])))
+  expect not first_stud_may(before, game => game.sealed = none)
+  expect not first_stud_may(before, game => game.sale = :first_come)
+  expect not first_stud_may(before, game => game.owners[BullId(9)] = bo)
+  expect not first_stud_may(before, game => game.auctions.push(Auction { year: 1, sheets: [] }))
 }
 
 // The edit follows a hammer at which Bo was over his budget, and Cy won.
 fn hammer_may(make_edit: fn(edit Game)) -> Bool {
-  passes_in_auction(changes.is_instructors_step, game => {
+  instructor_may(with_two_sheets(), game => {
     game.hammer(1)
     make_edit(edit game)
   })
@@ -281,9 +276,11 @@ test "an instructor's change can't alter or drop a sheet, or open the bidding ag
   expect not hammer_may(game => game.auctions[0].sheets[bo] = sheet_of([(8, 2001)], 1999))
   expect not hammer_may(game => game.auctions[0].year = 2)
   expect not hammer_may(game => game.sealed = SealedBox(3))
-  expect not passes_in_auction(changes.is_instructors_step, game => game.sealed = none)
-  expect not passes_in_auction(changes.is_instructors_step, game => game.bid(di, sheet_of([])))
-  expect not passes_in_auction(changes.is_instructors_step, game => game.year = 2)
+
+  before = with_two_sheets()
+  expect not instructor_may(before, game => game.sealed = none)
+  expect not instructor_may(before, game => game.bid(di, sheet_of([])))
+  expect not instructor_may(before, game => game.year = 2)
 }
 
 // One bid, for the plain auctioneer below.

@@ -224,7 +224,7 @@ test "ten years of line breeding come to 13 generations" {
 
 // The tests of changes.stet are here, since only this module can put a game in a state that no move
 // leads to. In year 2, each stud owns a bull and has tested and mated him.
-fn under_way() -> Play {
+fn under_way() -> Game {
   var play = started(studs: 2, kinship_limit: 0.5)
   play.advance()
   for stud in 0..2 {
@@ -233,79 +233,85 @@ fn under_way() -> Play {
     _ = play.mate(stud, bull, CowId(stud))
   }
 
-  play
+  play.game
 }
 
-fn passes(rule: fn(Game, Game) -> Bool, make_edit: fn(edit Game)) -> Bool {
-  before = under_way().game
+fn edited(before: Game, make_edit: fn(edit Game)) -> Game {
   var after = copy before
   make_edit(edit after)
-  rule(before, after)
+  after
 }
 
-fn first_stud_may(make_edit: fn(edit Game)) -> Bool {
-  passes((before, after) => changes.is_move_by(0, before, after), make_edit)
+fn first_stud_may(before: Game, make_edit: fn(edit Game)) -> Bool {
+  changes.is_move_by(0, before, edited(before, make_edit))
 }
 
-fn instructor_may(make_edit: fn(edit Game)) -> Bool {
-  passes(changes.is_instructors_step, make_edit)
+fn instructor_may(before: Game, make_edit: fn(edit Game)) -> Bool {
+  changes.is_instructors_step(before, edited(before, make_edit))
 }
 
 test "a trainee's change can't touch the game's course, or another stud" {
-  expect not first_stud_may(game => game.title = "Mine")
-  expect not first_stud_may(game => game.kinship_limit = 1)
-  expect not first_stud_may(game => game.year = 3)
-  expect not first_stud_may(game => game.phase = :enrolling)
-  expect not first_stud_may(game => game.lots[0].price += 1)
-  expect not first_stud_may(game => game.sales.clear())
-  expect not first_stud_may(game => game.studs.push(Stud { name: "Extra" }))
-  expect not first_stud_may(game => game.studs[1].name = "Losers")
-  expect not first_stud_may(game => game.studs[1].cash += each(-1, 1))
-  expect not first_stud_may(game => game.owners[game.trials[1].bull] = 0)
-  expect not first_stud_may(game => game.owners[game.lots[19].bull] = 1)
-  expect not first_stud_may(game => game.trials[1].herd = :dovecote)
-  expect not first_stud_may(game => game.matings[1].dam = CowId(9))
+  before = under_way()
+  expect not first_stud_may(before, game => game.title = "Mine")
+  expect not first_stud_may(before, game => game.kinship_limit = 1)
+  expect not first_stud_may(before, game => game.year = 3)
+  expect not first_stud_may(before, game => game.phase = :enrolling)
+  expect not first_stud_may(before, game => game.lots[0].price += 1)
+  expect not first_stud_may(before, game => game.sales.clear())
+  expect not first_stud_may(before, game => game.studs.push(Stud { name: "Extra" }))
+  expect not first_stud_may(before, game => game.studs[1].name = "Losers")
+  expect not first_stud_may(before, game => game.studs[1].cash += each(-1, 1))
+  expect not first_stud_may(before, game => game.owners[game.trials[1].bull] = 0)
+  expect not first_stud_may(before, game => game.owners[game.lots[19].bull] = 1)
+  expect not first_stud_may(before, game => game.trials[1].herd = :dovecote)
+  expect not first_stud_may(before, game => game.matings[1].dam = CowId(9))
 }
 
 test "a trainee's change spends the stud's cash, on this year's lots and its own bulls" {
-  expect first_stud_may(game => game.studs[0].cash -= 1)
-  expect not first_stud_may(game => game.studs[0].cash += 1)
-  expect first_stud_may(game => game.owners[game.lots[19].bull] = 0)
-  expect not first_stud_may(game => game.owners[each(game.lots[0].bull, BullId(0))] = 0)
+  before = under_way()
+  expect first_stud_may(before, game => game.studs[0].cash -= 1)
+  expect not first_stud_may(before, game => game.studs[0].cash += 1)
+  expect first_stud_may(before, game => game.owners[game.lots[19].bull] = 0)
+  expect not first_stud_may(before, game => game.owners[each(game.lots[0].bull, BullId(0))] = 0)
 
-  Game { trials, matings, .. } = under_way().game
-  expect first_stud_may(game => game.trials.push(trials[0]))
-  expect not first_stud_may(game => game.trials.push(Trial { ..trials[0], stud: 1 }))
-  expect not first_stud_may(game => game.trials.push(Trial { ..trials[0], year: 1 }))
-  expect not first_stud_may(game => game.trials.push(Trial { ..trials[1], stud: 0 }))
-  expect first_stud_may(game => game.matings.push(matings[0]))
-  expect not first_stud_may(game => game.matings.push(Mating { ..matings[0], stud: 1 }))
-  expect not first_stud_may(game => game.matings.push(Mating { ..matings[0], year: 1 }))
-  expect not first_stud_may(game => game.matings.push(Mating { ..matings[1], stud: 0 }))
-  expect not first_stud_may(game => game.matings.push(Mating { ..matings[0], calf: BullId(0) }))
+  Game { trials, matings, .. } = before
+  expect first_stud_may(before, game => game.trials.push(trials[0]))
+  expect not first_stud_may(before, game => game.trials.push(Trial { ..trials[0], stud: 1 }))
+  expect not first_stud_may(before, game => game.trials.push(Trial { ..trials[0], year: 1 }))
+  expect not first_stud_may(before, game => game.trials.push(Trial { ..trials[1], stud: 0 }))
+  expect first_stud_may(before, game => game.matings.push(matings[0]))
+  expect not first_stud_may(before, game => game.matings.push(Mating { ..matings[0], stud: 1 }))
+  expect not first_stud_may(before, game => game.matings.push(Mating { ..matings[0], year: 1 }))
+  expect not first_stud_may(before, game => game.matings.push(Mating { ..matings[1], stud: 0 }))
+  expect not first_stud_may(before, game => game.matings.push(Mating {
+    ..matings[0],
+    calf: BullId(0),
+  }))
 
   waiting = enrolled(studs: 1).game
   expect not changes.is_move_by(0, waiting, waiting)
 }
 
 test "an instructor's change can't skip ahead, go back or take from a stud" {
-  expect instructor_may(game => game.year = 3)
-  expect not instructor_may(game => game.year = each(1, 4))
-  expect not instructor_may(game => game.phase = each(:enrolling, :revealed))
-  expect not instructor_may(game => game.kinship_limit = 1)
-  expect not instructor_may(game => game.studs[1].cash -= 1)
-  expect not instructor_may(game => game.studs.truncate(1))
-  expect not instructor_may(game => game.owners[game.trials[1].bull] = 0)
-  expect not instructor_may(game => game.trials.clear())
-  expect not instructor_may(game => game.matings.clear())
+  before = under_way()
+  expect instructor_may(before, game => game.year = 3)
+  expect not instructor_may(before, game => game.year = each(1, 4))
+  expect not instructor_may(before, game => game.phase = each(:enrolling, :revealed))
+  expect not instructor_may(before, game => game.kinship_limit = 1)
+  expect not instructor_may(before, game => game.studs[1].cash -= 1)
+  expect not instructor_may(before, game => game.studs.truncate(1))
+  expect not instructor_may(before, game => game.owners[game.trials[1].bull] = 0)
+  expect not instructor_may(before, game => game.trials.clear())
+  expect not instructor_may(before, game => game.matings.clear())
 }
 
 test "an instructor's change gives a stud nothing, except as a year ends" {
-  expect not instructor_may(game => game.studs[1].cash += 1)
-  expect not instructor_may(game => game.owners[game.lots[19].bull] = 0)
-  expect not instructor_may(game => game.matings[0].calf = BullId(0))
-  expect not instructor_may(game => game.sales.push(game.sales[0]))
-  expect instructor_may(game => {
+  before = under_way()
+  expect not instructor_may(before, game => game.studs[1].cash += 1)
+  expect not instructor_may(before, game => game.owners[game.lots[19].bull] = 0)
+  expect not instructor_may(before, game => game.matings[0].calf = BullId(0))
+  expect not instructor_may(before, game => game.sales.push(game.sales[0]))
+  expect instructor_may(before, game => {
     game.year = 3
     game.studs[1].cash += 1
   })
