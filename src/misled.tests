@@ -1,3 +1,4 @@
+import ./misled_model as model
 import ./sheets { Bid, Dollars, Sheet }
 import ./test_game { Play, started }
 
@@ -96,8 +97,6 @@ fn Play.herds_by_feeding(self) -> List<Herd> {
   Herd.all.sorted_by(herd => @world.true_feeding(herd))
 }
 
-fn Play.dam_of(self, lot: Lot) -> Cow { @world.herdbook.cow(@world.herdbook.parents(lot.bull).dam) }
-
 fn Play.fair_milk(self, cow: Cow) -> Int { cow.milk - @world.true_feeding(cow.herd) }
 
 test "buying by raw records often misleads, and allowing for the herd never does" {
@@ -107,9 +106,10 @@ test "buying by raw records often misleads, and allowing for the herd never does
     for year in 1..=8 {
       play.advance_to(year)
       lots = play.game.lots_on_sale()
-      fairly_best = lots.sorted_by(lot => play.fair_milk(play.dam_of(lot)))[9].bull
-      best_looking =
-        lots.filter(lot => lot.bull != fairly_best).sorted_by(lot => play.dam_of(lot).milk)[8].bull
+      fairly_best = lots.sorted_by(lot => play.fair_milk(model.dam_of(play, lot)))[9].bull
+      best_looking = lots
+        .filter(lot => lot.bull != fairly_best)
+        .sorted_by(lot => model.dam_of(play, lot).milk)[8].bull
       _ = play.game.buy(careful, fairly_best)
       _ = play.game.buy(hasty, best_looking)
     }
@@ -119,7 +119,7 @@ test "buying by raw records often misleads, and allowing for the herd never does
       expect not play.game.owners.has(BullId(case.passed_over.id))
       for shown in [case.chosen, case.passed_over] {
         lot = play.game.lots.first_where(lot => Int(lot.bull) == shown.id) else panic("it's a lot")
-        expect lot.year == case.year and shown.milk == play.dam_of(lot).milk
+        expect lot.year == case.year and shown.milk == model.dam_of(play, lot).milk
         expect shown.true_merit == play.world.true_merit(:bull(lot.bull))
       }
 
@@ -168,7 +168,7 @@ test "a sire who led the published ranking doesn't mislead, though his herd was 
 
   // The other's one daughter did well for her herd, and he's truly better. Nobody could know that.
   book = play.world.herdbook
-  [first, second] = play.proven_bulls(careful) else panic("both have daughters")
+  [first, second] = model.proven_bulls(play, careful) else panic("both have daughters")
   expect first.fair_milk() < second.fair_milk() and first.true_merit < second.true_merit
   ranking = estimate.rank_bulls(book.cows).map(ranked => ranked.bull)
   expect ranking.filter(bull => play.game.owners.has(bull)) == [proven, lucky]
@@ -204,14 +204,14 @@ fn mated_after(seed: Int, trials: [(Int, Int, Int)]) -> Play {
 
 // The ids of the chosen animal and the one that was passed over, in each case of this kind.
 fn Play.listed(self, choice: Choice) -> List<(Int, Int)> {
-  cases(@game, @world, base)
+  cases(@game, @world, model.base)
     .filter(case => case.choice == choice)
     .map(case => (case.chosen.id, case.passed_over.id))
 }
 
 test "a third bull's one lucky daughter doesn't hide a misleading sire" {
   play = mated_after(61, [(8, 7, 45), (9, 0, 45), (10, 0, 1)])
-  [chosen, better, lucky] = play.proven_bulls(careful) else panic("all three have daughters")
+  [chosen, better, lucky] = model.proven_bulls(play, careful) else panic("all three have daughters")
   expect chosen.fair_milk() < better.fair_milk() < lucky.fair_milk()
   expect better.estimate > max(chosen.estimate, lucky.estimate)
   expect better.true_merit > chosen.true_merit
@@ -220,7 +220,7 @@ test "a third bull's one lucky daughter doesn't hide a misleading sire" {
 
 test "a sire who was tested equally in all eight herds isn't well fed, though they average over 100" {
   play = mated_after(17, List.filled_by(8, place => (8, Int(place), 6)) + [(9, 0, 48)])
-  [even, other] = play.proven_bulls(careful) else panic("both have daughters")
+  [even, other] = model.proven_bulls(play, careful) else panic("both have daughters")
   expect even.feeding == 145 and is_misleading(even, other)  // had the herds averaged 0
   expect play.listed(:sire) == []
 }
@@ -236,20 +236,23 @@ test "buying the best son of the top-ranked sire isn't being misled" {
   var play = started(seed: 12)
   sons =
     play.game.lots.filter(lot => play.world.herdbook.parents(lot.bull).sire == play.top_ranked())
-  best = sons.max_by(lot => play.shown_lot(lot).estimate) else panic("he has a son on sale")
+  best = sons.max_by(lot => model.shown_lot(play, lot).estimate) else panic("he has a son on sale")
   _ = play.game.buy(careful, best.bull)
-  expect play.misleads_but_for_pedigree(play.shown_lot(best), play.shown_lot(play.game.lots[1]))
+  expect play.misleads_but_for_pedigree(
+    model.shown_lot(play, best),
+    model.shown_lot(play, play.game.lots[1]),
+  )
   expect play.listed(:purchase) == []
 }
 
 test "mating the top-ranked bull's best daughter isn't being misled, even if he's later overtaken" {
   var play = started(seed: 66)
   (book, top) = (play.world.herdbook, play.top_ranked())
-  daughters = play.shown_cows().filter(cow => book.cows[cow.id].sire == top)
+  daughters = model.shown_cows(play).filter(cow => book.cows[cow.id].sire == top)
   best = daughters.max_by(cow => cow.estimate) else panic("he has daughters")
   _ = play.game.buy(careful, BullId(8))
   _ = play.mate(careful, BullId(8), CowId(best.id))
-  expect play.misleads_but_for_pedigree(best, play.shown_cows()[36])
+  expect play.misleads_but_for_pedigree(best, model.shown_cows(play)[36])
   expect play.listed(:dam) == []
 
   play.finish(_ => {})
@@ -267,7 +270,8 @@ test "each mating is a choice of its own, even of the same sire in the same year
 test "a cow that somebody mated that year wasn't passed over" {
   var play = started(seed: 1)
   for stud in 0..2 { _ = play.game.buy(stud, BullId(8 + stud)) }
-  dam = play.shown_cows().max_by(cow => cow.feeding - cow.estimate) else panic("there are cows")
+  dam = model.shown_cows(play).max_by(cow => cow.feeding - cow.estimate)
+    else panic("there are cows")
   _ = play.mate(careful, BullId(8), CowId(dam.id))
   [(_, other)] = play.listed(:dam) else panic("she's a poor cow in a well-fed herd")
 
@@ -285,10 +289,6 @@ fn after_bidding(budget: Dollars, bids: [(Int, Int)]) -> Play {
   play.bid(hasty, [(13, 7000)], budget: 0)
   play.hammer()
   play
-}
-
-fn Play.bids_of(self, stud: StudId) -> List<Bid> {
-  @game.published_sheet(@game.year, stud)?.bids else []
 }
 
 test "a bull who was won isn't set beside a lot that his stud bid more for" {
@@ -311,14 +311,6 @@ test "a purchase after the hammer is set beside any unsold lot" {
   expect play.listed(:purchase) == [(11, 13)]
 }
 
-// As the estimates of these records give them, in the order of `Herd.all`.
-fn herd_levels(cows: [Cow]) -> List<Int> {
-  ranking = estimate.rank_bulls(cows)
-  Herd.all.map(
-    herd => estimate.herd_level(cows, ranking, herd) else panic("every herd has records")
-  )
-}
-
 test "a misleading dam is set beside the best cow that could have been used instead" {
   var found = 0
   for seed in 0..20 {
@@ -327,11 +319,14 @@ test "a misleading dam is set beside the best cow that could have been used inst
     unrelated = List
       .filled_by(book.cows.size, at => CowId(at))
       .filter(id => kinship.of_mates(book, sire, id) == 0)
-    (levels, merits) = (herd_levels(book.cows), play.merits())
+    (levels, merits) = (model.herd_levels(book.cows), model.merits_of(play))
     dam = unrelated.max_by(id => book.cow(id).milk) else panic("most cows are unrelated")
     best = unrelated
         .filter(id => id == dam or play.fair_milk(book.cow(id)) > play.fair_milk(book.cow(dam)))
-        .filter(id => play.pedigree(:dam, Int(id), merits) >= play.pedigree(:dam, Int(dam), merits))
+        .filter(
+          id => model.pedigree(play, :dam, Int(id), merits)
+            >= model.pedigree(play, :dam, Int(dam), merits)
+        )
         .max_by(id => book.cow(id).milk - levels[Int(book.cow(id).herd)])
       else panic("the dam is among them")
     _ = play.mate(hasty, sire, dam)
@@ -345,126 +340,6 @@ test "a misleading dam is set beside the best cow that could have been used inst
   }
 
   expect found > 0
-}
-
-const base = 70  // Any will do.
-
-// An animal that a stud could choose, with the records that spoke for it.
-fn Play.shown(self, animal: Animal, id: Int, records: [Cow], estimated: Int) -> Showing {
-  Showing {
-    id,
-    milk: estimate.mean(records.map(cow => Int(cow.milk))),
-    feeding: estimate.mean(records.map(cow => @world.true_feeding(cow.herd))),
-    estimate: estimated,
-    true_merit: @world.true_merit(animal) - base,
-  }
-}
-
-fn Play.shown_lot(self, lot: Lot) -> Showing {
-  (dam, levels) = (@dam_of(lot), herd_levels(@world.herdbook.cows))
-  @shown(:bull(lot.bull), Int(lot.bull), [dam], dam.milk - levels[Int(dam.herd)])
-}
-
-fn Play.shown_cows(self) -> List<Showing> {
-  (cows, levels) = (@world.herdbook.cows, herd_levels(@world.herdbook.cows))
-  List.filled_by(cows.size, id => {
-    @shown(:cow(CowId(id)), id, [cows[id]], cows[id].milk - levels[Int(cows[id].herd)])
-  })
-}
-
-fn Play.proven_bulls(self, stud: StudId) -> List<Showing> {
-  ranking = estimate.rank_bulls(@world.herdbook.cows)
-  @game.owners.filter_map((bull, owner) => {
-    ranked = try ranking.first_where(each => each.bull == bull)
-    daughters = @world.herdbook.cows.filter(cow => cow.sire == bull)
-    if owner == stud { @shown(:bull(bull), Int(bull), daughters, ranked.merit) } else { none }
-  })
-}
-
-fn Play.merits(self) -> Map<BullId, Int> {
-  Map.of(estimate.rank_bulls(@world.herdbook.cows), ranked => (ranked.bull, ranked.merit))
-}
-
-// The merits of the bulls behind an animal that count in this kind of choice, its sire's first.
-fn Play.pedigree(self, choice: Choice, id: Int, merits: Map<BullId, Int>) -> List<Int> {
-  book = @world.herdbook
-  bulls: List<BullId> = match choice {
-    :purchase => [book.parents(BullId(id)).sire, book.cow(book.parents(BullId(id)).dam).sire]
-    :sire => []
-    :dam => [book.cows[id].sire]
-  }
-
-  bulls.map(bull => merits.get(bull) else panic("he has daughters"))
-}
-
-fn Play.are_far_enough(self, sire: BullId, dam: CowId) -> Bool {
-  kinship.of_mates(@world.herdbook, sire, dam) <= @game.kinship_limit
-}
-
-// The rule in its own words. It shares none of misled.stet's tests, so as not to share their slips.
-fn Play.plain_verdict(self, choice: Choice, chosen: Showing, others: [Showing]) -> Showing? {
-  average = F64(Herd.all.sum(herd => @world.true_feeding(herd))) / 8.0
-  if F64(chosen.feeding) <= average + 100.0 { return none }
-
-  merits = @merits()
-  to_match = @pedigree(choice, chosen.id, merits)
-  favored = others.filter(other => {
-    for at, merit in @pedigree(choice, other.id, merits) {
-      if merit < to_match[at] { return false }
-    }
-
-    other.estimate > chosen.estimate
-  })
-
-  kept = favored.filter(other => {
-    other.milk < chosen.milk and other.milk - other.feeding > chosen.milk - chosen.feeding
-  })
-
-  pick = try kept.sorted_by(other => (-other.estimate, other.id)).first()
-  if pick.true_merit > chosen.true_merit { pick } else { none }
-}
-
-// A plain version of `cases`, for the year that's about to end. It sees the game as the trainees do
-// then, so it can't use a record, a calf or a purchase that comes later.
-fn Play.misled_this_year(self) -> List<Case> {
-  (year, lots) = (@game.year, @game.lots_on_sale())
-  matings = @game.matings.filter(mating => mating.year == year)
-  var choices = List<(StudId, Choice, Showing, List<Showing>)>()
-
-  unsold = lots.filter(lot => not @game.owners.has(lot.bull)).map(lot => @shown_lot(lot))
-  for lot in lots {
-    if @game.owners.get(lot.bull) is some(stud) {
-      bids = @bids_of(stud)
-      var others = copy unsold
-      if bids.first_where(bid => bid.bull == lot.bull and bid.outcome == :won) is some(won) {
-        others.retain(
-          other => bids.all(bid => Int(bid.bull) != other.id or bid.amount <= won.amount)
-        )
-      }
-
-      choices.push((stud, :purchase, @shown_lot(lot), others))
-    }
-  }
-
-  for Mating { stud, sire, dam, .. } in matings {
-    proven = @proven_bulls(stud)
-    chosen = proven.first_where(bull => bull.id == Int(sire)) else continue
-    choices.push(
-      (stud, :sire, chosen, proven.filter(bull => @are_far_enough(BullId(bull.id), dam)))
-    )
-  }
-
-  cows = @shown_cows()
-  free = cows.filter(cow => matings.all(mating => Int(mating.dam) != cow.id))
-  for Mating { stud, sire, dam, .. } in matings {
-    choices.push(
-      (stud, :dam, cows[Int(dam)], free.filter(cow => @are_far_enough(sire, CowId(cow.id))))
-    )
-  }
-
-  choices.filter_map(((stud, choice, chosen, others)) => {
-    Case { stud, year, choice, chosen, passed_over: try @plain_verdict(choice, chosen, others) }
-  })
 }
 
 // Careful takes the cow that's best once feeding is taken out, so Hasty can't have her. Hasty goes
@@ -481,10 +356,10 @@ fn Play.play_year(edit self) {
     }
   }
 
-  cows = @shown_cows()
+  cows = model.shown_cows(self)
   own = @game.owners.filter_map((bull, owner) => if owner == careful { bull } else { none })
   @mate_first_allowed(careful, own[0], cows.sorted_by(cow => cow.feeding - cow.milk))
-  if @proven_bulls(hasty).max_by(bull => bull.milk) is some(sire) {
+  if model.proven_bulls(self, hasty).max_by(bull => bull.milk) is some(sire) {
     @mate_first_allowed(hasty, BullId(sire.id), cows.sorted_by(cow => -cow.milk))
   }
 }
@@ -507,11 +382,11 @@ test "the debrief agrees with a plain version that judges each year as it ends" 
     var play = started(seed: seed, kinship_limit: limit), expected = List<Case>()
     for year in 1..=10 {
       play.play_year()
-      expected += play.misled_this_year()
+      expected += model.misled_this_year(play)
       play.advance()
     }
 
-    expect cases(play.game, play.world, base) == expected
+    expect cases(play.game, play.world, model.base) == expected
     seen += expected
   }
 
@@ -539,11 +414,11 @@ test "whatever the studs choose, just the choices that meet the rule are listed"
   var play = started(seed: seed, kinship_limit: each(0, 1)), expected = List<Case>()
   for year in 1..=7 {
     play.move_at_random()
-    expected += play.misled_this_year()
+    expected += model.misled_this_year(play)
     play.advance()
   }
 
-  expect cases(play.game, play.world, base) == expected
+  expect cases(play.game, play.world, model.base) == expected
 }
 
 test "whatever the studs bid, just the purchases that meet the rule are listed" (seed: u32) {
@@ -562,11 +437,11 @@ test "whatever the studs bid, just the purchases that meet the rule are listed" 
     play.hammer()
     unsold = play.game.lots_on_sale().filter(lot => not play.game.owners.has(lot.bull))
     _ = play.game.buy(careful, unsold[0].bull)
-    expected += play.misled_this_year()
+    expected += model.misled_this_year(play)
     play.advance()
   }
 
-  expect cases(play.game, play.world, base) == expected
+  expect cases(play.game, play.world, model.base) == expected
 }
 
 // How much a trainee makes of an animal's estimate, its sire's merit and its dam's sire's.
@@ -581,13 +456,13 @@ fn preference(weights: Weights, estimated: Int, pedigree: [Int]) -> (Int, Int) {
 
 // Both studs go by the year's estimates alone, and test their bulls unevenly, in any herd.
 fn Play.follow_estimates(edit self, weights: Weights) {
-  (ranking, merits) = (estimate.rank_bulls(@world.herdbook.cows), @merits())
-  best_cows = @shown_cows().sorted_by(cow => {
-    preference(weights, cow.estimate, @pedigree(:dam, cow.id, merits))
+  (ranking, merits) = (estimate.rank_bulls(@world.herdbook.cows), model.merits_of(self))
+  best_cows = model.shown_cows(self).sorted_by(cow => {
+    preference(weights, cow.estimate, model.pedigree(self, :dam, cow.id, merits))
   })
 
-  best_lots = @game.lots_on_sale().map(lot => @shown_lot(lot)).sorted_by(lot => {
-    preference(weights, lot.estimate, @pedigree(:purchase, lot.id, merits))
+  best_lots = @game.lots_on_sale().map(lot => model.shown_lot(self, lot)).sorted_by(lot => {
+    preference(weights, lot.estimate, model.pedigree(self, :purchase, lot.id, merits))
   })
 
   for stud in 0..2 {
@@ -614,5 +489,5 @@ test "nobody who goes by the published estimates is named as misled" (seed: u32,
   }
 
   expect play.game.matings.size >= 4
-  expect cases(play.game, play.world, base) == []
+  expect cases(play.game, play.world, model.base) == []
 }
