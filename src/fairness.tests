@@ -143,10 +143,10 @@ test "a misleading dam is set beside the best cow that could have been used inst
     _ = play.mate(hasty, sire, dam)
     play.advance_to(5)  // Later records make no difference.
 
-    dams = cases(play.game, play.world, 0).filter(case => case.choice is :dam)
+    dams = play.listed(:dam)
     was_worse = play.world.true_merit(:cow(dam)) < play.world.true_merit(:cow(best))
     expected: List<(Int, Int)> = if was_worse { [(Int(dam), Int(best))] } else { [] }
-    expect dams.map(case => (case.chosen.id, case.passed_over.id)) == expected
+    expect ids_in(dams) == expected
     found += dams.size
   }
 
