@@ -175,7 +175,7 @@ fn estimates_of(year: Year, book: Herdbook) -> Estimates {
       merit: ranked.merit,
       daughters: ranked.daughters,
       reliability: reliabilities[Int(ranked.bull)],
-      raw_average: raw_average(
+      raw_average: estimate.average_milk(
         daughters.get(ranked.bull) else panic("he's ranked by his daughters")
       ),
     }
@@ -184,13 +184,11 @@ fn estimates_of(year: Year, book: Herdbook) -> Estimates {
   herds = Herd.all.filter_map(herd => {
     level = try estimate.herd_level(cows, ranking, herd)
     members = cows.filter(cow => cow.herd == herd)
-    HerdEstimate { herd, records: members.size, level, raw_average: raw_average(members) }
+    HerdEstimate { herd, records: members.size, level, raw_average: estimate.average_milk(members) }
   })
 
   Estimates { year, records: cows.size, bulls, herds }
 }
-
-fn raw_average(cows: [Cow]) -> Int { estimate.mean(cows.map(cow => Int(cow.milk))) }
 
 data SaleView { year: Year, bull: BullId, stud: StudId?, doses: Int, income: Int }
 SaleView is Json { writes_null = true }

@@ -2,7 +2,7 @@
 import json { Json }
 import ./estimate { Estimate }
 import ./game { Game, StudId }
-import ./herdbook { BullId, Cow, Herd }
+import ./herdbook { BullId, Herd }
 import ./misled
 import ./world { breed_average, World }
 
@@ -65,29 +65,28 @@ pub fn of_game(game: Game, world: World) -> Debrief? {
 }
 
 fn true_herds(world: World, ranking: [Estimate], base: Int) -> List<HerdTruth> {
+  levels = estimate.herd_levels(world.herdbook.cows, ranking)
   Herd.all.map(herd => {
-    feeding = world.true_feeding(herd)
-    estimated_level = estimate.herd_level(world.herdbook.cows, ranking, herd)
-      else panic("the founders have daughters in every herd")
+    (feeding, estimated_level) = (world.true_feeding(herd), levels[Int(herd)])
     HerdTruth { herd, feeding, true_level: breed_average + feeding + base, estimated_level }
   })
 }
 
 // The truly best come first.
 fn true_bulls(game: Game, world: World, ranking: [Estimate], base: Int) -> List<BullTruth> {
-  estimates = Map.of(ranking, ranked => (ranked.bull, ranked.merit))
+  estimates = estimate.merits_by_bull(ranking)
   families = world.herdbook.cows.group_by(cow => cow.sire)
   bulls = List.filled_by(world.herdbook.bulls.size, at => {
     bull = BullId(at)
-    daughters: List<Cow> = families.get(bull) else []
+    family = families.get(bull)
     BullTruth {
       bull,
       stud: game.owners.get(bull),
       true_merit: world.true_merit(:bull(bull)) - base,
       estimated_merit: estimates.get(bull),
-      daughters: daughters.size,
-      raw_average: estimate.average(daughters.map(cow => Int(cow.milk))),
-      feeding: estimate.average(daughters.map(cow => world.true_feeding(cow.herd))),
+      daughters: family?.size else 0,
+      raw_average: family.map(daughters => estimate.average_milk(daughters)),
+      feeding: family.map(daughters => world.average_feeding(daughters)),
     }
   })
 

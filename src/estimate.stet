@@ -186,14 +186,28 @@ fn merit_given(family: Family, levels: [F64]) -> F64 {
   total / F64(daughters_in(family) + prior_daughters)
 }
 
+pub fn merits_by_bull(ranking: [Estimate]) -> Map<BullId, Int> {
+  Map.of(ranking, ranked => (ranked.bull, ranked.merit))
+}
+
 // What the average ranked bull's daughters would give in this herd, or none if it has no records.
 // `ranking` has to be that of the same cows.
 pub fn herd_level(cows: [Cow], ranking: [Estimate], herd: Herd) -> Int? {
-  merits = Map.of(ranking, estimate => (estimate.bull, estimate.merit))
+  merits = merits_by_bull(ranking)
   average(cows.filter(cow => cow.herd == herd).map(cow => {
     cow.milk - (merits.get(cow.sire) else panic("every cow's sire is ranked"))
   }))
 }
+
+// The same for every herd of a game that has started, in the order of `Herd.all`.
+pub fn herd_levels(cows: [Cow], ranking: [Estimate]) -> List<Int> {
+  Herd.all.map(herd => {
+    herd_level(cows, ranking, herd) else panic("the founders have daughters in every herd")
+  })
+}
+
+// Of one cow or more, with nothing allowed for their herds or their sires.
+pub fn average_milk(cows: [Cow]) -> Int { mean(cows.map(cow => Int(cow.milk))) }
 
 // To the nearest whole number, or none if there are no values.
 pub fn average(values: [Int]) -> Int? {

@@ -135,11 +135,8 @@ fn published_in(year: Year, book: Herdbook) -> Published {
   cows = book.cows.filter(cow => cow.recorded <= year)
   ranking = estimate.rank_bulls(cows)
   Published {
-    merits: Map.of(ranking, ranked => (ranked.bull, ranked.merit)),
-    levels: Herd.all.map(herd => {
-      estimate.herd_level(cows, ranking, herd)
-        else panic("the founders have daughters in every herd")
-    }),
+    merits: estimate.merits_by_bull(ranking),
+    levels: estimate.herd_levels(cows, ranking),
   }
 }
 
@@ -293,8 +290,8 @@ fn YearView.showing(self, animal: Animal, records: [Cow], estimated: Int) -> Sho
       :bull(id) => Int(id)
       :cow(id) => Int(id)
     },
-    milk: estimate.mean(records.map(cow => Int(cow.milk))),
-    feeding: estimate.mean(records.map(cow => @world.true_feeding(cow.herd))),
+    milk: estimate.average_milk(records),
+    feeding: @world.average_feeding(records),
     estimate: estimated,
     true_merit: @world.true_merit(animal) - @base,
   }

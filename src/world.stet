@@ -2,6 +2,7 @@
 // module.
 import random { Rng }
 import server/store
+import ./estimate
 import ./herdbook { Animal, Bull, BullId, Cow, CowId, Herd, Herdbook, Parents, Year }
 
 pub const breed_average = 9000
@@ -63,6 +64,12 @@ pub fn World.record_daughter(
 }
 
 pub fn World.true_feeding(self, herd: Herd) -> Int { @feeding[Int(herd)] }
+
+// Of the herds of one cow or more. It goes through `true_feeding`, so that main.stet's claim on who
+// may call that covers this too.
+pub fn World.average_feeding(self, cows: [Cow]) -> Int {
+  estimate.mean(cows.map(cow => @true_feeding(cow.herd)))
+}
 
 pub fn World.true_merit(self, animal: Animal) -> Int {
   match animal {

@@ -1,5 +1,3 @@
-import ./estimate
-
 fn variance(values: [Int]) -> Int {
   mean = values.sum() / values.size
   values.sum(value => (value - mean) * (value - mean)) / values.size
