@@ -1,5 +1,5 @@
 // One game's studs and their moves. All but the sealed sheets may be shown to everyone in the game.
-part auction, moves, soundness, year_end, years
+part auction, moves, soundness, years, years_terms
 
 import json { Json }
 import random { Rng }

@@ -28,7 +28,7 @@ pub fn Game.advance(edit self, from_year: Int, edit world: World, edit rng: Rng)
   claim if fails { identical(self, old self) and identical(world, old world) }
 
   // Any open auction is settled first. Then farmers buy by the year's estimates, and each calf gets
-  // its mating's parents. year_end.stet has the whole of it.
+  // its mating's parents. years_terms.stet has the whole of it.
   claim if succeeds {
     (old self).settled() returns _
       and follows_from((old self).settled(), self, old world.herdbook, world.herdbook)
@@ -140,18 +140,6 @@ fn Game.deliver_calves(edit self, edit world: World, edit rng: Rng) {
   }
 }
 
-spec fn recorded(cows: [Cow], bull: BullId, herd: Herd) -> Int {
-  cows.count(cow => cow.sire == bull and cow.herd == herd)
-}
-
-spec fn ordered_in(trials: [Trial], year: Int, bull: BullId, herd: Herd) -> Int {
-  trials.sum(trial => if trial.year == year and trial.bull == bull and trial.herd == herd {
-    Int(trial.daughters)
-  } else {
-    0
-  })
-}
-
 fn deliver_records(trials: [Trial], year: Year, edit world: World, edit rng: Rng) {
   claim world.herdbook.extends(old world.herdbook)
   claim world.herdbook.bulls == old world.herdbook.bulls
@@ -237,12 +225,6 @@ fn new_lots(count: Size, year: Year, edit world: World, edit rng: Rng) -> List<L
   }
 
   lots
-}
-
-spec fn adds_only_to_founders(before: [Cow], after: [Cow]) -> Bool {
-  every bull: BullId, herd: Herd {
-    if Int(bull) >= founders { recorded(after, bull, herd) == recorded(before, bull, herd) }
-  }
 }
 
 // Sellers go by the dam's raw record, whatever her herd. That's the trap, and the bargain.

@@ -1,5 +1,6 @@
-// All that the end of a year does to a game, in terms of its herdbook and never of the true values.
-// `Game.advance` is proved to do just this, once it has settled any auction. Nothing here is built.
+// The terms of the claims in years.stet. They give all that the end of a year does to a game, by
+// its herdbook and never by the true values. `Game.advance` is proved to do just this, once it has
+// settled any auction. Nothing here is built.
 part of game
 
 pub spec fn follows_from(was: Game, now: Game, before: Herdbook, after: Herdbook) -> Bool {
@@ -147,3 +148,21 @@ spec fn are_numbered(was: Game, now: Game, first_id: Int) -> Bool {
 }
 
 spec fn unborn(matings: [Mating]) -> Int { matings.count(mating => mating.calf is none) }
+
+spec fn recorded(cows: [Cow], bull: BullId, herd: Herd) -> Int {
+  cows.count(cow => cow.sire == bull and cow.herd == herd)
+}
+
+spec fn ordered_in(trials: [Trial], year: Int, bull: BullId, herd: Herd) -> Int {
+  trials.sum(trial => if trial.year == year and trial.bull == bull and trial.herd == herd {
+    Int(trial.daughters)
+  } else {
+    0
+  })
+}
+
+spec fn adds_only_to_founders(before: [Cow], after: [Cow]) -> Bool {
+  every bull: BullId, herd: Herd {
+    if Int(bull) >= founders { recorded(after, bull, herd) == recorded(before, bull, herd) }
+  }
+}
