@@ -1,5 +1,5 @@
 // One game's studs and their moves. All but the sealed sheets may be shown to everyone in the game.
-part auction, moves, soundness, years, years_terms
+part auction, auction_hammer, auction_results, auction_terms, moves, soundness, years, years_terms
 
 import json { Json }
 import random { Rng }
