@@ -1,10 +1,14 @@
 // Looking up what came of an auction. These read only the sheets that a hammer has published.
 part of game
 
+// It's none until that year's hammer.
+fn Game.auction_in(self, year: Year) -> read Auction? {
+  @auctions.first_where(auction => auction.year == year)
+}
+
 // It's none until that year's hammer, or if the stud sent nothing.
 pub fn Game.published_sheet(self, year: Year, stud: StudId) -> Sheet? {
-  auction = try @auctions.first_where(auction => auction.year == year)
-  auction.sheets[stud]
+  (try @auction_in(year)).sheets[stud]
 }
 
 // What a lot's buyer paid: the winning bid, or else the asking price. It's none if he's unsold.
@@ -51,7 +55,7 @@ pub fn Game.demand_for(self, lot: Lot) -> Demand {
       and top >= paid
   }
 
-  sheets: [Sheet?] = @auctions.first_where(auction => auction.year == lot.year)?.sheets else []
+  sheets: [Sheet?] = @auction_in(lot.year)?.sheets else []
   amounts = sheets.filter_map(slot => (try slot).top_bid_for(lot.bull))
   Demand { bidders: amounts.size, top_bid: amounts.max() }
 }

@@ -23,6 +23,8 @@ pub fn Sheet.spent(self) -> Int {
   @bids.sum(bid => if bid.outcome == :won { Int(bid.amount) } else { 0 })
 }
 
+// The route refuses a sheet that names a bull twice, but this type allows one. Taking the largest
+// amount lets the claims on a lot's demand hold for any sheet, without relying on the route.
 pub fn Sheet.top_bid_for(self, bull: BullId) -> Int? {
   claim match result {
     some(top) => (any bid in @bids { bid.bull == bull and bid.amount == top })
