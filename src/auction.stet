@@ -11,7 +11,7 @@ pub fn Game.has_bid(self, stud: StudId) -> Bool {
 
 // Replaces any sheet that the stud has sent this year.
 pub fn Game.bid(edit self, stud: StudId, sheet: Sheet) {
-  require sheet.is_unsettled()
+  proved require sheet.is_unsettled()
   claim if fails { identical(self, old self) } else { changes.is_move_by(stud, old self, self) }
   claim every book: Herdbook {
     if (old self).is_sound(book) { @is_sound(book) }
@@ -49,6 +49,8 @@ pub fn order_of_sheets_changes_nothing(
 }
 
 fn Game.after_sending(self, sent: (StudId, Sheet)) -> Game {
+  require sent.1.is_unsettled()
+
   var game = copy self
   game.bid(sent.0, sent.1) catch _ {}
   game

@@ -33,9 +33,10 @@ fn sheet_view(stud: StudId, sheet: Sheet) -> SheetView {
 }
 
 fn send_sheet(caller: SignedIn<Text>, request: Request, id: Str, new: NewSheet) -> Response {
-  bids = new.bids.map(bid => Bid { bull: bid.bull, amount: bid.amount })
-  sheet = Sheet { budget: new.budget, bids }
   access.make_move(request, caller, id, new.year, (game, stud, _) => {
+    // It's made inside the move, so that the move's proof can see that no bid has an outcome yet.
+    bids = new.bids.map(bid => Bid { bull: bid.bull, amount: bid.amount })
+    sheet = Sheet { budget: new.budget, bids }
     game.bid(stud, sheet)
     http.json_of(201, sheet_view(stud, sheet))
   })

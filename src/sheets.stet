@@ -47,7 +47,7 @@ pub SealedBox is Equal
 pub fn SealedBox.new(studs: Size) -> SealedBox { SealedBox { slots: List.filled(studs, none) } }
 
 pub fn SealedBox.put(edit self, stud: StudId, take sheet: Sheet) {
-  require sheet.is_unsettled()
+  proved require sheet.is_unsettled()
 
   @slots[stud] = sheet
 }
