@@ -21,10 +21,7 @@ spec fn was_on_offer(game: Game, book: Herdbook, case: Case) -> Bool {
   match case.choice {
     :purchase => (any lot in game.lots {
       Int(lot.bull) == chosen and lot.year == case.year and game.owners.get(lot.bull) == case.stud
-    })
-      and any lot in game.lots {
-        Int(lot.bull) == other and lot.year == case.year and not game.owners.has(lot.bull)
-      }
+    }) and was_unsold(game, case.year, other)
     :sire => any mating in game.matings {
       mating.stud == case.stud
         and mating.year == case.year
@@ -35,9 +32,14 @@ spec fn was_on_offer(game: Game, book: Herdbook, case: Case) -> Bool {
       mating.stud == case.stud
         and mating.year == case.year
         and Int(mating.dam) == chosen
-        and was_free(game, book, case.year, other)
-        and kinship.is_within(book, mating.sire, CowId(other), game.kinship_limit)
+        and could_have_borne(game, book, mating, other)
     }
+  }
+}
+
+spec fn was_unsold(game: Game, year: Int, bull: Int) -> Bool {
+  any lot in game.lots {
+    Int(lot.bull) == bull and lot.year == year and not game.owners.has(lot.bull)
   }
 }
 
@@ -48,6 +50,15 @@ spec fn could_have_sired(game: Game, book: Herdbook, mating: Mating, bull: Int) 
       and game.owners.get(cow.sire) == mating.stud
       and kinship.is_within(book, cow.sire, mating.dam, game.kinship_limit)
   }
+}
+
+spec fn had_a_daughter(book: Herdbook, year: Int, bull: Int) -> Bool {
+  any cow in book.cows { Int(cow.sire) == bull and cow.recorded <= year }
+}
+
+spec fn could_have_borne(game: Game, book: Herdbook, mating: Mating, cow: Int) -> Bool {
+  was_free(game, book, mating.year, cow)
+    and kinship.is_within(book, mating.sire, CowId(cow), game.kinship_limit)
 }
 
 spec fn was_free(game: Game, book: Herdbook, year: Int, cow: Int) -> Bool {
@@ -95,14 +106,31 @@ spec fn merit_in(year: Year, book: Herdbook, bull: BullId) -> Int? {
   ranking.last_where(ranked => ranked.bull == bull)?.merit
 }
 
+spec fn has_his_pedigree(book: Herdbook, year: Year, lot: Candidate) -> Bool {
+  book.bulls.get(lot.shown.id)?.parents is some(parents)
+    and merit_in(year, book, parents.sire) == lot.sire_merit
+    and merit_in(year, book, book.cow(parents.dam).sire) == lot.dams_sire_merit
+}
+
 spec fn has_her_sires_merit(book: Herdbook, year: Year, cow: Candidate) -> Bool {
   book.cows.get(cow.shown.id) is some(record)
     and merit_in(year, book, record.sire) == cow.sire_merit
 }
 
 spec fn blames_an_even_test(book: Herdbook, case: Case) -> Bool {
-  arrived = book.cows.filter(cow => cow.recorded <= case.year)
-  case.choice is :sire and are_spread_evenly(arrived.filter(cow => Int(cow.sire) == case.chosen.id))
+  case.choice is :sire and was_tested_evenly(book, case.year, case.chosen.id)
+}
+
+spec fn was_tested_evenly(book: Herdbook, year: Year, bull: Int) -> Bool {
+  arrived = book.cows.filter(cow => cow.recorded <= year)
+  are_spread_evenly(arrived.filter(cow => Int(cow.sire) == bull))
+}
+
+// A sire who was tested evenly is shown with no more than the herds' average feeding, once rounded.
+spec fn is_average_if_even(world: World, year: Year, sire: Showing) -> Bool {
+  if was_tested_evenly(world.herdbook, year, sire.id) {
+    8 * sire.feeding <= Herd.all.sum(herd => world.true_feeding(herd)) + 4
+  }
 }
 
 spec fn are_spread_evenly(cows: [Cow]) -> Bool {
@@ -111,18 +139,24 @@ spec fn are_spread_evenly(cows: [Cow]) -> Bool {
 
 // `mean` is their average feeding, which may have been rounded up by half a kg.
 proof fn an_even_test_has_average_feeding(world: World, cows: [Cow], mean: Int) {
-  require every herd: Herd { world.true_feeding(herd) returns _ }
+  require every cow in cows { world.true_feeding(cow.herd) returns _ }
   require not cows.is_empty()
   require 2 * (mean * cows.size - cows.map(cow => world.true_feeding(cow.herd)).sum()) <= cows.size
   claim if are_spread_evenly(cows) {
-    8 * mean <= Herd.all.sum(herd => world.true_feeding(herd)) + 4
+    (every herd: Herd { world.true_feeding(herd) returns _ })
+      and 8 * mean <= Herd.all.sum(herd => world.true_feeding(herd)) + 4
+  }
+
+  if not are_spread_evenly(cows) { return }
+
+  // Every herd has one of them, so every herd's feeding is known.
+  prove every herd: Herd {
+    any cow in cows { cow.herd == herd }
   }
 
   feeding_adds_up_by_herd(world, cows)
-  prove if are_spread_evenly(cows) {
-    8 * cows.map(cow => world.true_feeding(cow.herd)).sum()
-      == cows.size * Herd.all.sum(herd => world.true_feeding(herd))
-  }
+  prove 8 * cows.map(cow => world.true_feeding(cow.herd)).sum()
+    == cows.size * Herd.all.sum(herd => world.true_feeding(herd))
 }
 
 proof fn feeding_adds_up_by_herd(world: World, cows: [Cow]) {

@@ -53,7 +53,8 @@ fn Showing.outranks(self, other: Showing) -> Bool {
 }
 
 // Returns the animal that feeding misled the stud into passing over, or none if it wasn't misled.
-// `is_on_offer` is given an id. It's asked about as few as can be, since kinship takes some work.
+// `others` is every animal of that kind that had figures that year. `is_on_offer` says, of one's
+// id, whether the stud could have had it instead. It's asked last, since kinship takes some work.
 fn wrongly_passed_over(
   chosen: Candidate,
   others: [Candidate],
@@ -152,104 +153,74 @@ type YearView { game: read Game, world: read World, base: Int, year: Year, publi
 
 fn YearView.total_feeding(self) -> Int { Herd.all.sum(herd => @world.true_feeding(herd)) }
 
-// The alternatives are the lots that nobody bought. A stud that bid more for one of them than for
-// the bull it won didn't pass him over.
 fn YearView.purchases(self) -> List<Case> {
   claim every case in result { is_fair(@game, @world, case) }
 
   lots = @game.lots.filter(lot => lot.year == @year)
-  unsold = lots.filter(lot => not @game.owners.has(lot.bull)).map(lot => @lot_candidate(lot))
+  others = lots.map(lot => @lot_candidate(lot))
   lots.filter_map(lot => {
     (stud, chosen) = (try @game.owners.get(lot.bull), @lot_candidate(lot))
-    passed_over = try wrongly_passed_over(chosen, unsold, @total_feeding(), id => {
-      not @game.bid_more_for(stud, BullId(id), than: lot)
+    passed_over = try wrongly_passed_over(chosen, others, @total_feeding(), id => {
+      @is_lot_on_offer(BullId(id), stud, instead_of: lot)
     })
 
-    case = Case { stud, year: @year, choice: :purchase, chosen: chosen.shown, passed_over }
-    prove was_on_offer(@game, @world.herdbook, case)
-    prove was_as_well_bred(@world.herdbook, case)
-    prove not ignores_a_larger_bid(@game, case)
-    case
+    // Without this step, the proof needs a long search for his lot.
+    prove was_unsold(@game, @year, passed_over.id)
+    Case { stud, year: @year, choice: :purchase, chosen: chosen.shown, passed_over }
   })
 }
 
-// The alternatives are the stud's bulls who had daughters, and were far enough from the dam. A sire
-// who had none yet had no records to mislead anyone.
+// A stud that bid more for him than for the bull it won didn't pass him over.
+fn YearView.is_lot_on_offer(self, bull: BullId, stud: StudId, instead_of: Lot) -> Bool {
+  not @game.owners.has(bull) and not @game.bid_more_for(stud, bull, than: instead_of)
+}
+
+// A sire who had no daughters yet isn't judged, since he had no records to mislead anyone.
 fn YearView.sires(self) -> List<Case> {
   claim every case in result { is_fair(@game, @world, case) }
 
-  families = @world.herdbook.cows.filter(cow => cow.recorded <= @year).group_by(cow => cow.sire)
-  @game.matings.filter(mating => mating.year == @year).filter_map(mating => {
-    daughters = try families.get(mating.sire)
-    chosen = @sire_candidate(mating.sire, daughters)
-    others = @possible_sires(mating, families)
-    passed_over = try wrongly_passed_over(chosen, others, @total_feeding(), _ => true)
-    prove daughters == @world.herdbook.cows
-      .filter(cow => cow.recorded <= @year)
-      .filter(cow => cow.sire == mating.sire)
-    prove daughters == @world.herdbook.cows
-      .filter(cow => cow.recorded <= @year)
-      .filter(cow => Int(cow.sire) == chosen.shown.id)
-    proof an_even_test_has_average_feeding(@world, daughters, chosen.shown.feeding)
-    prove not are_spread_evenly(daughters)
+  matings = @game.matings.filter(mating => mating.year == @year)
+  if matings.is_empty() { return [] }
+
+  others = @ranked_bulls()
+  matings.filter_map(mating => {
+    chosen = try others.first_where(bull => bull.shown.id == Int(mating.sire))
+    passed_over = try wrongly_passed_over(chosen, others, @total_feeding(), id => {
+      @is_sire_on_offer(BullId(id), mating)
+    })
+
+    // `is_fair` asks for some mating, and this tells the prover which.
+    prove could_have_sired(@game, @world.herdbook, mating, passed_over.id)
     Case { stud: mating.stud, year: @year, choice: :sire, chosen: chosen.shown, passed_over }
   })
 }
 
-fn YearView.possible_sires(
-  self,
-  mating: Mating,
-  families: Map<BullId, List<Cow>>,
-) -> List<Candidate> {
-  proved require every bull, _ in families {
-    any cow in @world.herdbook.cows { cow.sire == bull and cow.recorded <= mating.year }
-  }
-
-  claim every bull in result {
-    could_have_sired(@game, @world.herdbook, mating, bull.shown.id)
-  }
-
-  families.filter_map((bull, daughters) => {
-    if @game.owners.get(bull) == mating.stud and @may_mate(bull, mating.dam) {
-      @sire_candidate(bull, daughters)
-    } else {
-      none
-    }
-  })
+fn YearView.is_sire_on_offer(self, bull: BullId, mating: Mating) -> Bool {
+  @game.owners.get(bull) == mating.stud and @may_mate(bull, mating.dam)
 }
 
-// The alternatives are the cows that nobody mated that year, and that were far enough from the
-// sire.
 fn YearView.dams(self) -> List<Case> {
   claim every case in result { is_fair(@game, @world, case) }
 
   matings = @game.matings.filter(mating => mating.year == @year)
-  taken = Set.of(matings.map(mating => mating.dam))
-  var free = List<Candidate>()
-  for at, cow in @world.herdbook.cows {
-    invariant every each in free { was_free(@game, @world.herdbook, @year, each.shown.id) }
-    invariant every each in free { has_her_sires_merit(@world.herdbook, @year, each) }
+  if matings.is_empty() { return [] }
 
-    if cow.recorded <= @year and not taken.has(CowId(at)) { free.push(@cow_candidate(CowId(at))) }
-  }
-
+  (others, taken) = (@recorded_cows(), Set.of(matings.map(mating => mating.dam)))
   matings.filter_map(mating => {
     chosen = @cow_candidate(mating.dam)
-    passed_over = try wrongly_passed_over(
-      chosen,
-      free,
-      @total_feeding(),
-      id => @may_mate(mating.sire, CowId(id)),
-    )
-    prove was_free(@game, @world.herdbook, @year, passed_over.id)
-    prove kinship.is_within(
-      @world.herdbook,
-      mating.sire,
-      CowId(passed_over.id),
-      @game.kinship_limit,
-    )
+    passed_over = try wrongly_passed_over(chosen, others, @total_feeding(), id => {
+      @is_dam_on_offer(CowId(id), mating, taken)
+    })
+
+    // `is_fair` asks for some mating, and this tells the prover which.
+    prove could_have_borne(@game, @world.herdbook, mating, passed_over.id)
     Case { stud: mating.stud, year: @year, choice: :dam, chosen: chosen.shown, passed_over }
   })
+}
+
+// `taken` has the cows that any stud mated that year.
+fn YearView.is_dam_on_offer(self, cow: CowId, mating: Mating, taken: Set<CowId>) -> Bool {
+  not taken.has(cow) and @may_mate(mating.sire, cow)
 }
 
 fn YearView.may_mate(self, sire: BullId, dam: CowId) -> Bool {
@@ -260,7 +231,32 @@ fn YearView.may_mate(self, sire: BullId, dam: CowId) -> Bool {
   @game.allows_kinship(kinship.of_mates(@world.herdbook, sire, dam))
 }
 
+fn YearView.ranked_bulls(self) -> List<Candidate> {
+  claim every bull in result { had_a_daughter(@world.herdbook, @year, bull.shown.id) }
+  claim every bull in result { is_average_if_even(@world, @year, bull.shown) }
+
+  families = @world.herdbook.cows.filter(cow => cow.recorded <= @year).group_by(cow => cow.sire)
+  families.map((bull, daughters) => @sire_candidate(bull, daughters))
+}
+
+fn YearView.recorded_cows(self) -> List<Candidate> {
+  claim every cow in result {
+    @world.herdbook.cows.get(cow.shown.id) is some(record) and record.recorded <= @year
+  }
+
+  claim every cow in result { has_her_sires_merit(@world.herdbook, @year, cow) }
+
+  var found = List<Candidate>()
+  for at, cow in @world.herdbook.cows {
+    if cow.recorded <= @year { found.push(@cow_candidate(CowId(at))) }
+  }
+
+  found
+}
+
 fn YearView.lot_candidate(self, lot: Lot) -> Candidate {
+  claim result.shown.id == Int(lot.bull) and has_his_pedigree(@world.herdbook, @year, result)
+
   parents = @world.herdbook.parents(lot.bull)
   dam = @world.herdbook.cow(parents.dam)
   Candidate {
@@ -270,8 +266,15 @@ fn YearView.lot_candidate(self, lot: Lot) -> Candidate {
   }
 }
 
+// The claim here is what keeps a sire who was tested evenly from counting as well fed.
 fn YearView.sire_candidate(self, id: BullId, daughters: [Cow]) -> Candidate {
-  Candidate { shown: @showing(:bull(id), daughters, @published.of_bull(id)) }
+  proved require daughters
+    == @world.herdbook.cows.filter(cow => cow.recorded <= @year).filter(cow => cow.sire == id)
+  claim result.shown.id == Int(id) and is_average_if_even(@world, @year, result.shown)
+
+  shown = @showing(:bull(id), daughters, @published.of_bull(id))
+  proof an_even_test_has_average_feeding(@world, daughters, shown.feeding)
+  Candidate { shown }
 }
 
 fn YearView.cow_candidate(self, id: CowId) -> Candidate {
