@@ -25,8 +25,7 @@
 ## Other rules
 
 ### Accounts and games
-- An instructor has at most 50 games, and a game at most 30 studs. The instructor can't also play.
-- A trainee can't be taken out of a game.
+- A game's instructor can't also play in it, and can't take a trainee out of it.
 - Deleting an account deletes the games that it ran. Its studs stay in other games, and stand idle.
   A sheet that one had already sent still counts.
 - A member can use 3,000 idempotency keys in a day. After that a new key gets 429, and a request
@@ -38,11 +37,10 @@
 - Each game is dealt at random, and can't be replayed. A herd's feeding stays the same all game.
 - A year ends when the instructor says so, whether or not the trainees have moved.
 - Everyone in a game sees every stud's cash and moves, except for sheets that are still sealed.
-- Animals never age out, and bulls can't be resold. A cow has at most one mating a year.
+- Animals never age out, and bulls can't be resold.
 - A calf isn't one of a year's three purchases, and one from year 10 is born in time for the score.
-- A mating is too close if the coefficient of kinship of sire and dam is over the limit. One exactly
-  at the limit is allowed. Father and daughter are 0.25.
-- Kinship is shown to six places, rounded up.
+- A mating's kinship is the coefficient of kinship of its sire and dam, so father and daughter are
+  0.25. It's shown to six places, rounded up. A mating exactly at the limit is allowed.
 - Bulls with equal estimates are ranked by id. Studs with equal scores share a rank.
 
 ### Auctions

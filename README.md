@@ -1,10 +1,11 @@
 # Proving the Young Bulls
 
-An HTTP service for a cattle breeding game. Trainees each run a bull stud for ten years. They buy
-young bulls, test them in eight herds of very different quality, and wait three years for the
-daughters' milk records. The service estimates each bull's merit by repeatedly separating herd
-effects from family effects, and simulated farmers buy by those estimates. At the end, the
-instructor reveals the true values, and who was misled by a well-fed herd.
+This is an HTTP service for a classroom game, which teaches trainees to tell a good bull from a
+well-fed one. Each trainee runs a bull stud for ten years. They buy young bulls, test them in eight
+herds of very different quality, and wait three years for the daughters' milk records. The service
+estimates each bull's merit by repeatedly separating herd effects from family effects, and simulated
+farmers buy by those estimates. At the end, the instructor reveals the true values, and who was
+misled by a well-fed herd.
 
 ## Running it
 
@@ -17,7 +18,12 @@ that.
 The service is meant for a class's own network, and not for a public address. Anyone who can reach
 it may sign up, create games and enroll any member, who isn't asked and can't leave.
 
-Here is a short game, from another shell:
+### A first game
+
+Run these commands in another shell. Each game is dealt at random, so the milk, the prices and the
+merits differ every time.
+
+Ann creates a game, which makes her its instructor. She enrolls Bo, and starts the first year.
 
 ```sh
 url=127.0.0.1:8080
@@ -29,19 +35,46 @@ ann=$(join ann) bo=$(join bo)
 game=/games/$(as $ann /games --json '{"title":"Spring class","kinship_limit":0.0625}' | field id)
 as $ann $game/studs --json '{"trainee":"bo","name":"Bo Genetics"}'
 as $ann $game/advance --json '{"from_year":0}'
+```
 
+The last reply has `"phase":"playing"` and `"year":1`, and Bo's stud has `"cash":50000`. Bo now reads
+the catalog, buys a bull and tests him in two herds.
+
+```sh
 as $bo $game/catalog
 as $bo $game/purchases --json '{"bull":8,"year":1}'
 as $bo $game/trials --json '{"bull":8,"herd":"ashdown","daughters":20,"year":1}'
 as $bo $game/trials --json '{"bull":8,"herd":"elmhurst","daughters":20,"year":1}'
+```
 
-for year in 1 2 3 4 5 6 7 8 9 10; do as $ann $game/advance --json "{\"from_year\":$year}"; done
+The catalog has seven lots, which are bulls 8 to 14. Each one's `price` follows the `milk` of his
+dam, or mother, however well her herd was fed. Each trial's reply has `"fee":1400`, and
+`"due_year":4` says when its records will arrive. Ann ends three years to get there.
+
+```sh
+end_years() { for year; do as $ann $game/advance --json "{\"from_year\":$year}" > /dev/null; done; }
+end_years 1 2 3
 as $bo $game/estimates
+```
+
+Bull 8 is now ranked among the eight founder bulls, with `"daughters":40`. Compare each bull's `merit`
+with his daughters' `raw_average`. The two seldom give the same order, since the herds' `level`s are
+thousands of kg apart. Ann ends the other years, and reveals the truth.
+
+```sh
+end_years 4 5 6 7 8 9 10
 as $ann $game/reveal -X POST
 as $bo $game/debrief
 ```
 
-And here is an auction, in the same shell. Cy wins bull 8, Bo wins bull 9, and bull 10 is left over.
+The game is now `"revealed"`. In the debrief, `standings` has Bo's `score`, `herds` has each herd's
+true `feeding`, and `bulls` sets each `true_merit` beside its `estimated_merit`. If a well-fed dam
+misled Bo into buying bull 8, `misled` shows him beside the better bull that was `passed_over`.
+Otherwise it's empty.
+
+### A first auction
+
+In the same shell, Ann starts a game in which Bo and Cy bid for their bulls.
 
 ```sh
 cy=$(join cy)
@@ -53,10 +86,19 @@ as $ann $game/advance --json '{"from_year":0}'
 as $bo $game/bids --json '{"bids":[{"bull":8,"amount":10000},{"bull":9,"amount":10000}],"budget":20000,"year":1}'
 as $cy $game/bids --json '{"bids":[{"bull":8,"amount":11000}],"year":1}'
 as $bo $game/bids
+```
+
+Bo has stud 0, and Cy has stud 1. The last reply shows Bo only his own sheet, and each bid's `outcome`
+is still null. Ann brings the hammer down, and Bo buys a bull who was left over.
+
+```sh
 as $ann $game/hammer --json '{"year":1}'
 as $bo $game/purchases --json '{"bull":10,"year":1}'
 as $bo $game/catalog
 ```
+
+The hammer's reply has both sheets. Bo was `outbid` for bull 8, and `won` bull 9. In the catalog, bull
+8 has `"paid":11000`, `"bidders":2` and `"sold_to":1`, and what was `paid` for bull 10 is his `price`.
 
 ## The game
 
@@ -81,13 +123,15 @@ A stud starts with $50,000. The instructor ends each year, and until then a trai
 - **Sales.** As each year ends, farmers buy 1,500 doses of semen for each stud in the game, at $20.
   They share them among the bulls above average, by the square of the estimate. Eight founder
   bulls, who belong to nobody, compete too.
-- **Score.** A stud's cash, plus $15 for each kg by which one of its bulls is truly above average.
+- **Score.** A stud's score is its cash, plus $15 for each kg by which one of its bulls is truly above
+  average. The highest score wins.
 
 ### Auctions
 
-A game's `sale` is `"first_come"`, unless it's created with `"auction"`. Then bidding opens as each
-year starts, and no bull can be bought until the instructor's hammer. Ending the year brings the
-hammer down too, before farmers pay. A game shows `is_bidding`, and each stud's `has_bid`.
+A game's `sale` is `"first_come"`, unless it's created with `"auction"`, and it never changes. In an
+auction game, bidding opens as each year starts, and no bull can be bought until the instructor's
+hammer. Ending the year brings the hammer down too, before farmers pay. A game shows `is_bidding`,
+and each stud's `has_bid`.
 
 A trainee sends a sheet of bids, each for at least the asking price, and may set a budget. It costs
 nothing, and replaces their last sheet for that year. An empty one is a pass. Until the hammer
@@ -148,11 +192,12 @@ or their pick was truly no better, nobody is named.
 
 ## Routes
 
-Bodies are JSON. A refused move gets 409, with a code from src/refusal.stet. A game that you aren't
-in gets 404. Send an `idempotency-key` header to make a move safe to retry.
+Bodies are JSON. Signing up or logging in gives a `token`, to send as `Authorization: Bearer TOKEN`.
+Send an `idempotency-key` header to make a move safe to retry.
 
 | Route | Who | Takes |
 |-|-|-|
+| `GET /healthz` | anyone, who gets `ok` if the server is up | |
 | `POST /join`, `/login` | anyone | `name`, `password` |
 | `POST /logout`, `DELETE /me` | a member | |
 | `POST /games` | a member, who becomes its instructor | `title`, `kinship_limit` from 0 to 1, `sale` |
@@ -178,137 +223,135 @@ These are under /games/:id:
 | `GET /kinship` | its people | `?sire`, `dam` |
 | `GET /debrief` | its people, after the reveal | |
 
-A move's `year` is the one that it's meant for, as a whole number from 0 to 10. If that isn't the
-current year, the move gets 409 `wrong_year`, which comes after `not_playing` and before any other
-409. If it's left out or null, the move counts for whichever year it arrives in. An accepted move
-that's retried under its idempotency key gets its first reply, even after the year has ended.
+A game's `title` and a stud's `name` have 1 to 80 characters. A page holds 50 games or 200 records,
+and `limit` can ask for 1 to 200 games or 1 to 1,000 records. To get the following page, pass a
+page's `next` as `from`.
 
-A sheet gets 400 if it names a bull twice, or if an amount or its budget isn't a whole number from 0
-to 10,000,000. After `wrong_year`, its 409s are `bidding_closed`, `not_on_sale` and `bid_too_low`, in
-that order. A hammer's is `bidding_closed`, and a purchase's first is `bidding_open`.
+A move's `year` is the one that it's meant for, as a whole number from 0 to 10. If it's left out or
+null, the move counts for whichever year it arrives in. An accepted move that's retried under its
+idempotency key gets its first reply, even after the year has ended.
 
-## What's proved, and what's tested
+### Refusals
 
-The *herdbook* is a game's public list of pedigrees and milk records.
+A refused request changes nothing. Its reply has a code in `error`, and a `message` for people.
 
-**Only arrived records are used.**
-- Proved: No record is from a year that's still to come, and years pass one at a time. Any bull but
-  a founder has exactly the daughters that were ordered for him at least three years ago, in the
-  herds that were chosen.
-- Only tested: How many daughters the founders have.
+| Status | When |
+|-|-|
+| 400 | The body or the query is malformed. That includes a sheet that names a bull twice, or has an amount or a budget that isn't a whole number from 0 to 10,000,000. |
+| 401 | You aren't signed in. |
+| 403 | You have the wrong role in the game. The code is `instructor_only` or `trainees_only`. `DELETE /me` also gets 403 without your `password`, from ten minutes after you log in. |
+| 404 | The game doesn't exist, or you aren't in it. `GET /kinship` also gets 404 for an unknown animal. |
+| 409 | The request breaks a rule, and the code below says which. |
+| 429 | You've tried too often, or used too many idempotency keys today. |
 
-**Each daughter counts once.**
-- Proved: Each record is tallied once, under its own sire and herd, and keeps its lead over its
-  herdmates. The estimates list each bull who has a record once, best first, with the right `rank`
-  and `daughters`. Farmers buy by those same estimates.
-- Only tested: That the merits worked out from those tallies are right, against an exact solution.
-  A herd's `level` and the raw averages.
+| Code | Meaning |
+|-|-|
+| `taken` | Somebody has already signed up with that name. |
+| `conflict` | You already run 50 games, and have to delete one first. |
+| `no_such_member` | Nobody has signed up with the trainee's name. |
+| `already_enrolled` | That member is already in this game. |
+| `already_started` | The game has started, so nobody else can be enrolled. |
+| `game_is_full` | The game already has 30 studs. |
+| `no_studs` | The game can't start until a trainee is enrolled. |
+| `not_finished` | The ten years aren't over, so the game can't be revealed. |
+| `not_revealed` | There's no debrief until the reveal. |
+| `not_playing` | The game hasn't started, or is over. |
+| `wrong_year` | The `year` or `from_year` isn't the current one. |
 
-**A herd's level doesn't matter.**
-- Proved: Adding the same amount to every record in one herd changes no bull's merit or rank.
+A move or a hammer is first checked for `not_playing`, and next for `wrong_year`. After those, it
+gets the first of its own codes that fits:
 
-**Reliability is honest.**
-- Proved: It depends only on how many records each bull has in each herd, and not on their milk or
-  their order.
-- Checked on every call: For a bull with n records, it's from 0 to 100 × n / (n + 15), rounded up.
-  Any other figure would fail the request.
-- Only tested: That it's the sire model's own figure.
+| Request | Code | Meaning |
+|-|-|-|
+| A purchase | `bidding_open` | No bull can be bought until the hammer. |
+| | `not_on_sale` | The bull isn't in this year's catalog. |
+| | `already_sold` | He has been sold. |
+| | `too_many_purchases` | The stud has bought or won three bulls this year. |
+| | `not_enough_cash` | The stud can't afford him. |
+| A trial | `not_your_bull` | The stud doesn't own the bull. |
+| | `too_late_to_test` | It's after year 7, so the records wouldn't arrive in time. |
+| | `too_many_daughters` | The stud would have ordered over 100 daughters this year. |
+| | `not_enough_cash` | The stud can't afford the fee. |
+| A mating | `not_your_bull` | The stud doesn't own the sire. |
+| | `no_such_cow` | No cow with that id has a record. |
+| | `too_closely_related` | Their kinship is over the game's limit. |
+| | `already_in_calf` | The cow has been mated this year. |
+| | `too_many_matings` | The stud has made two matings this year. |
+| | `not_enough_cash` | The stud can't afford the fee. |
+| A sheet | `bidding_closed` | The hammer has come down, or the game has no auctions. |
+| | `not_on_sale` | One of its bulls isn't in this year's catalog. |
+| | `bid_too_low` | A bid is under its bull's asking price. |
+| A hammer | `bidding_closed` | It has already come down, or the game has no auctions. |
 
-**Close matings are refused.**
-- Proved: Each mated pair, and each bull's parents, are within the game's limit, which never changes.
-  That covers the catalog's bulls, and goes by the textbook's definition of kinship
-  (src/textbook.stet). A calf is entered with his mating's parents. A mating is refused as too close
-  only if its coefficient is over the limit. That coefficient is never too low, and for up to 20
-  generations it's the exact one, rounded up to six places.
-- Only tested: That ten years of line breeding come to just 13 generations.
+NOTES.md has the finer rules, and lists those that must always hold.
 
-**The herdbook is only added to.**
-- Proved: No request changes or removes a pedigree or a record, except by deleting its game.
+## What's proved, and what's only tested
 
-**The truth stays hidden.**
-- Proved: Only the instructor can reveal a game, and only after its tenth year. Until then, no reply
-  tells more of the true values than the herdbook does. That leaves out the reply to creating a game.
-- Only tested: That chance blurs the true values in the herdbook's records. That each game is dealt
-  afresh, so one reveal says nothing of another game.
+`stet prove --thorough` checks the proofs, which cover every input. `stet test --thorough --scripts`
+runs the tests, which cover the cases that they try.
 
-**Money and bulls add up.**
-- Proved: A bull who has an owner never gets another, and no stud's cash goes below 0. A move is
-  charged to its own stud alone, and a refused one changes nothing. Farmers share their doses by the
-  square of the estimate, and each bull's owner is paid $20 a dose.
-- Only tested: The number of doses that farmers want, the fees' amounts, the yearly limits and the
-  score.
+**Records.** It's proved that years pass one at a time, that no record comes early, and that no
+pedigree or record changes or goes while its game exists. Any bull but a founder is proved to have
+just the daughters that were ordered at least three years ago, in the chosen herds. The founders'
+numbers of daughters, and the simulated genetics, are only tested.
 
-**Sheets stay sealed.**
-- Proved: Sending a sheet changes nothing else in the game. Until the hammer, a stud's entry in
-  `GET /bids` is given only to that stud's trainee. Sealed sheets are opened only for that list, to
-  check a change before it's saved, and to settle the auction.
-- Only tested: That a trainee's entry holds their own sheet, and not a rival's. That everyone else
-  gets the same replies, including `has_bid`, whether a stud bid or passed.
+**Estimates.** It's proved that each record counts once, under its own sire and herd, and that each
+bull with a record is listed once, best first. It's also proved that adding the same amount to one
+herd's records changes no merit or rank, and that reliability depends only on the numbers of
+records. The bounds on a reliability are checked on every call. The merits, reliabilities, herd
+levels and raw averages themselves are only tested, against exact solutions.
 
-**The order of sheets doesn't matter.**
-- Proved: Two studs' sheets leave the very same game whichever comes first, so the auction ends the
-  same way.
-- Only tested: That every bid gets its turn and the right outcome, and a sheet that races the hammer.
+**Matings.** It's proved that every mated pair and every bull's parents are within the game's fixed
+limit, by the textbook's definition of kinship, and that a calf gets his mating's parents. It's also
+proved that no pair within the limit is refused as too close, for pedigrees of up to 20 generations.
+Only a test shows that ten years come to no more than 13.
 
-**An auction takes no more than it should.**
-- Proved: It publishes the sheets as they were sent. Each stud pays exactly its bids that are marked
-  `won`, and gains just those bulls. They're three at most, and within its budget and its cash.
-- Only tested: The catalog's `paid`, and which sheets are refused.
+**The true values.** It's proved that only the instructor can reveal a game, after its tenth year,
+and that until then no reply tells more than the public pedigrees and records do. That proof leaves
+out the reply to creating a game. It's only tested that chance blurs the records, and that each game
+is dealt afresh.
 
-**A lot's demand is what was bid.**
-- Proved: It comes from his year's published sheets alone, and never from a sealed one. `bidders` is
-  the number of those that name him, one at most for each stud, and `top_bid` is their largest amount
-  for him. A bull who was won has a bidder, and a `top_bid` no lower than his `paid`.
-- Only tested: That they're 0 and null until the hammer, and in a first-come game.
+**Money and moves.** It's proved that no bull is sold twice, no cash goes below 0, a refused move
+changes nothing, and a move counts only for its own stud and any year that it names. It's also
+proved that farmers share their doses by the published estimates, and pay each bull's owner. The
+number of doses, the fees' amounts, the yearly limits, the score, the order of refusals and retries
+are only tested.
 
-**A late move doesn't count.**
-- Proved: A move that names a year is saved only if that's the current year, and whatever it buys,
-  tests or mates is for that year.
-- Only tested: The order of the refusals, and retries.
+**Sealed sheets.** It's proved that sending a sheet changes nothing else in the game, and that two
+studs' sheets leave the same game in either order. Until the hammer, a stud's entry in `GET /bids`
+is proved to go to its trainee alone, and no other page opens a sheet. It's only tested that the
+entry holds their own sheet, and that nobody else can tell a bid from a pass.
 
-**Games are kept apart, and each person keeps to their role.**
-- Proved: A game's moves and animals are read only for someone who is in it. A trainee is enrolled
-  with a new stud, and never gets another stud or role in that game.
-- Proved of a trainee: They spend, buy, test, mate and bid only for their own stud, and buy nothing
-  while bidding is open.
-- Proved of the instructor: They alone add people, animals or records, move the game on or delete it.
-  They can't take a stud's bulls, or any of its cash but its winning bids. Except by ending a year,
-  they give it nothing but the bulls that it won.
-- Only tested: That no two trainees share a stud, and that an outsider can't tell a game from a
-  deleted one.
+**The hammer.** It's proved that sheets are published as they were sent, and that each stud pays
+just its winning bids and gains just those bulls, three at most, within its budget and its cash. A
+lot's `bidders` and `top_bid` are proved to be those of the published sheets, so a bull who was won
+has a bidder, and a `top_bid` no lower than his `paid`. Which sheets are refused, which bids win,
+the value of `paid`, and the 0 and null that are shown without a hammer are only tested.
 
-**The debrief names nobody unfairly.**
-- Proved: The animal that was passed over is shown with the higher true merit and the higher
-  `estimate`. In that year's estimates, a cow's sire, or a lot's sire and his dam's sire, were no
-  worse than the chosen animal's.
-- Proved: In that year it was an unsold lot, one of the stud's bulls with a record, or a recorded cow
-  that nobody mated. A mate that was passed over was within the kinship limit. A bull who was won is
-  never set beside a lot that his stud bid more for.
-- Proved: The chosen animal is shown with a `feeding` of more than 100 kg above the herds' average. A
-  bull who had equally many records in all eight herds that year is never listed as a misleading sire.
-- Only tested: That the numbers shown for both are right. That a stud which goes by the published
-  figures is never named, however it weighs them, so long as the `estimate` settles its ties.
+**Roles.** It's proved that a game is read only for its own people, and that a trainee gets one new
+stud and no other, and buys nothing while bidding is open. It's also proved that only the instructor
+adds people, animals or records, moves the game on or deletes it. They provably take nothing from a
+stud but its winning bids, and between year ends give it nothing but the bulls that it won. It's
+only tested that no two trainees share a stud, and that an outsider can't tell a game from a deleted
+one. The limit of 50 games is checked at every change, and the one on idempotency keys is only
+tested.
 
-**Every choice that meets the rule is listed.**
-- Proved: Given the figures of a choice and its alternatives, the pick and the verdict are the rule's.
-- Only tested: That every choice is judged, once, and against all of its alternatives.
+**The debrief.** It's proved that an animal who was passed over was on offer, had no worse a
+published pedigree, and is shown with the higher `estimate` and true merit. It's also proved that
+the chosen one is shown as well fed, and is never a sire who was tested equally in all eight herds.
+Given a choice and its alternatives, the pick and the verdict are proved to be the rule's. It's only
+tested that the figures shown are right, and that every choice is judged once against all its
+alternatives. Tests also show that a stud isn't named if it goes by the published figures, and
+settles its ties by `estimate`.
 
-The proofs stop here:
-- They say what's never saved or shown. That a fair move is accepted is only tested.
-- That each route passes on what it was sent, such as a move's `year` or a game's kinship limit, and
-  replies with what was worked out, is only tested. So is that `GET /bids` asks for the caller's own
-  view.
-- A new server starts within these rules, and no request can break them. Data that's already on a
-  disk isn't checked.
-- They say nothing of a request that panics, and trust the library's sign-in and store.
-- Whether a reply's timing or the files on disk give away a true value or a sealed sheet is neither
-  proved nor tested.
+The proofs have these limits:
+- They mostly say what's never saved or shown. It's only tested that a fair move is accepted, and
+  that each route passes on who called and what they sent, and replies with what was worked out.
+- They show that a new server starts within the rules and that no request breaks them, but data that's
+  already on a disk isn't checked.
+- They say nothing of a request that panics, and they trust the library's sign-in and store.
+- Nothing proves or tests whether a reply's timing or the files on disk give away a secret.
 
-The rules on who may change what, and that the herdbook is only added to, are also checked at every
-change. The limit of 50 games is only checked then, and isn't proved. The limit on a member's
-idempotency keys is only tested.
-
-The simulated genetics, races and crashes are tested too. test/run.stet plays a game of 30 studs
-and over 15,000 daughters on the built server, whose estimates and debrief have to come back within a
-tenth of a second. So do a sheet, the hammer, `GET /bids` and the catalog, when 30 studs bid on every
-lot for ten years.
+Races and crashes are tested on a simulated server. test/run.stet plays the largest games on the real
+one, with 30 studs, over 15,000 daughters and bids on every lot. The estimates, the debrief, the
+catalog and the auction's routes each have to answer within a tenth of a second.
