@@ -141,7 +141,7 @@ test "each game goes by the kinship limit that its instructor chose" with scenar
 }
 
 // Cows 0 to 2 are one founder's daughters, so they're at most bull 8's half sisters.
-test "a mating that would be one too many gets any other refusal first" with scenarios {
+test "a fault in the sire or the dam comes before the limit on matings" with scenarios {
   with_server(() => {
     class = new_class("ann", kinship_limit: 0.125)
     class.advance_to(1)
